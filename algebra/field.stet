@@ -1,0 +1,118 @@
+// Arithmetic modulo the prime 2^127 - 1.
+//
+// A prime of one word would be faster, but the square of a single entry of $11 million, in cents,
+// would already wrap around it. With this one, 2^127 is 1, so reducing a number takes only shifts
+// and additions.
+import bytes { Bytes }
+import u128 { U128, mul_wide }
+
+pub const prime: i128 = 0x7fff_ffff_ffff_ffff_ffff_ffff_ffff_ffff
+
+// No two integers from -largest_exact to largest_exact are the same element.
+pub const largest_exact: i128 = prime / 2
+
+const low_63_bits: u64 = 0x7fff_ffff_ffff_ffff
+
+// A number from 0 to prime - 1. Each has only one form, so == compares their values.
+pub type Element { pub readonly high: u64, pub readonly low: u64 }
+  where high <= low_63_bits and (high < low_63_bits or low < u64.max_value())
+
+pub Element is Bytes, Equal
+
+pub const zero: Element = Element { high: 0, low: 0 }
+pub const one: Element = Element { high: 0, low: 1 }
+
+pub spec fn Element.value(self) -> Int { Int(@high) * (1 << 64) + @low }
+
+// Returns the element that an integer stands for.
+pub inline fn of(n: i128) -> Element {
+  require -prime < n < prime
+  tested claim result.value() == if n < 0 { n + prime } else { n }
+
+  from_bits(u128.wrap(if n < 0 { n + prime } else { n }))
+}
+
+// Returns the integer nearest to zero that this element stands for.
+pub fn Element.signed(self) -> i128 {
+  tested claim -largest_exact <= result <= largest_exact
+  tested claim result == @value() or result == @value() - prime
+
+  n = @bits().wrap_to_i128()
+  if n > largest_exact { n - prime } else { n }
+}
+
+// Returns the remainder of any 128-bit number.
+pub inline fn reduce(n: U128) -> Element {
+  tested claim result.value() == n.value() % prime
+
+  reduce_once(U128 { high: n.high & low_63_bits, low: n.low }.wrapping_add(word(n.high >> 63)))
+}
+
+pub inline fn Element.plus(self, other: Element) -> Element {
+  tested claim result.value() == (@value() + other.value()) % prime
+
+  reduce_once(@bits().wrapping_add(other.bits()))
+}
+
+pub inline fn Element.minus(self, other: Element) -> Element {
+  tested claim result.value() == (@value() + prime - other.value()) % prime
+
+  reduce_once(difference(self, other))
+}
+
+pub fn Element.times(self, other: Element) -> Element {
+  tested claim result.value() == @value() * other.value() % prime
+
+  Factor.new(self).multiply_add(other.bits(), zero)
+}
+
+// Multiplies by a power of two, which rotates the 127 bits.
+pub inline fn Element.shifted(self, count: Int) -> Element {
+  require 0 <= count < 127
+  tested claim result.value() == (@value() << count) % prime
+
+  rotated = @bits().shl(count).bit_or(@bits().shr(127 - count))
+  Element { high: rotated.high & low_63_bits, low: rotated.low }
+}
+
+// An element that's been prepared for many multiplications. `upper` is that element times 2^64,
+// which keeps a product within three words.
+pub type Factor { lower: Element, upper: Element }
+
+pub inline fn Factor.new(element: Element) -> Factor {
+  Factor { lower: element, upper: element.shifted(64) }
+}
+
+// Returns the value at this point of the line that's `left` at 0 and `right` at 1.
+pub inline fn Factor.blend(self, left: Element, right: Element) -> Element {
+  @multiply_add(difference(right, left), left)
+}
+
+// Returns this factor times n, plus the addend. None of the additions wraps.
+inline fn Factor.multiply_add(self, n: U128, addend: Element) -> Element {
+  first = mul_wide(n.low, @lower.low).wrapping_add(word(addend.low))
+  second = mul_wide(n.high, @upper.low).wrapping_add(word(first.low))
+  top = mul_wide(n.low, @lower.high)
+    .wrapping_add(word(first.high))
+    .wrapping_add(word(addend.high))
+    .wrapping_add(mul_wide(n.high, @upper.high))
+    .wrapping_add(word(second.high))
+
+  reduce_once(U128 { high: top.low & low_63_bits, low: second.low }.wrapping_add(top.shr(63)))
+}
+
+// Returns a + prime - b. Flipping the 127 bits of b subtracts it from the prime.
+inline fn difference(a: Element, b: Element) -> U128 {
+  a.bits().wrapping_add(U128 { high: b.high ^ low_63_bits, low: ~b.low })
+}
+
+// Returns the remainder of a number that's less than twice the prime, without a branch.
+inline fn reduce_once(n: U128) -> Element {
+  reaches_prime = n.wrapping_add(word(1)).high >> 63
+  sum = n.wrapping_add(word(reaches_prime))
+  Element { high: sum.high & low_63_bits, low: sum.low }
+}
+
+inline fn Element.bits(self) -> U128 { U128 { high: @high, low: @low } }
+inline fn from_bits(n: U128) -> Element { Element { high: n.high, low: n.low } }
+inline fn word(n: u64) -> U128 { U128 { low: n } }
