@@ -3,6 +3,10 @@
 pub module
 
 import ./algebra/field
+import ./protocol/bounds
 
 // A number modulo 2^127 - 1, which is what challenges and replies are made of.
 pub type Element = field.Element
+
+pub type Bounds = bounds.Bounds
+pub type InvalidBounds = bounds.InvalidBounds

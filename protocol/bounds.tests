@@ -1,0 +1,30 @@
+test "bounds are accepted up to the last sum of squares that's exact" {
+  expect Bounds.new(1 << 40, (1 << 43) - 1) succeeds
+  expect Bounds.new((1 << 40) - 1, 1 << 43) succeeds
+  expect Bounds.new(1 << 40, 1 << 43) fails InvalidBounds {}
+  expect Bounds.new(1, Int.max_value()) succeeds
+  expect Bounds.new(2, Int.max_value()) fails InvalidBounds {}
+}
+
+test "bounds that no table could meet are refused" {
+  expect Bounds.new(0, 5) fails InvalidBounds {}
+  expect Bounds.new(5, each(-1, Int.min_value())) fails InvalidBounds {}
+}
+
+fn rounds_for(max_entries: Size) -> Int { Bounds.new(max_entries, 1).rounds() }
+
+test rounds_for {
+  1       => 1
+  2       => 1
+  3       => 2
+  1024    => 10
+  1025    => 11
+  1 << 56 => 56
+}
+
+test "the first entry beyond either limit is found" {
+  bounds = Bounds.new(10, 100)
+  expect bounds.find_outlier([-100, 0, 100]) is none
+  expect bounds.find_outlier([5, 101, -101]) == 1
+  expect bounds.find_outlier([5, 6, each(-101, Int.min_value())]) == 2
+}
