@@ -3,6 +3,7 @@
 pub module
 
 import ./algebra/field
+import ./client/checksum { Checksum }
 import ./protocol/bounds
 
 // A number modulo 2^127 - 1, which is what challenges and replies are made of.
@@ -10,3 +11,52 @@ pub type Element = field.Element
 
 pub type Bounds = bounds.Bounds
 pub type InvalidBounds = bounds.InvalidBounds
+
+// The small machine's side: it watches the entries go by, and keeps only checksums of them.
+//
+// It's unique and can't be saved, since a copy would have the same secret points, and could use
+// one that the original had revealed.
+pub unique type Client {
+  pub readonly bounds: Bounds,
+  // The number of entries so far.
+  pub readonly size: Size,
+  fresh: List<Checksum>,
+}
+  claim @size <= @bounds.max_entries
+
+// `amount_out_of_bounds` has the entry's position in its batch.
+pub type BatchRefused = too_many_entries | amount_out_of_bounds(Int)
+
+pub BatchRefused is Shown {
+  fn text(self) -> Text {
+    match self {
+      :too_many_entries => "the batch would take the table past max_entries"
+      :amount_out_of_bounds(at) => "entry {at} of the batch is beyond max_amount"
+    }
+  }
+}
+
+// Each query uses up one checksum, and none can be added once entries have gone by.
+pub fn Client.new(bounds: Bounds, checksums: Size) -> Client uses Random {
+  claim result.bounds == bounds and result.size == 0 and result.fresh_checksums() == checksums
+
+  Client { bounds, size: 0, fresh: List.filled_by(checksums, _ => Checksum.draw(bounds.rounds())) }
+}
+
+// Returns the number of queries that can still be made.
+pub fn Client.fresh_checksums(self) -> Size { @fresh.size }
+
+// Folds the table's next entries into every fresh checksum. If it fails, it has added none of them.
+pub fn Client.add(edit self, batch: [Int]) fails BatchRefused {
+  claim succeeds
+    == (old @size + batch.size <= @bounds.max_entries
+      and every entry in batch { -@bounds.max_amount <= entry <= @bounds.max_amount })
+
+  claim if succeeds { @size == old @size + batch.size } else { identical(self, old self) }
+  claim @bounds == old @bounds
+
+  if batch.size > @bounds.max_entries - @size { fail :too_many_entries }
+  if @bounds.find_outlier(batch) is some(at) { fail :amount_out_of_bounds(at) }
+  for edit checksum in @fresh { checksum.add(@size, batch) }
+  @size += batch.size
+}
