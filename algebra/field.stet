@@ -27,15 +27,15 @@ pub spec fn Element.value(self) -> Int { Int(@high) * (1 << 64) + @low }
 // Returns the element that an integer stands for.
 pub inline fn of(n: i128) -> Element {
   require -prime < n < prime
-  tested claim result.value() == if n < 0 { n + prime } else { n }
+  claim result.value() == if n < 0 { n + prime } else { n }
 
   from_bits(u128.wrap(if n < 0 { n + prime } else { n }))
 }
 
 // Returns the integer nearest to zero that this element stands for.
 pub fn Element.signed(self) -> i128 {
-  tested claim -largest_exact <= result <= largest_exact
-  tested claim result == @value() or result == @value() - prime
+  claim -largest_exact <= result <= largest_exact
+  claim result == @value() or result == @value() - prime
 
   n = @bits().wrap_to_i128()
   if n > largest_exact { n - prime } else { n }
@@ -43,19 +43,19 @@ pub fn Element.signed(self) -> i128 {
 
 // Returns the remainder of any 128-bit number.
 pub inline fn reduce(n: U128) -> Element {
-  tested claim result.value() == n.value() % prime
+  claim result.value() == n.value() % prime
 
   reduce_once(U128 { high: n.high & low_63_bits, low: n.low }.wrapping_add(word(n.high >> 63)))
 }
 
 pub inline fn Element.plus(self, other: Element) -> Element {
-  tested claim result.value() == (@value() + other.value()) % prime
+  claim result.value() == (@value() + other.value()) % prime
 
   reduce_once(@bits().wrapping_add(other.bits()))
 }
 
 pub inline fn Element.minus(self, other: Element) -> Element {
-  tested claim result.value() == (@value() + prime - other.value()) % prime
+  claim result.value() == (@value() + prime - other.value()) % prime
 
   reduce_once(difference(self, other))
 }
