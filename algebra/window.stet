@@ -1,0 +1,34 @@
+// A range of a table, as a second table that has 1 inside the range and 0 outside it.
+//
+// However often that table is halved, only the two cells at the range's ends are anything but 0 or
+// 1, so those are all that's stored.
+import ./field { Element, Factor }
+
+pub type Window { start: Edge, end: Edge }
+
+// A table that has 1 before `cell`, `share` at it, and 0 after it.
+type Edge { cell: Size, share: Element }
+
+// The range includes `start`, and stops before `end`.
+pub fn Window.new(start: Size, end: Size) -> Window {
+  Window {
+    start: Edge { cell: start, share: field.zero },
+    end: Edge { cell: end, share: field.zero },
+  }
+}
+
+pub fn Window.weight(self, cell: Int) -> Element { @end.weight(cell).minus(@start.weight(cell)) }
+
+// Returns the window with each pair of cells blended into one.
+pub fn Window.halved(self, challenge: Factor) -> Window {
+  Window { start: @start.halved(challenge), end: @end.halved(challenge) }
+}
+
+fn Edge.weight(self, cell: Int) -> Element {
+  if cell < @cell { field.one } else if cell == @cell { @share } else { field.zero }
+}
+
+fn Edge.halved(self, challenge: Factor) -> Edge {
+  pair = @cell / 2
+  Edge { cell: pair, share: challenge.blend(@weight(2 * pair), @weight(2 * pair + 1)) }
+}

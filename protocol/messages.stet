@@ -1,0 +1,32 @@
+// What the client and the server send each other. A challenge is just an Element.
+import bytes { Bytes }
+import ../algebra/cubic { Cubic }
+import ../algebra/field
+import ./bounds { Bounds }
+
+pub type Kind = sum | sum_of_squares
+
+// Asks for a total of the entries from `start` up to but not including `end`. `size` is how many
+// entries the client has seen, so that a server which has more can leave those out.
+pub data Query { bounds: Bounds, size: Size, kind: Kind, start: Size, end: Size }
+  where start <= end and end <= size and size <= bounds.max_entries
+
+pub Query is Bytes
+
+// The server's message in each round. `total` is what it claims, and is the same every time.
+// `polynomial` is what's left of that sum, as a function of this round's variable.
+pub data Reply { total: i128, polynomial: Cubic }
+
+pub Reply is Bytes
+
+// Says whether the bounds leave room for this total. The rounds only confirm a total modulo the
+// prime, so it's this test that makes it exact.
+pub fn Query.allows(self, total: i128) -> Bool {
+  claim if result { -field.largest_exact <= total <= field.largest_exact }
+
+  largest_sum = i128(@end - @start) * @bounds.max_amount
+  match @kind {
+    :sum => -largest_sum <= total <= largest_sum
+    :sum_of_squares => 0 <= total <= largest_sum * @bounds.max_amount
+  }
+}
