@@ -2,15 +2,28 @@
 
 pub module
 
+import ./algebra/cubic
 import ./algebra/field
+import ./client/check
 import ./client/checksum { Checksum }
 import ./protocol/bounds
+import ./protocol/messages
 
 // A number modulo 2^127 - 1, which is what challenges and replies are made of.
 pub type Element = field.Element
 
 pub type Bounds = bounds.Bounds
 pub type InvalidBounds = bounds.InvalidBounds
+
+pub type Kind = messages.Kind
+pub type Query = messages.Query
+pub type Reply = messages.Reply
+pub type Cubic = cubic.Cubic
+
+pub type Check = check.Check
+pub type Outcome = check.Outcome
+pub type Rejection = check.Rejection
+pub type Reason = check.Reason
 
 // The small machine's side: it watches the entries go by, and keeps only checksums of them.
 //
@@ -23,6 +36,7 @@ pub unique type Client {
   fresh: List<Checksum>,
 }
   claim @size <= @bounds.max_entries
+  claim every checksum in @fresh { checksum.point.size == @bounds.rounds() }
 
 // `amount_out_of_bounds` has the entry's position in its batch.
 pub type BatchRefused = too_many_entries | amount_out_of_bounds(Int)
@@ -32,6 +46,17 @@ pub BatchRefused is Shown {
     match self {
       :too_many_entries => "the batch would take the table past max_entries"
       :amount_out_of_bounds(at) => "entry {at} of the batch is beyond max_amount"
+    }
+  }
+}
+
+pub type QueryRefused = invalid_range | no_fresh_checksum
+
+pub QueryRefused is Shown {
+  fn text(self) -> Text {
+    match self {
+      :invalid_range => "the range isn't within the entries that the client has seen"
+      :no_fresh_checksum => "no fresh checksum remains"
     }
   }
 }
@@ -59,4 +84,16 @@ pub fn Client.add(edit self, batch: [Int]) fails BatchRefused {
   if @bounds.find_outlier(batch) is some(at) { fail :amount_out_of_bounds(at) }
   for edit checksum in @fresh { checksum.add(@size, batch) }
   @size += batch.size
+}
+
+// Begins to check a total of the entries from `start` up to but not including `end`. The checksum
+// moves into the Check, so it's gone whatever becomes of that. The client can go on adding entries,
+// and begin other checks.
+pub fn Client.ask(edit self, kind: Kind, start: Int, end: Int) -> Check fails QueryRefused {
+  claim succeeds == (0 <= start <= end <= @size and (old self).fresh_checksums() > 0)
+  claim if fails { identical(self, old self) }
+
+  if not (0 <= start <= end <= @size) { fail :invalid_range }
+  checksum = @fresh.pop() else fail :no_fresh_checksum
+  check.begin(Query { bounds: @bounds, size: @size, kind, start, end }, checksum)
 }

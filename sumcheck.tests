@@ -41,3 +41,22 @@ test "a checksum for up to a million entries is 21 numbers" {
   client.add(plain.sample_entries(1, 5000, 100))
   expect client.fresh.map(checksum => checksum.point.size + 1) == [21, 21]
 }
+
+test "each query takes one checksum, even if it's abandoned, until none remains" {
+  var client = Client.new(Bounds.new(4, 100), 2)
+  client.add([1, 2, 3])
+  for left in [1, 0] {
+    _ = client.ask(:sum, 0, 3)
+    expect client.fresh_checksums() == left
+  }
+
+  expect client.ask(each(Kind.all), 0, 3) fails :no_fresh_checksum
+}
+
+test "a range outside the entries is refused, and costs no checksum" {
+  var client = Client.new(Bounds.new(8, 100), 1)
+  client.add([1, 2, 3])
+  (start, end) = each((-1, 2), (2, 1), (0, 4), (Int.min_value(), Int.max_value()))
+  expect client.ask(:sum, start, end) fails :invalid_range
+  expect client.fresh_checksums() == 1
+}

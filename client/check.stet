@@ -1,0 +1,95 @@
+// The client's side of one run of the protocol.
+//
+// Each reply has to add up to what the server has claimed so far. The client then reveals one
+// coordinate of its point, and the reply's value there becomes the next claim, which is about a
+// table of half the size. The last claim is about one cell, which the client has: its checksum.
+import ../algebra/field { Element, Factor }
+import ../algebra/window { Window }
+import ../protocol/messages { Kind, Query, Reply }
+import ./checksum { Checksum }
+
+// It's unique, since a copy would let a server answer a round again after seeing its challenge.
+pub unique type Check {
+  // Send this to the server first.
+  pub readonly query: Query,
+  // The round whose reply is due, from 1. Once there's a verdict, it's the round that decided it.
+  pub readonly round: Int,
+  checksum: Checksum,
+  // The total that the server claimed in round 1, and what its next reply has to add up to.
+  claimed: Claimed?,
+  // It's `:accepted` or `:rejected`, once the check has ended.
+  verdict: Outcome?,
+}
+  claim 1 <= @round <= @checksum.point.size
+
+data Claimed { total: i128, remainder: Element }
+
+// A challenge goes to the server, which replies again. The other two end the check.
+pub type Outcome = challenge(Element) | accepted(i128) | rejected(Rejection)
+
+// A server that keeps its lie consistent is only caught by the checksum, in the last round.
+pub data Rejection { round: Int, reason: Reason }
+
+pub table Reason      | explanation: Str {
+  total_out_of_bounds | "no entries within the bounds have that total"
+  total_changed       | "the server changed its total"
+  wrong_sum           | "the reply doesn't add up to what the server had claimed"
+  checksum_mismatch   | "the reply doesn't match the checksum"
+}
+
+pub Rejection is Shown {
+  fn text(self) -> Text { "round {@round} failed: {@reason.explanation}" }
+}
+
+pub fn begin(query: Query, take checksum: Checksum) -> Check {
+  proved require checksum.point.size >= 1
+
+  Check { query, round: 1, checksum, claimed: none, verdict: none }
+}
+
+// Judges the server's reply for this round. After a verdict, it only repeats that verdict, so a
+// server never gets a second try.
+pub fn Check.receive(edit self, reply: Reply) -> Outcome {
+  if @verdict is some(verdict) { return verdict }
+  if @fault_in(reply) is some(reason) {
+    return @end(:rejected(Rejection { round: @round, reason }))
+  }
+
+  if @round == @checksum.point.size { return @end(:accepted(reply.total)) }
+
+  challenge = @checksum.point[@round - 1]
+  @claimed = Claimed { total: reply.total, remainder: reply.polynomial.at(challenge) }
+  @round += 1
+  :challenge(challenge)
+}
+
+fn Check.end(edit self, verdict: Outcome) -> Outcome {
+  @verdict = verdict
+  verdict
+}
+
+fn Check.fault_in(self, reply: Reply) -> Reason? {
+  if not @query.allows(reply.total) { return :total_out_of_bounds }
+  claimed = @claimed else Claimed { total: reply.total, remainder: field.of(reply.total) }
+  if reply.total != claimed.total { return :total_changed }
+  if reply.polynomial.sum_over_bit() != claimed.remainder { return :wrong_sum }
+
+  is_last = @round == @checksum.point.size
+  if is_last and reply.polynomial.at(@checksum.point[@round - 1]) != @last_term() {
+    return :checksum_mismatch
+  }
+
+  none
+}
+
+// Returns the one term that's left of the sum when every variable has been fixed.
+fn Check.last_term(self) -> Element {
+  var window = Window.new(@query.start, @query.end)
+  for challenge in @checksum.point { window = window.halved(Factor.new(challenge)) }
+
+  term = window.weight(0).times(@checksum.value)
+  match @query.kind {
+    :sum => term
+    :sum_of_squares => term.times(@checksum.value)
+  }
+}

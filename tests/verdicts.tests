@@ -1,0 +1,107 @@
+// What the client makes of honest servers and of liars.
+import sumcheck { Bounds, Check, Client, Kind, Outcome, Reason, Rejection, Reply }
+import ../algebra/field
+import ./plain_server { PlainServer, plain_total }
+
+const ledger: List<Int> = [120, -45, 0, 999, -1000, 7, 1000, 13, 13, -1, 640]
+const rounds = 4
+
+fn check_of_ledger(kind: Kind, start: Int, end: Int) -> Check {
+  var client = Client.new(Bounds.new(1 << rounds, 1000), 1)
+  client.add(ledger)
+  client.ask(kind, start, end)
+}
+
+// Runs a check against a server that has these entries, and lets `tamper` change each reply.
+fn verdict_on(edit check: Check, entries: [Int], tamper: fn(Int, edit Reply)) -> Outcome {
+  var server = PlainServer.new(entries, check.query)
+  loop {
+    var reply = server.reply()
+    tamper(check.round, edit reply)
+    outcome = check.receive(reply)
+    :challenge(challenge) = outcome else return outcome
+    server.halve(challenge)
+  }
+}
+
+fn rejected(round: Int, reason: Reason) -> Outcome { :rejected(Rejection { round, reason }) }
+
+test "an honest total of any range is accepted" {
+  kind = each(Kind.all)
+  start = each(0..=ledger.size)
+  for end in start..=ledger.size {
+    var check = check_of_ledger(kind, start, end)
+    expect verdict_on(edit check, ledger, (_, edit _) => {})
+      == :accepted(plain_total(kind, ledger[start..end]))
+  }
+}
+
+test "a false total with honest polynomials fails in round 1" {
+  var check = check_of_ledger(each(Kind.all), 2, 9)
+  expect verdict_on(edit check, ledger, (_, edit reply) => { reply.total += 1 })
+    == rejected(1, :wrong_sum)
+}
+
+test "a damaged reply fails in its own round" {
+  var check = check_of_ledger(each(Kind.all), 2, 9)
+  (bad_round, k) = (each(1..=rounds), each(0..4))
+  verdict = verdict_on(edit check, ledger, (round, edit reply) => {
+    edit coefficient = reply.polynomial.coefficients[k]
+    if round == bad_round { coefficient = coefficient.plus(field.one) }
+  })
+
+  expect verdict == rejected(bad_round, :wrong_sum)
+}
+
+test "a lie that adds up in every round is caught by the checksum" {
+  var check = check_of_ledger(each(Kind.all), 2, 9)
+
+  // A constant counts twice in a reply's sum, so the error can be halved each round.
+  verdict = verdict_on(edit check, ledger, (round, edit reply) => {
+    reply.total += 1 << rounds
+    edit constant = reply.polynomial.coefficients[0]
+    constant = constant.plus(field.of(1 << (rounds - round)))
+  })
+
+  expect verdict == rejected(rounds, :checksum_mismatch)
+}
+
+test "a server with one wrong entry is caught, even outside the range" {
+  var check = check_of_ledger(each(Kind.all), 2, 9), altered = copy ledger
+  altered[each(0..ledger.size)] -= 1
+  expect verdict_on(edit check, altered, (_, edit _) => {}) == rejected(rounds, :checksum_mismatch)
+}
+
+test "a total that's right only modulo the prime is rejected" {
+  var check = check_of_ledger(each(Kind.all), 2, 9)
+  expect verdict_on(edit check, ledger, (_, edit reply) => { reply.total -= field.prime })
+    == rejected(1, :total_out_of_bounds)
+}
+
+test "a total at the end of an i128 is rejected" {
+  var check = check_of_ledger(each(Kind.all), 2, 9)
+  total = each(i128.min_value(), i128.max_value())
+  expect verdict_on(edit check, ledger, (_, edit reply) => { reply.total = total })
+    == rejected(1, :total_out_of_bounds)
+}
+
+test "the total can't change after round 1" {
+  var check = check_of_ledger(each(Kind.all), 2, 9)
+  bad_round = each(2..=rounds)
+  verdict = verdict_on(edit check, ledger, (round, edit reply) => {
+    if round >= bad_round { reply.total += 1 }
+  })
+
+  expect verdict == rejected(bad_round, :total_changed)
+}
+
+test "a rejected server gets no second try" {
+  var check = check_of_ledger(:sum, 2, 9)
+  verdict = verdict_on(edit check, ledger, (_, edit reply) => { reply.total += 1 })
+  expect verdict_on(edit check, ledger, (_, edit _) => {}) == verdict
+}
+
+test "a rejection names its round" {
+  expect "{Rejection { round: 3, reason: :total_changed }}"
+    == "round 3 failed: the server changed its total"
+}
