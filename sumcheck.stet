@@ -8,6 +8,7 @@ import ./client/check
 import ./client/checksum { Checksum }
 import ./protocol/bounds
 import ./protocol/messages
+import ./server/prover
 
 // A number modulo 2^127 - 1, which is what challenges and replies are made of.
 pub type Element = field.Element
@@ -24,6 +25,10 @@ pub type Check = check.Check
 pub type Outcome = check.Outcome
 pub type Rejection = check.Rejection
 pub type Reason = check.Reason
+
+pub type Prover = prover.Prover
+pub type CannotProve = prover.CannotProve
+pub type NoRoundsLeft = prover.NoRoundsLeft
 
 // The small machine's side: it watches the entries go by, and keeps only checksums of them.
 //

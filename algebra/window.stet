@@ -19,6 +19,10 @@ pub fn Window.new(start: Size, end: Size) -> Window {
 
 pub fn Window.weight(self, cell: Int) -> Element { @end.weight(cell).minus(@start.weight(cell)) }
 
+// Returns the pairs of cells that hold its two ends, which may be the same pair. Every cell in the
+// pairs between them has a weight of 1, and every cell outside them has 0.
+pub fn Window.end_pairs(self) -> (Size, Size) { (@start.cell / 2, @end.cell / 2) }
+
 // Returns the window with each pair of cells blended into one.
 pub fn Window.halved(self, challenge: Factor) -> Window {
   Window { start: @start.halved(challenge), end: @end.halved(challenge) }

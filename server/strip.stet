@@ -1,0 +1,69 @@
+// A run of cells in the server's table, which is halved each round.
+import ../algebra/cubic { Cubic }
+import ../algebra/field { Element, Factor }
+import ../algebra/window { Window }
+import ../protocol/messages { Kind }
+
+// `first` is the position of its first cell in the table, and is even until the last halving.
+pub data Strip { first: Size, cells: List<Element> }
+
+pub fn Strip.of_entries(first: Size, entries: [Int]) -> Strip {
+  Strip { first, cells: entries.map(entry => field.of(entry)) }
+}
+
+// Blends each pair of cells into one.
+pub fn Strip.halve(edit self, challenge: Factor) {
+  require @first % 2 == 0
+
+  if @cells.size % 2 == 1 { @cells.push(field.zero) }
+  blend_pairs(edit @cells, challenge)
+  @cells.truncate(@cells.size / 2)
+  @first /= 2
+}
+
+// Writes the results over the first half.
+fn blend_pairs(edit cells: [Element], challenge: Factor) {
+  for i in 0..cells.size / 2 { cells[i] = challenge.blend(cells[2 * i], cells[2 * i + 1]) }
+}
+
+// Returns what these cells add to the round's polynomial.
+pub fn Strip.polynomial(self, kind: Kind, window: Window) -> Cubic {
+  require @first % 2 == 0
+
+  (first_pair, last_pair) = window.end_pairs()
+  var sum = @weighted_pair(kind, window, first_pair)
+  if last_pair > first_pair { sum = sum.plus(@weighted_pair(kind, window, last_pair)) }
+
+  // These are the strip's cells that lie between the two.
+  from = max(2 * (first_pair + 1) - @first, 0)
+  to = min(2 * last_pair - @first, @cells.size)
+  if from < to { sum.plus(sum_of_pairs(kind, @cells[from..to])) } else { sum }
+}
+
+fn Strip.weighted_pair(self, kind: Kind, window: Window, pair: Size) -> Cubic {
+  sum_of_pairs(kind, [@cell(2 * pair), @cell(2 * pair + 1)])
+    .times_line(window.weight(2 * pair), window.weight(2 * pair + 1))
+}
+
+// A cell outside the strip is past the table's end, or is another strip's to count.
+fn Strip.cell(self, position: Int) -> Element { @cells.get(position - @first) else field.zero }
+
+// Adds up the line through each pair of cells, or its square.
+fn sum_of_pairs(kind: Kind, cells: [Element]) -> Cubic {
+  require cells.size % 2 == 0
+
+  match kind {
+    :sum => cubic.line(sum_by(cells, (left, _) => left), sum_by(cells, (_, right) => right))
+    :sum_of_squares => cubic.parabola(
+      sum_by(cells, (left, _) => left.times(left)),
+      sum_by(cells, (_, right) => right.times(right)),
+      sum_by(cells, (left, right) => right.minus(left).times(right.minus(left))),
+    )
+  }
+}
+
+fn sum_by(cells: [Element], term: fn(Element, Element) -> Element) -> Element {
+  var sum = field.zero
+  for i in 0..cells.size / 2 { sum = sum.plus(term(cells[2 * i], cells[2 * i + 1])) }
+  sum
+}

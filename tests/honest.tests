@@ -1,0 +1,100 @@
+// The package's client and server together, as a user would run them.
+import bytes
+import sumcheck { Bounds, Check, Client, Element, Kind, Outcome, Prover, Query, Reply }
+import ./plain_server { plain_total }
+
+// Every message goes through its bytes.
+fn verdict_on(edit check: Check, entries: [Int]) -> Outcome {
+  query = bytes.try_decode<Query>(bytes.encode(check.query)) else panic("a query reads back")
+  var prover = Prover.new(entries, query)
+  loop {
+    reply = bytes.try_decode<Reply>(bytes.encode(prover.reply)) else panic("a reply reads back")
+    outcome = check.receive(reply)
+    :challenge(sent) = outcome else return outcome
+    prover.halve(bytes.try_decode<Element>(bytes.encode(sent)) else panic("a challenge reads back"))
+  }
+}
+
+fn expect_exact_total(bounds: Bounds, entries: [Int], kind: Kind, start: Int, end: Int) {
+  var client = Client.new(bounds, 1)
+  client.add(entries)
+  var check = client.ask(kind, start, end)
+  expect verdict_on(edit check, entries) == :accepted(plain_total(kind, entries[start..end]))
+}
+
+test "totals are exact at the very edge of the bounds" {
+  (size, max_amount) =
+    each((1, Int.max_value()), (2, 6_521_908_912_666_391_106), (1024, (1 << 58) - 1))
+
+  expect Bounds.new(size, max_amount).max_amount == max_amount
+  (even, odd) = (each(max_amount, -max_amount), each(max_amount, -max_amount))
+  entries = List.filled_by(size, i => if i % 2 == 0 { even } else { odd })
+  expect_exact_total(Bounds.new(size, max_amount), entries, each(Kind.all), 0, size)
+}
+
+test "a few entries can be checked under the largest max_entries" {
+  expect_exact_total(Bounds.new(1 << 56, 1 << 34), [5, -7, 1 << 34], each(Kind.all), 1, 3)
+}
+
+test "an empty table has a total of 0" {
+  expect_exact_total(Bounds.new(each(1, 1000), 0), [], each(Kind.all), 0, 0)
+}
+
+type Step = add(List<i32>) | ask(Kind, u8, u8) | finish(u8)
+type Steps = List<Step> where it.size <= 16
+type Open { check: Check, total: i128 }
+
+// Checks overlap with each other and with new entries, so the server is often ahead of a query.
+test "a client agrees with a plain list" (steps: Steps) {
+  var client = Client.new(Bounds.new(200, 1 << 31), 4)
+  var entries = List<Int>(), asked = 0, open = List<Open>()
+  for step in steps {
+    match step {
+      :add(amounts) => {
+        batch = amounts.map(amount => Int(amount))
+        if entries.size + batch.size > 200 {
+          expect client.add(batch) fails :too_many_entries
+        } else {
+          client.add(batch)
+          entries.extend(batch)
+        }
+      }
+      :ask(kind, a, b) => {
+        end = Int(a) % (entries.size + 1)
+        start = Int(b) % (end + 1)
+        if asked == 4 {
+          expect client.ask(kind, start, end) fails :no_fresh_checksum
+        } else {
+          total = plain_total(kind, entries[start..end])
+          open.push(Open { check: client.ask(kind, start, end), total })
+          asked += 1
+        }
+      }
+      :finish(pick) => if not open.is_empty() {
+        var picked = open.remove(Int(pick) % open.size)
+        expect verdict_on(edit picked.check, entries) == :accepted(picked.total)
+      }
+    }
+
+    expect client.size == entries.size and client.fresh_checksums() == 4 - asked
+  }
+
+  for edit left in open {
+    expect verdict_on(edit left.check, entries) == :accepted(left.total)
+  }
+}
+
+test "no challenge is ever revealed twice" {
+  var client = Client.new(Bounds.new(64, 10), 5), revealed = Set<(u64, u64)>()
+  client.add([1, 2, 3])
+  while client.fresh_checksums() > 0 {
+    var check = client.ask(:sum, 0, 3), prover = Prover.new([1, 2, 3], check.query)
+    while check.receive(prover.reply) is :challenge(challenge) {
+      revealed.add((challenge.high, challenge.low))
+      prover.halve(challenge)
+    }
+  }
+
+  // The last of the six coordinates is never sent.
+  expect revealed.size == 5 * 5
+}
