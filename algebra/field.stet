@@ -63,7 +63,7 @@ pub inline fn Element.minus(self, other: Element) -> Element {
 pub fn Element.times(self, other: Element) -> Element {
   tested claim result.value() == @value() * other.value() % prime
 
-  Factor.new(self).multiply_add(other.bits(), zero)
+  Factor.new(self).times(other)
 }
 
 // Multiplies by a power of two, which rotates the 127 bits.
@@ -82,6 +82,8 @@ pub type Factor { lower: Element, upper: Element }
 pub inline fn Factor.new(element: Element) -> Factor {
   Factor { lower: element, upper: element.shifted(64) }
 }
+
+pub inline fn Factor.times(self, other: Element) -> Element { @multiply_add(other.bits(), zero) }
 
 // Returns the value at this point of the line that's `left` at 0 and `right` at 1.
 pub inline fn Factor.blend(self, left: Element, right: Element) -> Element {
@@ -113,6 +115,6 @@ inline fn reduce_once(n: U128) -> Element {
   Element { high: sum.high & low_63_bits, low: sum.low }
 }
 
-inline fn Element.bits(self) -> U128 { U128 { high: @high, low: @low } }
+pub inline fn Element.bits(self) -> U128 { U128 { high: @high, low: @low } }
 inline fn from_bits(n: U128) -> Element { Element { high: n.high, low: n.low } }
 inline fn word(n: u64) -> U128 { U128 { low: n } }

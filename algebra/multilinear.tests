@@ -18,3 +18,10 @@ test "the last cells of the largest table are reached" {
   start = (1 << 56) - 3
   expect evaluate(point, start, [4, 5, 6]) == plain.table_value(point, start, [4, 5, 6])
 }
+
+test "it agrees with the definition on either side of a block's ends" {
+  point = plain.sample_point(4, 11)
+  start = each(0, 1, 255, 256, 700)
+  entries = plain.sample_entries(9, each(255, 256, 257, 1025), Int.max_value())
+  expect evaluate(point, start, entries) == plain.table_value(point, start, entries)
+}
