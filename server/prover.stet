@@ -1,16 +1,26 @@
 // The server's side of one run of the protocol.
+//
+// Halving the whole table cell by cell would be slow, and would double the server's memory. But the
+// first eight rounds only mix entries within a block of 256, so in those it's enough to halve the
+// blocks that the range touches. One pass of vector code then catches the whole table up.
+import parallel
+import ../algebra/block
+import ../algebra/cubic { Cubic }
 import ../algebra/field { Element, Factor }
 import ../algebra/window { Window }
-import ../protocol/messages { Query, Reply }
+import ../protocol/messages { Kind, Query, Reply }
+import ./part { Part }
 import ./strip { Strip }
 
+// It borrows the server's entries.
 pub type Prover {
   // Send this to the client, at first and after each `halve`.
   pub readonly reply: Reply,
   query: Query,
   challenges: List<Element>,
   window: Window,
-  table: Strip,
+  entries: [Int],
+  strips: List<Strip>,
 }
 
 // `amount_out_of_bounds` has the entry's position in the table.
@@ -41,11 +51,18 @@ pub fn Prover.new(entries: [Int], query: Query) -> Prover fails CannotProve {
     fail :amount_out_of_bounds(query.start + at)
   }
 
+  seen = entries[..query.size]
   window = Window.new(query.start, query.end)
-  table = Strip.of_entries(0, entries[..query.size])
-  polynomial = table.polynomial(query.kind, window)
+  (ends, inside) = part.divide(seen, query.start, query.end)
+  var strips = ends.map(Part.cells)
+  strips.append(parallel.map(inside, each_part => match query.kind {
+    :sum => each_part.column_sums()
+    :sum_of_squares => each_part.cells()
+  }))
+
+  polynomial = polynomial_of(strips, query.kind, window)
   reply = Reply { total: polynomial.sum_over_bit().signed(), polynomial }
-  Prover { reply, query, challenges: [], window, table }
+  Prover { reply, query, challenges: [], window, entries: seen, strips }
 }
 
 // Halves the table at the client's challenge, and works out the next reply.
@@ -55,6 +72,21 @@ pub fn Prover.halve(edit self, challenge: Element) fails NoRoundsLeft {
   factor = Factor.new(challenge)
   @challenges.push(challenge)
   @window = @window.halved(factor)
-  @table.halve(factor)
-  @reply.polynomial = @table.polynomial(@query.kind, @window)
+  if @challenges.size == block.bits {
+    @strips = [Strip.of_blocks(@challenges, @entries)]
+  } else {
+    @strips.parallel_each((_, edit each_strip) => each_strip.halve(factor))
+  }
+
+  @reply.polynomial = polynomial_of(@strips, @query.kind, @window)
+}
+
+fn polynomial_of(strips: [Strip], kind: Kind, window: Window) -> Cubic {
+  sum(parallel.map(strips, each_strip => each_strip.polynomial(kind, window)))
+}
+
+fn sum(polynomials: [Cubic]) -> Cubic {
+  var total = cubic.zero
+  for polynomial in polynomials { total = total.plus(polynomial) }
+  total
 }

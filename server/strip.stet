@@ -1,4 +1,6 @@
 // A run of cells in the server's table, which is halved each round.
+import parallel
+import ../algebra/block { Weights }
 import ../algebra/cubic { Cubic }
 import ../algebra/field { Element, Factor }
 import ../algebra/window { Window }
@@ -7,8 +9,16 @@ import ../protocol/messages { Kind }
 // `first` is the position of its first cell in the table, and is even until the last halving.
 pub data Strip { first: Size, cells: List<Element> }
 
-pub fn Strip.of_entries(first: Size, entries: [Int]) -> Strip {
-  Strip { first, cells: entries.map(entry => field.of(entry)) }
+// Returns the whole table as it is after these challenges, which leave one cell for each block.
+pub fn Strip.of_blocks(challenges: [Element], entries: [Int]) -> Strip {
+  require challenges.size == block.bits
+
+  weights = Weights.new(challenges)
+  cells = parallel.filled_by(entries.size.ceil_div(block.size), i => {
+    weights.evaluate(0, entries[i * block.size..].first_items(block.size))
+  })
+
+  Strip { first: 0, cells }
 }
 
 // Blends each pair of cells into one.

@@ -1,6 +1,9 @@
 // The package's client and server together, as a user would run them.
 import bytes
-import sumcheck { Bounds, Check, Client, Element, Kind, Outcome, Prover, Query, Reply }
+import sumcheck {
+  Bounds, Check, Client, Element, InvalidBounds, Kind, Outcome, Prover, Query, Reply,
+}
+import ../algebra/plain
 import ./plain_server { plain_total }
 
 // Every message goes through its bytes.
@@ -23,13 +26,22 @@ fn expect_exact_total(bounds: Bounds, entries: [Int], kind: Kind, start: Int, en
 }
 
 test "totals are exact at the very edge of the bounds" {
-  (size, max_amount) =
-    each((1, Int.max_value()), (2, 6_521_908_912_666_391_106), (1024, (1 << 58) - 1))
+  (size, max_amount) = each(
+    (1, Int.max_value()),
+    (2, 6_521_908_912_666_391_106),
+    (1024, (1 << 58) - 1),
+    (65_536, (1 << 55) - 1),
+  )
 
-  expect Bounds.new(size, max_amount).max_amount == max_amount
+  expect Bounds.new(size + 1, max_amount) fails InvalidBounds {}
   (even, odd) = (each(max_amount, -max_amount), each(max_amount, -max_amount))
   entries = List.filled_by(size, i => if i % 2 == 0 { even } else { odd })
   expect_exact_total(Bounds.new(size, max_amount), entries, each(Kind.all), 0, size)
+}
+
+test "a range that the server divides among its cores is exact" {
+  entries = plain.sample_entries(1, 140_001, 1 << 50)
+  expect_exact_total(Bounds.new(200_000, 1 << 50), entries, each(Kind.all), 301, 139_999)
 }
 
 test "a few entries can be checked under the largest max_entries" {

@@ -33,6 +33,45 @@ test "its replies are the textbook's at challenges that cancel cells out" {
   expect_plain_replies(plain.sample_entries(3, 13, 99), query, point)
 }
 
+test "its replies are the textbook's for ranges that start and end around blocks" {
+  kind = each(Kind.all)
+  (size, start, end) = each(
+    (1024, 0, 1024),
+    (1024, 256, 768),
+    (1024, 255, 769),
+    (1024, 257, 767),
+    (1024, 512, 512),
+    (1000, 300, 310),
+    (1000, 500, 520),
+    (1000, 256, 300),
+    (999, 1, 999),
+    (999, 800, 999),
+    (999, 999, 999),
+    (513, 0, 513),
+    (0, 0, 0),
+  )
+
+  query = Query { bounds: Bounds.new(1024, 1 << 57), size, kind, start, end }
+  expect_plain_replies(plain.sample_entries(8, 1024, 1 << 57), query, plain.sample_point(6, 10))
+}
+
+test "its replies are the textbook's for generated queries" (
+  seed: u16,
+  kind: Kind,
+  picks: [u16; 4],
+) {
+  max_entries = 1 + Int(picks[0]) % 1100
+  size = max_entries - Int(picks[1]) % (max_entries + 1)
+  end = size - Int(picks[2]) % (size + 1)
+  start = Int(picks[3]) % (end + 1)
+  query = Query { bounds: Bounds.new(max_entries, 1 << 57), size, kind, start, end }
+  expect_plain_replies(
+    plain.sample_entries(seed, size, 1 << 57),
+    query,
+    plain.sample_point(seed, 11),
+  )
+}
+
 test "entries that the client can't have seen are refused" {
   query = Query { bounds: Bounds.new(8, 10), size: 4, kind: :sum, start: 1, end: 3 }
   expect Prover.new([1, 2, 3], query) fails :too_few_entries

@@ -1,0 +1,49 @@
+// A run of the server's entries, before any halving.
+import ../algebra/block
+import ../algebra/field
+import ./strip { Strip }
+
+// Each core takes this many entries at a time.
+const max_size = 256 * block.size
+
+// `first` is the position of its first entry in the table, and is where a block starts.
+pub type Part { first: Size, entries: [Int] }
+
+// Divides the blocks that a range touches into those that it only partly covers, at its ends, and
+// the whole ones inside it.
+pub fn divide(entries: [Int], start: Size, end: Size) -> (List<Part>, List<Part>) {
+  require start <= end <= entries.size
+
+  outer_end = min(end.round_up(block.size), entries.size)
+  inner_start = min(start.round_up(block.size), outer_end)
+  inner_end = max(end.round_down(block.size), inner_start)
+  ends =
+    parts(entries, start.round_down(block.size), inner_start) + parts(entries, inner_end, outer_end)
+  (ends, parts(entries, inner_start, inner_end))
+}
+
+fn parts(entries: [Int], start: Size, end: Size) -> List<Part> {
+  var found = List<Part>()
+  for first in start..end by max_size {
+    found.push(Part { first, entries: entries[first..end].first_items(max_size) })
+  }
+
+  found
+}
+
+pub fn Part.cells(self) -> Strip {
+  Strip { first: @first, cells: @entries.map(entry => field.of(entry)) }
+}
+
+// Adds up whole blocks inside the range. Halving is linear, so for a plain sum, this one block
+// gives the same replies as they would.
+pub fn Part.column_sums(self) -> Strip {
+  // Bounds with room for k blocks keep each entry below 2^63 / sqrt(256 k), so a column of up to
+  // 256 of them fits.
+  var sums = [0; block.size]
+  for row in @entries.chunks(block.size) {
+    for column, entry in row { sums[column] += entry }
+  }
+
+  Strip { first: @first, cells: sums.map(sum => field.of(sum)) }
+}
