@@ -13,9 +13,6 @@ const lanes = 4
 const limb_count = 5
 const limb_bits = 26
 
-// Adding this to an entry makes it unsigned.
-const bias: u64 = 1 << 63
-
 // What each of a block's entries is multiplied by, at one point.
 pub type Weights { limbs: [[u32; size]; limb_count] }
 
@@ -58,7 +55,7 @@ simd fn Weights.evaluate_whole(self, entries: [Int]) -> Element {
   var low_sums = [[u64(0); lanes]; limb_count], high_sums = [[u64(0); lanes]; limb_count]
   for at in 0..size by lanes {
     var biased = [u64(0); lanes]
-    for k in 0..lanes { biased[k] = u64.wrap(entries[at + k]) +% bias }
+    for k in 0..lanes { biased[k] = field.biased(entries[at + k]) }
     for j in 0..limb_count {
       var limb = [u64(0); lanes]
       for k in 0..lanes { limb[k] = @limbs[j][at + k] }
@@ -73,7 +70,7 @@ simd fn Weights.evaluate_whole(self, entries: [Int]) -> Element {
   }
 
   // The weights add up to 1, so the bias has been counted once.
-  var value = field.of(-i128(bias))
+  var value = field.of(-i128(field.bias))
   for j in 0..limb_count {
     column = sum_of_lanes(low_sums[j]).wrapping_add(sum_of_lanes(high_sums[j]).shl(32))
     value = value.plus(field.reduce(column).shifted(limb_bits * j))

@@ -18,5 +18,5 @@ test "the lanes have room for the largest entries and limbs" {
 
   // Each weight is 2^130 - 1, which is 7, and each biased entry is 2^64 - 1.
   expect weights.evaluate(0, [Int.max_value(); size]).signed()
-    == size * 7 * i128(u64.max_value()) - bias
+    == size * 7 * i128(u64.max_value()) - field.bias
 }

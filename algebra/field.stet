@@ -11,6 +11,9 @@ pub const prime: i128 = 0x7fff_ffff_ffff_ffff_ffff_ffff_ffff_ffff
 // No two integers from -largest_exact to largest_exact are the same element.
 pub const largest_exact: i128 = prime / 2
 
+// Adding this to an Int makes it a u64.
+pub const bias: u64 = 1 << 63
+
 const low_63_bits: u64 = 0x7fff_ffff_ffff_ffff
 
 // A number from 0 to prime - 1. Each has only one form, so == compares their values.
@@ -31,6 +34,8 @@ pub inline fn of(n: i128) -> Element {
 
   from_bits(u128.wrap(if n < 0 { n + prime } else { n }))
 }
+
+pub inline fn biased(n: Int) -> u64 { u64.wrap(n) +% bias }
 
 // Returns the integer nearest to zero that this element stands for.
 pub fn Element.signed(self) -> i128 {
@@ -90,17 +95,40 @@ pub inline fn Factor.blend(self, left: Element, right: Element) -> Element {
   @multiply_add(difference(right, left), left)
 }
 
-// Returns this factor times n, plus the addend. None of the additions wraps.
 inline fn Factor.multiply_add(self, n: U128, addend: Element) -> Element {
-  first = mul_wide(n.low, @lower.low).wrapping_add(word(addend.low))
-  second = mul_wide(n.high, @upper.low).wrapping_add(word(first.low))
-  top = mul_wide(n.low, @lower.high)
+  combine(n.low, @lower, n.high, @upper, addend)
+}
+
+// Returns m times a, plus n times b, plus the addend. None of the additions wraps.
+pub inline fn combine(m: u64, a: Element, n: u64, b: Element, addend: Element) -> Element {
+  first = mul_wide(m, a.low).wrapping_add(word(addend.low))
+  second = mul_wide(n, b.low).wrapping_add(word(first.low))
+  top = mul_wide(m, a.high)
     .wrapping_add(word(first.high))
     .wrapping_add(word(addend.high))
-    .wrapping_add(mul_wide(n.high, @upper.high))
+    .wrapping_add(mul_wide(n, b.high))
     .wrapping_add(word(second.high))
 
   reduce_once(U128 { high: top.low & low_63_bits, low: second.low }.wrapping_add(top.shr(63)))
+}
+
+// Adds up the squares of `count` elements, and reduces only the sum.
+pub inline fn sum_of_squares(count: Size, element: fn(Int) -> Element) -> Element {
+  var low_words = u128.zero, high_words = u128.zero
+  for i in 0..count {
+    x = element(i)
+
+    // The square is low^2 + 2 low high 2^64 + high^2 2^128, and 2^128 is 2.
+    bottom = mul_wide(x.low, x.low)
+    middle = mul_wide(x.low, x.high << 1).wrapping_add(word(bottom.high))
+    top = mul_wide(x.high, x.high << 1)
+      .wrapping_add(word(middle.high))
+      .wrapping_add(word(middle.high))
+    low_words = low_words.wrapping_add(word(bottom.low)).wrapping_add(word(top.low))
+    high_words = high_words.wrapping_add(word(middle.low)).wrapping_add(word(top.high))
+  }
+
+  reduce(low_words).plus(reduce(high_words).shifted(64))
 }
 
 // Returns a + prime - b. Flipping the 127 bits of b subtracts it from the prime.

@@ -48,6 +48,26 @@ test "arithmetic is right for generated elements" (a: Element, b: Element, r: El
   expect_plain_results(zero.minus(a), b.shifted(61), zero.minus(r.shifted(40)))
 }
 
+test "a sum of squares is right wherever a word carries" {
+  (a, b) = (of(each(extremes)), of(each(extremes)))
+  expect sum_of_squares(1001, i => if i == 0 { a } else { b }).exact()
+    == remainder(a.exact().pow(2).add(b.exact().pow(2).mul_int(1000)))
+}
+
+test "words are combined rightly" (m: u64, a: Element, n: u64, b: Element, addend: Element) {
+  expect_plain_combination(m, a, n, b, addend)
+}
+
+test "the largest words and elements are combined rightly" {
+  (m, element) = (u64.max_value(), of(-1))
+  expect_plain_combination(m, element, m, element, element)
+}
+
+fn expect_plain_combination(m: u64, a: Element, n: u64, b: Element, addend: Element) {
+  products = a.exact().mul(Integer.from_i128(m)).add(b.exact().mul(Integer.from_i128(n)))
+  expect combine(m, a, n, b, addend).exact() == remainder(products.add(addend.exact()))
+}
+
 test "a shift multiplies by a power of two" (a: Element) {
   for count in 0..127 {
     expect a.shifted(count).exact() == remainder(a.exact().shl(count))

@@ -1,6 +1,7 @@
 // A run of the server's entries, before any halving.
 import ../algebra/block
-import ../algebra/field
+import ../algebra/cubic { Cubic }
+import ../algebra/field { Element }
 import ./strip { Strip }
 
 // Each core takes this many entries at a time.
@@ -46,4 +47,30 @@ pub fn Part.column_sums(self) -> Strip {
   }
 
   Strip { first: @first, cells: sums.map(sum => field.of(sum)) }
+}
+
+// Returns what whole blocks inside the range add to round 1 of a sum of squares. The bounds keep
+// each of these sums exact.
+pub fn Part.first_parabola(self) -> Cubic {
+  var left: i128 = 0, right: i128 = 0, mixed: i128 = 0
+  for i in 0..@entries.size / 2 {
+    (a, b) = (@entries[2 * i], @entries[2 * i + 1])
+    left += i128(a) * a
+    right += i128(b) * b
+    mixed += i128(a) * b
+  }
+
+  cubic.parabola(field.of(left), field.of(right), field.of(left + right - 2 * mixed))
+}
+
+// Returns the cells that whole blocks have after the first challenge.
+pub fn Part.halved(self, challenge: Element) -> Strip {
+  // The two weights add up to 1, so the bias is counted once.
+  (complement, correction) = (field.one.minus(challenge), field.of(-i128(field.bias)))
+  cells = List.filled_by(@entries.size / 2, i => {
+    (a, b) = (field.biased(@entries[2 * i]), field.biased(@entries[2 * i + 1]))
+    field.combine(a, complement, b, challenge, correction)
+  })
+
+  Strip { first: @first / 2, cells }
 }

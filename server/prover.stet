@@ -21,6 +21,8 @@ pub type Prover {
   window: Window,
   entries: [Int],
   strips: List<Strip>,
+  // These only become strips at the first challenge, when they take half as much memory.
+  unhalved: List<Part>,
 }
 
 // `amount_out_of_bounds` has the entry's position in the table.
@@ -54,15 +56,16 @@ pub fn Prover.new(entries: [Int], query: Query) -> Prover fails CannotProve {
   seen = entries[..query.size]
   window = Window.new(query.start, query.end)
   (ends, inside) = part.divide(seen, query.start, query.end)
-  var strips = ends.map(Part.cells)
-  strips.append(parallel.map(inside, each_part => match query.kind {
-    :sum => each_part.column_sums()
-    :sum_of_squares => each_part.cells()
-  }))
+  var strips = ends.map(Part.cells), unhalved = List<Part>()
+  match query.kind {
+    :sum => strips.append(parallel.map(inside, Part.column_sums))
+    :sum_of_squares => unhalved = inside
+  }
 
-  polynomial = polynomial_of(strips, query.kind, window)
+  polynomial =
+    polynomial_of(strips, query.kind, window).plus(sum(parallel.map(unhalved, Part.first_parabola)))
   reply = Reply { total: polynomial.sum_over_bit().signed(), polynomial }
-  Prover { reply, query, challenges: [], window, entries: seen, strips }
+  Prover { reply, query, challenges: [], window, entries: seen, strips, unhalved }
 }
 
 // Halves the table at the client's challenge, and works out the next reply.
@@ -76,6 +79,8 @@ pub fn Prover.halve(edit self, challenge: Element) fails NoRoundsLeft {
     @strips = [Strip.of_blocks(@challenges, @entries)]
   } else {
     @strips.parallel_each((_, edit each_strip) => each_strip.halve(factor))
+    @strips.append(parallel.map(@unhalved, each_part => each_part.halved(challenge)))
+    @unhalved.clear()
   }
 
   @reply.polynomial = polynomial_of(@strips, @query.kind, @window)

@@ -62,18 +62,20 @@ fn Strip.cell(self, position: Int) -> Element { @cells.get(position - @first) el
 fn sum_of_pairs(kind: Kind, cells: [Element]) -> Cubic {
   require cells.size % 2 == 0
 
+  count = cells.size / 2
   match kind {
-    :sum => cubic.line(sum_by(cells, (left, _) => left), sum_by(cells, (_, right) => right))
+    :sum => {
+      var left = field.zero, right = field.zero
+      for i in 0..count {
+        (left, right) = (left.plus(cells[2 * i]), right.plus(cells[2 * i + 1]))
+      }
+
+      cubic.line(left, right)
+    }
     :sum_of_squares => cubic.parabola(
-      sum_by(cells, (left, _) => left.times(left)),
-      sum_by(cells, (_, right) => right.times(right)),
-      sum_by(cells, (left, right) => right.minus(left).times(right.minus(left))),
+      field.sum_of_squares(count, i => cells[2 * i]),
+      field.sum_of_squares(count, i => cells[2 * i + 1]),
+      field.sum_of_squares(count, i => cells[2 * i + 1].minus(cells[2 * i])),
     )
   }
-}
-
-fn sum_by(cells: [Element], term: fn(Element, Element) -> Element) -> Element {
-  var sum = field.zero
-  for i in 0..cells.size / 2 { sum = sum.plus(term(cells[2 * i], cells[2 * i + 1])) }
-  sum
 }
