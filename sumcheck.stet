@@ -86,7 +86,10 @@ pub fn Client.add(edit self, batch: [Int]) fails BatchRefused {
   claim @bounds == old @bounds
 
   if batch.size > @bounds.max_entries - @size { fail :too_many_entries }
-  if @bounds.find_outlier(batch) is some(at) { fail :amount_out_of_bounds(at) }
+  if batch.find_where(entry => not @bounds.admits(entry)) is some(at) {
+    fail :amount_out_of_bounds(at)
+  }
+
   for edit checksum in @fresh { checksum.add(@size, batch) }
   @size += batch.size
 }

@@ -43,12 +43,4 @@ pub fn Bounds.rounds(self) -> Int {
   max((@max_entries - 1).bit_width(), 1)
 }
 
-// Returns the position of the first entry that's too far from zero.
-pub fn Bounds.find_outlier(self, entries: [Int]) -> Int? {
-  claim (result is none) == every entry in entries { -@max_amount <= entry <= @max_amount }
-  claim if result is some(at) {
-    0 <= at < entries.size and not (-@max_amount <= entries[at] <= @max_amount)
-  }
-
-  entries.find_where(entry => (entry < -@max_amount) | (entry > @max_amount))
-}
+pub fn Bounds.admits(self, entry: Int) -> Bool { (-@max_amount <= entry) & (entry <= @max_amount) }

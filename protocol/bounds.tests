@@ -22,9 +22,8 @@ test rounds_for {
   1 << 56 => 56
 }
 
-test "the first entry beyond either limit is found" {
+test "an entry is admitted up to either limit" {
   bounds = Bounds.new(10, 100)
-  expect bounds.find_outlier([-100, 0, 100]) is none
-  expect bounds.find_outlier([5, 101, -101]) == 1
-  expect bounds.find_outlier([5, 6, each(-101, Int.min_value())]) == 2
+  expect bounds.admits(each(-100, 0, 100))
+  expect not bounds.admits(each(-101, 101, Int.min_value()))
 }

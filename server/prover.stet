@@ -49,9 +49,9 @@ pub fn Prover.new(entries: [Int], query: Query) -> Prover fails CannotProve {
   if entries.size < query.size { fail :too_few_entries }
 
   // The total could wrap around otherwise.
-  if query.bounds.find_outlier(entries[query.start..query.end]) is some(at) {
-    fail :amount_out_of_bounds(query.start + at)
-  }
+  outlier =
+    parallel.find_where(entries[query.start..query.end], entry => not query.bounds.admits(entry))
+  if outlier is some(at) { fail :amount_out_of_bounds(query.start + at) }
 
   seen = entries[..query.size]
   window = Window.new(query.start, query.end)
