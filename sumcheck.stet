@@ -43,6 +43,9 @@ pub unique type Client {
   claim @size <= @bounds.max_entries
   claim every checksum in @fresh { checksum.point.size == @bounds.rounds() }
 
+  // Points only ever leave, so one that has gone to a check can't come back.
+  claim every pub method { (old self).points().starts_with(@points()) }
+
 // `amount_out_of_bounds` has the entry's position in its batch.
 pub type BatchRefused = too_many_entries | amount_out_of_bounds(Int)
 
@@ -83,7 +86,7 @@ pub fn Client.add(edit self, batch: [Int]) fails BatchRefused {
       and every entry in batch { -@bounds.max_amount <= entry <= @bounds.max_amount })
 
   claim if succeeds { @size == old @size + batch.size } else { identical(self, old self) }
-  claim @bounds == old @bounds
+  claim @bounds == old @bounds and @points() == (old self).points()
 
   if batch.size > @bounds.max_entries - @size { fail :too_many_entries }
   if batch.find_where(entry => not @bounds.admits(entry)) is some(at) {
@@ -100,8 +103,18 @@ pub fn Client.add(edit self, batch: [Int]) fails BatchRefused {
 pub fn Client.ask(edit self, kind: Kind, start: Int, end: Int) -> Check fails QueryRefused {
   claim succeeds == (0 <= start <= end <= @size and (old self).fresh_checksums() > 0)
   claim if fails { identical(self, old self) }
+  claim if succeeds {
+    (old self).points() == @points() + [result.point()]
+      and result.query == Query { bounds: @bounds, size: @size, kind, start, end }
+      and result.is_new()
+  }
+
+  claim @bounds == old @bounds and @size == old @size
 
   if not (0 <= start <= end <= @size) { fail :invalid_range }
   checksum = @fresh.pop() else fail :no_fresh_checksum
   check.begin(Query { bounds: @bounds, size: @size, kind, start, end }, checksum)
 }
+
+// The secret points of the checksums that remain.
+pub spec fn Client.points(self) -> [List<Element>] { @fresh.map(checksum => checksum.point) }

@@ -5,7 +5,7 @@
 // table of half the size. The last claim is about one cell, which the client has: its checksum.
 import ../algebra/field { Element, Factor }
 import ../algebra/window { Window }
-import ../protocol/messages { Kind, Query, Reply }
+import ../protocol/messages { Query, Reply }
 import ./checksum { Checksum }
 
 // It's unique, since a copy would let a server answer a round again after seeing its challenge.
@@ -50,6 +50,29 @@ pub fn begin(query: Query, take checksum: Checksum) -> Check {
 // Judges the server's reply for this round. After a verdict, it only repeats that verdict, so a
 // server never gets a second try.
 pub fn Check.receive(edit self, reply: Reply) -> Outcome {
+  spec is_open = old @verdict is none
+  spec is_last = old @round == (old self).point().size
+
+  claim never panics
+  claim @query == old @query and identical(@checksum, old @checksum)
+  claim if old @verdict is some(verdict) { result == verdict and identical(self, old self) }
+  claim if is_open {
+    (result is :rejected(_)) == not (old self).is_passed_by(reply)
+  }
+
+  claim if is_open {
+    match result {
+      // Each coordinate is revealed in turn, and only once the reply that it tests has come.
+      :challenge(challenge) => not is_last
+        and challenge == @point()[old @round - 1]
+        and @round == old @round + 1
+        and @verdict is none
+        and @claimed == Claimed { total: reply.total, remainder: reply.polynomial.at(challenge) }
+      :accepted(total) => is_last and total == reply.total and @verdict == result
+      :rejected(rejection) => rejection.round == old @round and @verdict == result
+    }
+  }
+
   if @verdict is some(verdict) { return verdict }
   if @fault_in(reply) is some(reason) {
     return @end(:rejected(Rejection { round: @round, reason }))
@@ -92,4 +115,21 @@ fn Check.last_term(self) -> Element {
     :sum => term
     :sum_of_squares => term.times(@checksum.value)
   }
+}
+
+// The claims are written in terms of these definitions, which are never compiled.
+
+pub spec fn Check.point(self) -> List<Element> { @checksum.point }
+pub spec fn Check.is_new(self) -> Bool { @round == 1 and @claimed is none and @verdict is none }
+
+// The first reply has to add up to the total exactly, and not only modulo the prime.
+spec fn Check.is_passed_by(self, reply: Reply) -> Bool {
+  sum = reply.polynomial.sum_over_bit()
+  @query.allows(reply.total)
+    and (if @claimed is some(claimed) {
+      reply.total == claimed.total and sum == claimed.remainder
+    } else {
+      sum.signed() == reply.total
+    })
+    and (@round < @point().size or reply.polynomial.at(@point()[@round - 1]) == @last_term())
 }

@@ -24,6 +24,10 @@ pub Reply is Bytes
 pub fn Query.allows(self, total: i128) -> Bool {
   claim if result { -field.largest_exact <= total <= field.largest_exact }
 
+  spec largest_square = @bounds.max_amount * @bounds.max_amount
+  prove @bounds.max_entries * largest_square <= field.largest_exact
+  prove (@end - @start) * largest_square <= @bounds.max_entries * largest_square
+
   largest_sum = i128(@end - @start) * @bounds.max_amount
   match @kind {
     :sum => -largest_sum <= total <= largest_sum
