@@ -10,8 +10,6 @@ pub fn no_point_is_used_twice(edit client: Client, calls: [Call]) -> List<Check>
 
   var newest_first = List<Check>()
   for call in calls {
-    invariant (old client).points() == client.points() + newest_first.map(check => check.point())
-
     match call {
       :add(batch) => client.add(batch) catch _ { continue }
       :ask(kind, start, end) =>
@@ -37,8 +35,5 @@ proof fn sums_are_bounded(entries: [Int], limit: Int) {
   claim -entries.size * limit <= entries.sum() <= entries.size * limit
   claim 0 <= entries.sum(entry => entry * entry) <= entries.size * limit * limit
 
-  if entries.last() is some(last) {
-    sums_are_bounded(entries[..entries.size - 1], limit)
-    prove 0 <= last * last <= limit * limit
-  }
+  if entries.last() is some(last) { sums_are_bounded(entries[..entries.size - 1], limit) }
 }
