@@ -1,6 +1,5 @@
 // The textbook's server. It writes out the whole table and the range's ones and zeros, and shares
 // only the field's arithmetic with the package.
-import arrays
 import sumcheck { Cubic, Kind, Query, Reply }
 import ../algebra/field { Element }
 
@@ -39,7 +38,8 @@ pub fn PlainServer.reply(self) -> Reply {
 
 // Multiplies by the line that has these values at 0 and 1.
 fn times_line(polynomial: [Element; 4], ends: [Element]) -> [Element; 4] {
-  var product = arrays.map(polynomial, c => c.times(ends[0]))
+  var product = polynomial
+  for edit coefficient in product { coefficient = coefficient.times(ends[0]) }
   for k in 1..4 {
     product[k] = product[k].plus(polynomial[k - 1].times(ends[1].minus(ends[0])))
   }
