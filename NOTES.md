@@ -16,7 +16,7 @@
 - `ask` spends its checksum at once, even if the check is then abandoned. If the server can't be reached, keep the check and send its query again.
 - A query that has an invalid range is refused for that, even if no checksum remains either.
 - Checks may overlap with each other and with new entries. Each is about the table as it was when it was asked.
-- A check covers the whole table, so a server with a wrong entry is rejected even if that entry is outside the range.
+- A check covers the whole table, so a server with a wrong entry is rejected even if that entry is outside the range. There are two exceptions, and in both the accepted total is right: an empty range's 0 is accepted whatever the server holds, and so is a sum of squares from a server that has flipped the sign of every entry.
 - Rounds are numbered from 1, and there's always at least one. A lie that's kept consistent is reported in the last round, wherever it began.
 - Replies have no round numbers, so the caller has to deliver each once and in order. One that's repeated is judged as the next round's.
 - The server refuses a query if it has fewer entries than the client saw, or if an entry in the range is beyond the query's bounds. It also refuses a challenge after the last round.

@@ -72,6 +72,28 @@ test "a server with one wrong entry is caught, even outside the range" {
   expect verdict_on(edit check, altered, (_, edit _) => {}) == rejected(rounds, :checksum_mismatch)
 }
 
+test "an empty range's total of 0 is accepted whatever the server holds, and no other is" {
+  var client = Client.new(Bounds.new(2, 10), 2)
+  client.add([1, 2])
+  kind = each(Kind.all)
+  var check = client.ask(kind, 1, 1)
+  expect verdict_on(edit check, [4, 4], (_, edit _) => {}) == :accepted(0)
+
+  check = client.ask(kind, 1, 1)
+  expect verdict_on(edit check, [4, 4], (_, edit reply) => { reply.total = 1 })
+    == rejected(1, :total_out_of_bounds)
+}
+
+test "a server with every sign flipped has the right sum of squares, but is caught on a sum" {
+  flipped = ledger.map(entry => -entry)
+  var check = check_of_ledger(:sum_of_squares, 2, 9)
+  expect verdict_on(edit check, flipped, (_, edit _) => {})
+    == :accepted(plain_total(:sum_of_squares, ledger[2..9]))
+
+  check = check_of_ledger(:sum, 2, 9)
+  expect verdict_on(edit check, flipped, (_, edit _) => {}) == rejected(rounds, :checksum_mismatch)
+}
+
 test "a total that's right only modulo the prime is rejected" {
   var check = check_of_ledger(each(Kind.all), 2, 9)
   expect verdict_on(edit check, ledger, (_, edit reply) => { reply.total -= field.prime })
