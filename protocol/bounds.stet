@@ -39,6 +39,8 @@ fn are_exact(max_entries: Size, max_amount: Int) -> Bool {
 // leave one cell. Even the smallest table has one round.
 pub fn Bounds.rounds(self) -> Int {
   claim 1 <= result <= 56
+  claim @max_entries <= 1 << result
+  claim result == 1 or @max_entries > 1 << (result - 1)
 
   max((@max_entries - 1).bit_width(), 1)
 }
