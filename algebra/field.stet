@@ -3,6 +3,8 @@
 // A prime of one word would be faster, but the square of a single entry of $11 million, in cents,
 // would already wrap around it. With this one, 2^127 is 1, so reducing a number takes only shifts
 // and additions.
+part proofs/field
+
 import bytes { Bytes }
 import u128 { U128, mul_wide }
 
@@ -26,6 +28,8 @@ pub const zero: Element = Element { high: 0, low: 0 }
 pub const one: Element = Element { high: 0, low: 1 }
 
 pub spec fn Element.value(self) -> Int { Int(@high) * (1 << 64) + @low }
+
+pub spec fn squared(n: Int) -> Int { n * n }
 
 // Returns the element that an integer stands for.
 pub inline fn of(n: i128) -> Element {
@@ -66,7 +70,7 @@ pub inline fn Element.minus(self, other: Element) -> Element {
 }
 
 pub fn Element.times(self, other: Element) -> Element {
-  tested claim result.value() == @value() * other.value() % prime
+  claim result.value() == @value() * other.value() % prime
 
   Factor.new(self).times(other)
 }
@@ -74,33 +78,55 @@ pub fn Element.times(self, other: Element) -> Element {
 // Multiplies by a power of two, which rotates the 127 bits.
 pub inline fn Element.shifted(self, count: Int) -> Element {
   require 0 <= count < 127
-  tested claim result.value() == (@value() << count) % prime
+  claim result.value() == (@value() << count) % prime
 
   rotated = @bits().shl(count).bit_or(@bits().shr(127 - count))
+  proof rotation_multiplies(@bits(), count, rotated)
   Element { high: rotated.high & low_63_bits, low: rotated.low }
 }
 
 // An element that's been prepared for many multiplications. `upper` is that element times 2^64,
 // which keeps a product within three words.
 pub type Factor { lower: Element, upper: Element }
+  claim @upper.value() == @lower.value() * (1 << 64) % prime
+
+pub spec fn Factor.element(self) -> Element { @lower }
 
 pub inline fn Factor.new(element: Element) -> Factor {
+  claim result.element() == element
+
   Factor { lower: element, upper: element.shifted(64) }
 }
 
-pub inline fn Factor.times(self, other: Element) -> Element { @multiply_add(other.bits(), zero) }
+pub inline fn Factor.times(self, other: Element) -> Element {
+  claim result.value() == @element().value() * other.value() % prime
+
+  @multiply_add(other.bits(), zero)
+}
 
 // Returns the value at this point of the line that's `left` at 0 and `right` at 1.
 pub inline fn Factor.blend(self, left: Element, right: Element) -> Element {
+  claim result.value()
+    == (left.value() + @element().value() * (right.value() - left.value())).floor_mod(prime)
+
   @multiply_add(difference(right, left), left)
 }
 
 inline fn Factor.multiply_add(self, n: U128, addend: Element) -> Element {
+  claim result.value() == (n.value() * @lower.value() + addend.value()) % prime
+
+  proof factor_is_reduced(
+    n.high,
+    @lower.value() * (1 << 64),
+    n.low * @lower.value() + addend.value(),
+  )
   combine(n.low, @lower, n.high, @upper, addend)
 }
 
-// Returns m times a, plus n times b, plus the addend. None of the additions wraps.
+// Returns m times a, plus n times b, plus the addend.
 pub inline fn combine(m: u64, a: Element, n: u64, b: Element, addend: Element) -> Element {
+  claim result.value() == (m * a.value() + n * b.value() + addend.value()) % prime
+
   first = mul_wide(m, a.low).wrapping_add(word(addend.low))
   second = mul_wide(n, b.low).wrapping_add(word(first.low))
   top = mul_wide(m, a.high)
@@ -109,14 +135,34 @@ pub inline fn combine(m: u64, a: Element, n: u64, b: Element, addend: Element) -
     .wrapping_add(mul_wide(n, b.high))
     .wrapping_add(word(second.high))
 
-  reduce_once(U128 { high: top.low & low_63_bits, low: second.low }.wrapping_add(top.shr(63)))
+  // None of those additions has wrapped.
+  prove top.value() * (1 << 64) + second.low == m * a.value() + n * b.value() + addend.value()
+  reduce_three_words(top, second.low)
 }
 
-// Adds up the squares of `count` elements, and reduces only the sum.
-pub inline fn sum_of_squares(count: Size, element: fn(Int) -> Element) -> Element {
+inline fn reduce_three_words(top: U128, low: u64) -> Element {
+  claim result.value() == (top.value() * (1 << 64) + low) % prime
+
+  (above, below) = (top.shr(63), U128 { high: top.low & low_63_bits, low })
+  proof top_bits_fold(top.value() * (1 << 64) + low, above.value(), below.value())
+  reduce_once(below.wrapping_add(above))
+}
+
+// Adds up the square of what `pick` makes of each pair of cells, and reduces only the sum.
+pub inline fn sum_of_squares(cells: [Element], pick: fn(Element, Element) -> Element) -> Element {
+  claim result.value()
+    == range_list(0, cells.size / 2).sum(i => squared(pick(cells[2 * i], cells[2 * i + 1]).value()))
+      % prime
+
   var low_words = u128.zero, high_words = u128.zero
-  for i in 0..count {
-    x = element(i)
+  spec var primes_dropped = 0
+  for i in 0..cells.size / 2 {
+    invariant low_words.value() <= i * (1 << 65) and high_words.value() <= i * (1 << 65)
+    invariant primes_dropped >= 0
+    invariant high_words.value() * (1 << 64) + low_words.value() + primes_dropped * prime
+      == range_list(0, i).sum(k => squared(pick(cells[2 * k], cells[2 * k + 1]).value()))
+
+    x = pick(cells[2 * i], cells[2 * i + 1])
 
     // The square is low^2 + 2 low high 2^64 + high^2 2^128, and 2^128 is 2.
     bottom = mul_wide(x.low, x.low)
@@ -124,6 +170,12 @@ pub inline fn sum_of_squares(count: Size, element: fn(Int) -> Element) -> Elemen
     top = mul_wide(x.high, x.high << 1)
       .wrapping_add(word(middle.high))
       .wrapping_add(word(middle.high))
+    prove (middle.low + top.high) * (1 << 64)
+        + bottom.low
+        + top.low
+        + 2 * (x.high * x.high + middle.high) * prime
+      == squared(x.value())
+    spec primes_dropped += 2 * (x.high * x.high + middle.high)
     low_words = low_words.wrapping_add(word(bottom.low)).wrapping_add(word(top.low))
     high_words = high_words.wrapping_add(word(middle.low)).wrapping_add(word(top.high))
   }
@@ -133,11 +185,15 @@ pub inline fn sum_of_squares(count: Size, element: fn(Int) -> Element) -> Elemen
 
 // Returns a + prime - b. Flipping the 127 bits of b subtracts it from the prime.
 inline fn difference(a: Element, b: Element) -> U128 {
+  claim result.value() == a.value() + prime - b.value()
+
   a.bits().wrapping_add(U128 { high: b.high ^ low_63_bits, low: ~b.low })
 }
 
 // Returns the remainder of a number that's less than twice the prime, without a branch.
 inline fn reduce_once(n: U128) -> Element {
+  claim if n.value() < 2 * prime { result.value() == n.value() % prime }
+
   reaches_prime = n.wrapping_add(word(1)).high >> 63
   sum = n.wrapping_add(word(reaches_prime))
   Element { high: sum.high & low_63_bits, low: sum.low }

@@ -50,7 +50,8 @@ test "arithmetic is right for generated elements" (a: Element, b: Element, r: El
 
 test "a sum of squares is right wherever a word carries" {
   (a, b) = (of(each(extremes)), of(each(extremes)))
-  expect sum_of_squares(1001, i => if i == 0 { a } else { b }).exact()
+  pairs = List.filled_by(2 * 1001, i => if i == 0 { a } else { b })
+  expect sum_of_squares(pairs, (left, _) => left).exact()
     == remainder(a.exact().pow(2).add(b.exact().pow(2).mul_int(1000)))
 }
 

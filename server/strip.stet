@@ -62,20 +62,19 @@ fn Strip.cell(self, position: Int) -> Element { @cells.get(position - @first) el
 fn sum_of_pairs(kind: Kind, cells: [Element]) -> Cubic {
   require cells.size % 2 == 0
 
-  count = cells.size / 2
   match kind {
     :sum => {
       var left = field.zero, right = field.zero
-      for i in 0..count {
+      for i in 0..cells.size / 2 {
         (left, right) = (left.plus(cells[2 * i]), right.plus(cells[2 * i + 1]))
       }
 
       cubic.line(left, right)
     }
     :sum_of_squares => cubic.parabola(
-      field.sum_of_squares(count, i => cells[2 * i]),
-      field.sum_of_squares(count, i => cells[2 * i + 1]),
-      field.sum_of_squares(count, i => cells[2 * i + 1].minus(cells[2 * i])),
+      field.sum_of_squares(cells, (left, _) => left),
+      field.sum_of_squares(cells, (_, right) => right),
+      field.sum_of_squares(cells, (left, right) => right.minus(left)),
     )
   }
 }
