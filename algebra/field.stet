@@ -3,7 +3,7 @@
 // A prime of one word would be faster, but the square of a single entry of $11 million, in cents,
 // would already wrap around it. With this one, 2^127 is 1, so reducing a number takes only shifts
 // and additions.
-part proofs/field
+part proofs/congruence, proofs/field
 
 import bytes { Bytes }
 import u128 { U128, mul_wide }
@@ -29,12 +29,31 @@ pub const one: Element = Element { high: 0, low: 1 }
 
 pub spec fn Element.value(self) -> Int { Int(@high) * (1 << 64) + @low }
 
+// Says whether this is the remainder of an integer. It lets a claim do its algebra in plain
+// integers, and reduce only the answer.
+pub spec fn Element.stands_for(self, n: Int) -> Bool { @value() == residue(n) }
+
+pub spec fn congruent(a: Int, b: Int) -> Bool { residue(a) == residue(b) }
+
+pub spec fn residue(n: Int) -> Int {
+  opaque
+
+  claim 0 <= result < prime
+  claim if 0 <= n < prime { result == n }
+
+  (n % prime + prime) % prime
+}
+
+// The value at `x` of the line that's `left` at 0 and `right` at 1.
+pub spec fn line_at(x: Element, left: Int, right: Int) -> Int { left + x.value() * (right - left) }
+
 pub spec fn squared(n: Int) -> Int { n * n }
 
 // Returns the element that an integer stands for.
 pub inline fn of(n: i128) -> Element {
   require -prime < n < prime
   claim result.value() == if n < 0 { n + prime } else { n }
+  claim result.stands_for(n)
 
   from_bits(u128.wrap(if n < 0 { n + prime } else { n }))
 }
@@ -59,18 +78,21 @@ pub inline fn reduce(n: U128) -> Element {
 
 pub inline fn Element.plus(self, other: Element) -> Element {
   claim result.value() == (@value() + other.value()) % prime
+  claim result.stands_for(@value() + other.value())
 
   reduce_once(@bits().wrapping_add(other.bits()))
 }
 
 pub inline fn Element.minus(self, other: Element) -> Element {
   claim result.value() == (@value() + prime - other.value()) % prime
+  claim result.stands_for(@value() - other.value())
 
   reduce_once(difference(self, other))
 }
 
 pub fn Element.times(self, other: Element) -> Element {
   claim result.value() == @value() * other.value() % prime
+  claim result.stands_for(@value() * other.value())
 
   Factor.new(self).times(other)
 }
@@ -106,9 +128,12 @@ pub inline fn Factor.times(self, other: Element) -> Element {
 
 // Returns the value at this point of the line that's `left` at 0 and `right` at 1.
 pub inline fn Factor.blend(self, left: Element, right: Element) -> Element {
-  claim result.value()
-    == (left.value() + @element().value() * (right.value() - left.value())).floor_mod(prime)
+  claim result.stands_for(line_at(@element(), left.value(), right.value()))
 
+  proof residue_ignores_multiple(
+    line_at(@element(), left.value(), right.value()),
+    @element().value(),
+  )
   @multiply_add(difference(right, left), left)
 }
 
