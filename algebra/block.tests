@@ -14,7 +14,7 @@ test "a block of equal entries has that value everywhere" {
 
 // No real point has all of its limbs full, so this is beyond the worst case.
 test "the lanes have room for the largest entries and limbs" {
-  weights = Weights { limbs: [[(1 << limb_bits) - 1; size]; limb_count] }
+  weights = Weights { limbs: [[(1 << limb_bits) - 1; size]; limb_count], point: proof_only([]) }
 
   // Each weight is 2^130 - 1, which is 7, and each biased entry is 2^64 - 1.
   expect weights.evaluate(0, [Int.max_value(); size]).signed()

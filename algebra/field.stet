@@ -58,7 +58,11 @@ pub inline fn of(n: i128) -> Element {
   from_bits(u128.wrap(if n < 0 { n + prime } else { n }))
 }
 
-pub inline fn biased(n: Int) -> u64 { u64.wrap(n) +% bias }
+pub inline fn biased(n: Int) -> u64 {
+  claim result == n + bias
+
+  u64.wrap(n) +% bias
+}
 
 // Returns the integer nearest to zero that this element stands for.
 pub fn Element.signed(self) -> i128 {

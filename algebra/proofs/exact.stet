@@ -27,3 +27,39 @@ pub proof fn cells_are_in_order(a: Int, b: Int, width: Int) {
   require width > 0
   claim if a < b { a * width + width <= b * width } else { a * width >= b * width }
 }
+
+// A cell depends only on the entries that it covers.
+pub proof fn cells_agree(a: [Int], a_first: Int, b: [Int], b_first: Int, point: [Element]) {
+  require every at in a_first..a_first + pow2(point.size) {
+    entry(a, at) == entry(b, at - a_first + b_first)
+  }
+
+  claim cell(a, point, a_first) == cell(b, point, b_first)
+
+  cells_add(a, a_first, b, b_first, [], 0, point)
+}
+
+// Halving is linear.
+pub proof fn cells_add(
+  sum: [Int],
+  first: Int,
+  a: [Int],
+  a_first: Int,
+  b: [Int],
+  b_first: Int,
+  point: [Element],
+) {
+  require every at in first..first + pow2(point.size) {
+    entry(sum, at) == entry(a, at - first + a_first) + entry(b, at - first + b_first)
+  }
+
+  decreases point.size
+  claim cell(sum, point, first) == cell(a, point, a_first) + cell(b, point, b_first)
+
+  if point.size > 0 {
+    rest = point[..point.size - 1]
+    half = pow2(rest.size)
+    cells_add(sum, first, a, a_first, b, b_first, rest)
+    cells_add(sum, first + half, a, a_first + half, b, b_first + half, rest)
+  }
+}
