@@ -39,8 +39,12 @@ pub unique type Client {
   // The number of entries so far.
   pub readonly size: Size,
   fresh: List<Checksum>,
+  // The entries so far. Only proofs have this list, so it takes no memory.
+  pub readonly entries: ProofOnly<List<Int>>,
 }
-  claim @size <= @bounds.max_entries
+  claim @size <= @bounds.max_entries and @size == @entries.size
+  claim every entry in @entries { -@bounds.max_amount <= entry <= @bounds.max_amount }
+  claim every checksum in @fresh { checksum.entries == @entries }
   claim every checksum in @fresh { checksum.point.size == @bounds.rounds() }
 
   // Points only ever leave, so one that has gone to a check can't come back.
@@ -73,7 +77,12 @@ pub QueryRefused is Shown {
 pub fn Client.new(bounds: Bounds, checksums: Size) -> Client uses Random {
   claim result.bounds == bounds and result.size == 0 and result.fresh_checksums() == checksums
 
-  Client { bounds, size: 0, fresh: List.filled_by(checksums, _ => Checksum.draw(bounds.rounds())) }
+  Client {
+    bounds,
+    size: 0,
+    fresh: List.filled_by(checksums, _ => Checksum.draw(bounds.rounds())),
+    entries: proof_only([]),
+  }
 }
 
 // Returns the number of queries that can still be made.
@@ -85,7 +94,12 @@ pub fn Client.add(edit self, batch: [Int]) fails BatchRefused {
     == (old @size + batch.size <= @bounds.max_entries
       and every entry in batch { -@bounds.max_amount <= entry <= @bounds.max_amount })
 
-  claim if succeeds { @size == old @size + batch.size } else { identical(self, old self) }
+  claim if succeeds {
+    @size == old @size + batch.size and @entries == old @entries + batch
+  } else {
+    identical(self, old self)
+  }
+
   claim @bounds == old @bounds and @points() == (old self).points()
 
   if batch.size > @bounds.max_entries - @size { fail :too_many_entries }
@@ -95,6 +109,7 @@ pub fn Client.add(edit self, batch: [Int]) fails BatchRefused {
 
   for edit checksum in @fresh { checksum.add(@size, batch) }
   @size += batch.size
+  @entries = proof_only(@entries + batch)
 }
 
 // Begins to check a total of the entries from `start` up to but not including `end`. The checksum
@@ -107,9 +122,10 @@ pub fn Client.ask(edit self, kind: Kind, start: Int, end: Int) -> Check fails Qu
     (old self).points() == @points() + [result.point()]
       and result.query == Query { bounds: @bounds, size: @size, kind, start, end }
       and result.is_new()
+      and result.entries() == @entries
   }
 
-  claim @bounds == old @bounds and @size == old @size
+  claim @bounds == old @bounds and @size == old @size and @entries == old @entries
 
   if not (0 <= start <= end <= @size) { fail :invalid_range }
   checksum = @fresh.pop() else fail :no_fresh_checksum

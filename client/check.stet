@@ -120,6 +120,7 @@ fn Check.last_term(self) -> Element {
 // The claims are written in terms of these definitions, which are never compiled.
 
 pub spec fn Check.point(self) -> List<Element> { @checksum.point }
+pub spec fn Check.entries(self) -> [Int] { @checksum.entries }
 pub spec fn Check.is_new(self) -> Bool { @round == 1 and @claimed is none and @verdict is none }
 
 // The first reply has to add up to the total exactly, and not only modulo the prime.
