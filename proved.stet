@@ -1,5 +1,5 @@
 // Laws about several calls. This file is only here for its proofs, and users can't import it.
-import ./sumcheck { Check, Client, Kind, Query }
+import ./sumcheck { Check, Client, Kind }
 
 pub type Call = add(List<Int>) | ask(Kind, Int, Int)
 
@@ -18,22 +18,4 @@ pub fn no_point_is_used_twice(edit client: Client, calls: [Call]) -> List<Check>
   }
 
   newest_first
-}
-
-// The bounds never rule out the true total.
-pub proof fn true_total_is_allowed(query: Query, range: [Int], total: i128) {
-  require range.size == query.end - query.start
-  require every entry in range { -query.bounds.max_amount <= entry <= query.bounds.max_amount }
-  require total == if query.kind is :sum { range.sum() } else { range.sum(entry => entry * entry) }
-  claim query.allows(total)
-
-  sums_are_bounded(range, query.bounds.max_amount)
-}
-
-proof fn sums_are_bounded(entries: [Int], limit: Int) {
-  require every entry in entries { -limit <= entry <= limit }
-  claim -entries.size * limit <= entries.sum() <= entries.size * limit
-  claim 0 <= entries.sum(entry => entry * entry) <= entries.size * limit * limit
-
-  if entries.last() is some(last) { sums_are_bounded(entries[..entries.size - 1], limit) }
 }

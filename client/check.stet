@@ -3,8 +3,12 @@
 // Each reply has to add up to what the server has claimed so far. The client then reveals one
 // coordinate of its point, and the reply's value there becomes the next claim, which is about a
 // table of half the size. The last claim is about one cell, which the client has: its checksum.
+part proofs/check
+
+import ../algebra/exact
 import ../algebra/field { Element, Factor }
-import ../algebra/window { Window }
+import ../algebra/window { Window, halving_extends_the_point, weight_stands }
+import ../protocol/honest
 import ../protocol/messages { Query, Reply }
 import ./checksum { Checksum }
 
@@ -20,7 +24,8 @@ pub unique type Check {
   // It's `:accepted` or `:rejected`, once the check has ended.
   verdict: Outcome?,
 }
-  claim 1 <= @round <= @checksum.point.size
+  claim 1 <= @round <= @checksum.point.size and (@round == 1) == (@claimed is none)
+  claim can_check(@query, @checksum)
 
 data Claimed { total: i128, remainder: Element }
 
@@ -42,7 +47,7 @@ pub Rejection is Shown {
 }
 
 pub fn begin(query: Query, take checksum: Checksum) -> Check {
-  proved require checksum.point.size >= 1
+  proved require checksum.point.size >= 1 and can_check(query, checksum)
 
   Check { query, round: 1, checksum, claimed: none, verdict: none }
 }
@@ -71,6 +76,25 @@ pub fn Check.receive(edit self, reply: Reply) -> Outcome {
       :accepted(total) => is_last and total == reply.total and @verdict == result
       :rejected(rejection) => rejection.round == old @round and @verdict == result
     }
+  }
+
+  // An honest reply passes, and leaves the server with a true claim to defend.
+  claim if is_open
+      and (old self).may_give(reply.total)
+      and (old self).is_true(reply.total)
+      and (old self).is_honest(reply) {
+    result is not :rejected(_) and @is_true(reply.total)
+  }
+
+  // Without luck, a false claim is never accepted, and only leads to another one.
+  claim if is_open and not (old self).is_true(reply.total) and not (old self).is_lucky(reply) {
+    result is not :accepted(_) and not @is_true(reply.total)
+  }
+
+  proof {
+    honest_reply_passes(self, reply)
+    false_claim_stays_false(self, reply)
+    prove @point()[..@round] == @challenges() + [@secret()]
   }
 
   if @verdict is some(verdict) { return verdict }
@@ -107,9 +131,24 @@ fn Check.fault_in(self, reply: Reply) -> Reason? {
 
 // Returns the one term that's left of the sum when every variable has been fixed.
 fn Check.last_term(self) -> Element {
-  var window = Window.new(@query.start, @query.end)
-  for challenge in @checksum.point { window = window.halved(Factor.new(challenge)) }
+  claim result.stands_for(honest.remainder(@query, @entries(), @point()))
 
+  var window = Window.new(@query.start, @query.end)
+  for done, challenge in @checksum.point {
+    invariant window.is_for(@query.start, @query.end, @point()[..done])
+
+    proof halving_extends_the_point(
+      window,
+      @query.start,
+      @query.end,
+      @point()[..done],
+      Factor.new(challenge),
+    )
+    prove @point()[..done + 1] == @point()[..done] + [challenge]
+    window = window.halved(Factor.new(challenge))
+  }
+
+  proof one_cell_remains(self, window)
   term = window.weight(0).times(@checksum.value)
   match @query.kind {
     :sum => term
@@ -122,6 +161,44 @@ fn Check.last_term(self) -> Element {
 pub spec fn Check.point(self) -> List<Element> { @checksum.point }
 pub spec fn Check.entries(self) -> [Int] { @checksum.entries }
 pub spec fn Check.is_new(self) -> Bool { @round == 1 and @claimed is none and @verdict is none }
+
+pub spec fn Check.is_open(self) -> Bool { @verdict is none }
+
+// The coordinates that have been revealed, and the one that will test this round's reply.
+pub spec fn Check.challenges(self) -> [Element] { @point()[..@round - 1] }
+spec fn Check.secret(self) -> Element { @point()[@round - 1] }
+
+spec fn can_check(query: Query, checksum: Checksum) -> Bool {
+  honest.is_about(query, checksum.entries) and query.size <= 1 << checksum.point.size
+}
+
+pub spec fn Check.is_honest(self, reply: Reply) -> Bool {
+  honest.is_reply(reply, @query, @entries(), @challenges())
+}
+
+// Says whether what the server has to defend in this round is true. At first, that's its total.
+pub spec fn Check.is_true(self, total: i128) -> Bool {
+  if @claimed is some(claimed) {
+    claimed.remainder.stands_for(honest.remainder(@query, @entries(), @challenges()))
+  } else {
+    total == honest.total(@query, @entries())
+  }
+}
+
+// Says whether the server may still give this total, having given no other.
+pub spec fn Check.may_give(self, total: i128) -> Bool {
+  if @claimed is some(claimed) { claimed.total == total } else { true }
+}
+
+// A lucky reply isn't the honest one, and yet agrees with it at a coordinate that's still secret.
+pub spec fn Check.is_lucky(self, reply: Reply) -> Bool {
+  @is_right_at(@secret(), reply)
+    and not (@is_right_at(field.zero, reply) and @is_right_at(field.one, reply))
+}
+
+spec fn Check.is_right_at(self, x: Element, reply: Reply) -> Bool {
+  honest.is_right_at(x, reply.polynomial, @query, @entries(), @challenges())
+}
 
 // The first reply has to add up to the total exactly, and not only modulo the prime.
 spec fn Check.is_passed_by(self, reply: Reply) -> Bool {

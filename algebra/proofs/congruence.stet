@@ -71,3 +71,10 @@ pub proof fn lines_are_congruent(at: Element, a: Int, x: Int, b: Int, y: Int) {
   multiples_are_congruent(at.value(), b - a, y - x)
   sums_are_congruent(a, x, at.value() * (b - a), at.value() * (y - x))
 }
+
+pub proof fn exact_number_comes_back(element: Element, n: Int) {
+  require -largest_exact <= n <= largest_exact
+  claim element.stands_for(n) == (element.signed() == n)
+
+  residue_ignores_multiple(n, 1)
+}

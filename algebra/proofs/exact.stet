@@ -1,5 +1,12 @@
 part of exact
 
+pub proof fn cell_is_halved(entries: [Int], point: [Element], x: Element, first: Int) {
+  claim cell(entries, point + [x], first)
+    == line_at(x, cell(entries, point, first), cell(entries, point, first + pow2(point.size)))
+
+  prove (point + [x])[..point.size] == point
+}
+
 pub proof fn weight_is_halved(start: Int, end: Int, point: [Element], x: Element, first: Int) {
   claim range_weight(start, end, point + [x], first) == line_at(
     x,
