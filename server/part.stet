@@ -1,14 +1,20 @@
 // A run of the server's entries, before any halving.
+part proofs/part
+
 import ../algebra/block
 import ../algebra/cubic { Cubic }
+import ../algebra/exact
 import ../algebra/field { Element }
+import ./run { Run }
 import ./strip { Strip }
 
 // Each core takes this many entries at a time.
 const max_size = 256 * block.size
 
 // `first` is the position of its first entry in the table, and is where a block starts.
-pub type Part { first: Size, entries: [Int] }
+pub type Part { first: Size, entries: [Int] } where first % block.size == 0
+
+pub spec fn Part.run(self) -> Run { Run { first: @first, entries: @entries } }
 
 // Divides the blocks that a range touches into those that it only partly covers, at its ends, and
 // the whole ones inside it.
@@ -32,9 +38,7 @@ fn parts(entries: [Int], start: Size, end: Size) -> List<Part> {
   found
 }
 
-pub fn Part.cells(self) -> Strip {
-  Strip { first: @first, cells: @entries.map(entry => field.of(entry)) }
-}
+pub fn Part.cells(self) -> Strip { Strip.of_entries(@first, @entries) }
 
 // Adds up whole blocks inside the range. Halving is linear, so for a plain sum, this one block
 // gives the same replies as they would.
@@ -46,7 +50,7 @@ pub fn Part.column_sums(self) -> Strip {
     for column, entry in row { sums[column] += entry }
   }
 
-  Strip { first: @first, cells: sums.map(sum => field.of(sum)) }
+  Strip.of_entries(@first, sums)
 }
 
 // Returns what whole blocks inside the range add to round 1 of a sum of squares. The bounds keep
@@ -65,6 +69,9 @@ pub fn Part.first_parabola(self) -> Cubic {
 
 // Returns the cells that whole blocks have after the first challenge.
 pub fn Part.halved(self, challenge: Element) -> Strip {
+  require @entries.size % 2 == 0
+  claim result.run == @run() and result.challenges == [challenge]
+
   // The two weights add up to 1, so the bias is counted once.
   (complement, correction) = (field.one.minus(challenge), field.of(-i128(field.bias)))
   cells = List.filled_by(@entries.size / 2, i => {
@@ -72,5 +79,9 @@ pub fn Part.halved(self, challenge: Element) -> Strip {
     field.combine(a, complement, b, challenge, correction)
   })
 
-  Strip { first: @first / 2, cells }
+  prove every i in 0..cells.size { strip.is_cell(cells[i], @entries, [challenge], i) } by {
+    biased_pair_is_blended(@entries, challenge, i)
+  }
+
+  Strip.new(@first / 2, cells, proof_only(@run()), proof_only([challenge]))
 }

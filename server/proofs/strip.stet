@@ -1,0 +1,59 @@
+part of strip
+
+spec fn is_blend(blend: Element, x: Element, left: Element, right: Element) -> Bool {
+  opaque
+  blend.stands_for(field.line_at(x, left.value(), right.value()))
+}
+
+// Unlike `cell`, this counts from the strip's own start.
+spec fn Strip.padded(self, i: Int) -> Element {
+  if 0 <= i < @cells.size { @cells[i] } else { field.zero }
+}
+
+proof fn padding_is_right(strip: Strip, i: Int) {
+  claim is_cell(strip.padded(i), strip.run.entries, strip.challenges, i)
+
+  exact.cells_are_in_order(i, 0, pow2(strip.challenges.size))
+  exact.cells_are_in_order(i, strip.cells.size, pow2(strip.challenges.size))
+}
+
+proof fn line_gives_the_next_cell(strip: Strip, x: Element, pair: Int) {
+  (left, right) = (strip.padded(2 * pair).value(), strip.padded(2 * pair + 1).value())
+  (entries, width) = (strip.run.entries, pow2(strip.challenges.size))
+  claim field.congruent(
+    field.line_at(x, left, right),
+    exact.cell(entries, strip.challenges + [x], 2 * pair * width),
+  )
+
+  at = 2 * pair * width
+  padding_is_right(strip, 2 * pair)
+  padding_is_right(strip, 2 * pair + 1)
+  exact.cell_is_halved(entries, strip.challenges, x, at)
+  field.lines_are_congruent(
+    x,
+    left,
+    exact.cell(entries, strip.challenges, at),
+    right,
+    exact.cell(entries, strip.challenges, at + width),
+  )
+}
+
+proof fn blends_are_the_halved_run(strip: Strip, x: Element, blends: [Element]) {
+  require strip.first % 2 == 0, blends.size == (strip.cells.size + 1) / 2
+  require every i in 0..blends.size {
+    is_blend(blends[i], x, strip.padded(2 * i), strip.padded(2 * i + 1))
+  }
+
+  claim is_halved_run(strip.first / 2, blends, strip.run, strip.challenges + [x])
+
+  width = pow2(strip.challenges.size)
+  prove pow2(strip.challenges.size + 1) == 2 * width
+  prove strip.first / 2 * 2 * width == strip.first * width
+  prove blends.size * 2 * width
+    == strip.cells.size * width + (if strip.cells.size % 2 == 0 { 0 } else { width })
+  prove every i in 0..blends.size {
+    is_cell(blends[i], strip.run.entries, strip.challenges + [x], i)
+  } by {
+    line_gives_the_next_cell(strip, x, i)
+  }
+}
