@@ -8,7 +8,7 @@ import ../algebra/block
 import ../algebra/cubic { Cubic }
 import ../algebra/field { Element, Factor }
 import ../algebra/window { Window }
-import ../protocol/messages { Kind, Query, Reply }
+import ../protocol/messages { Query, Reply }
 import ./part { Part }
 import ./strip { Strip }
 
@@ -63,7 +63,7 @@ pub fn Prover.new(entries: [Int], query: Query) -> Prover fails CannotProve {
   }
 
   polynomial =
-    polynomial_of(strips, query.kind, window).plus(sum(parallel.map(unhalved, Part.first_parabola)))
+    polynomial_of(strips, query, window).plus(sum(parallel.map(unhalved, Part.first_parabola)))
   reply = Reply { total: polynomial.sum_over_bit().signed(), polynomial }
   Prover { reply, query, challenges: [], window, entries: seen, strips, unhalved }
 }
@@ -83,11 +83,11 @@ pub fn Prover.halve(edit self, challenge: Element) fails NoRoundsLeft {
     @unhalved.clear()
   }
 
-  @reply.polynomial = polynomial_of(@strips, @query.kind, @window)
+  @reply.polynomial = polynomial_of(@strips, @query, @window)
 }
 
-fn polynomial_of(strips: [Strip], kind: Kind, window: Window) -> Cubic {
-  sum(parallel.map(strips, each_strip => each_strip.polynomial(kind, window)))
+fn polynomial_of(strips: [Strip], query: Query, window: Window) -> Cubic {
+  sum(parallel.map(strips, each_strip => each_strip.polynomial(query, window)))
 }
 
 fn sum(polynomials: [Cubic]) -> Cubic {

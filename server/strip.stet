@@ -1,13 +1,14 @@
 // A run of cells in the server's table, which is halved each round.
-part proofs/strip
+part proofs/halving, proofs/pairs, proofs/polynomial
 
 import parallel
 import ../algebra/block { Weights }
 import ../algebra/cubic { Cubic }
 import ../algebra/exact
 import ../algebra/field { Element, Factor }
-import ../algebra/window { Window }
-import ../protocol/messages { Kind }
+import ../algebra/window { Window, ends_are_in_their_pairs, weight_stands }
+import ../protocol/honest
+import ../protocol/messages { Kind, Query }
 import ./run { Run }
 
 // `first` is the position of its first cell in the table, and is even until the last halving.
@@ -111,23 +112,52 @@ fn blend_pairs(edit cells: [Element], challenge: Factor) {
   }
 }
 
-// Returns what these cells add to the round's polynomial.
-pub fn Strip.polynomial(self, kind: Kind, window: Window) -> Cubic {
-  require @first % 2 == 0
-
-  (first_pair, last_pair) = window.end_pairs()
-  var sum = @weighted_pair(kind, window, first_pair)
-  if last_pair > first_pair { sum = sum.plus(@weighted_pair(kind, window, last_pair)) }
-
-  // These are the strip's cells that lie between the two.
-  from = max(2 * (first_pair + 1) - @first, 0)
-  to = min(2 * last_pair - @first, @cells.size)
-  if from < to { sum.plus(sum_of_pairs(kind, @cells[from..to])) } else { sum }
+// Says whether its cells pair up as the table's do, and the window has been halved as they have.
+pub spec fn Strip.goes_with(self, query: Query, window: Window) -> Bool {
+  @first % 2 == 0 and window.is_for(query.start, query.end, @challenges)
 }
 
-fn Strip.weighted_pair(self, kind: Kind, window: Window, pair: Size) -> Cubic {
-  sum_of_pairs(kind, [@cell(2 * pair), @cell(2 * pair + 1)])
-    .times_line(window.weight(2 * pair), window.weight(2 * pair + 1))
+// Returns what these cells add to the round's polynomial.
+pub fn Strip.polynomial(self, query: Query, window: Window) -> Cubic {
+  require @first % 2 == 0
+  claim if @goes_with(query, window) { @run.has_polynomial(result, query, @challenges) }
+
+  (ends, middle) = (@end_pairs(query, window), @middle_pairs(query, window))
+  proof ends_and_middle_add(self, query, window, ends, middle)
+  ends.plus(middle)
+}
+
+// Returns what's added by the pairs that hold the range's two ends.
+fn Strip.end_pairs(self, query: Query, window: Window) -> Cubic {
+  claim if @goes_with(query, window) { @ends_give(result, query, window) }
+
+  (first_pair, last_pair) = window.end_pairs()
+  at_start = @weighted_pair(query, window, first_pair)
+  if last_pair == first_pair { return at_start }
+
+  at_end = @weighted_pair(query, window, last_pair)
+  proof both_ends_add(self, query, window, at_start, at_end)
+  at_start.plus(at_end)
+}
+
+// Returns what's added by the pairs between those two, whose weights are all 1.
+fn Strip.middle_pairs(self, query: Query, window: Window) -> Cubic {
+  claim if @goes_with(query, window) { @middle_gives(result, query, window) }
+
+  (first_pair, last_pair) = window.end_pairs()
+  from = max(2 * (first_pair + 1) - @first, 0)
+  to = min(2 * last_pair - @first, @cells.size)
+  sum = if from < to { sum_of_pairs(query.kind, @cells[from..to]) } else { cubic.zero }
+  proof middle_is_between(self, query, window, from, to, sum)
+  sum
+}
+
+fn Strip.weighted_pair(self, query: Query, window: Window, pair: Size) -> Cubic {
+  claim if @goes_with(query, window) { @pair_gives(result, query, pair) }
+
+  unweighted = sum_of_pairs(query.kind, [@cell(2 * pair), @cell(2 * pair + 1)])
+  proof weights_multiply_the_pair(self, query, window, pair, unweighted)
+  unweighted.times_line(window.weight(2 * pair), window.weight(2 * pair + 1))
 }
 
 // A cell outside the strip is past the table's end, or is another strip's to count.
@@ -136,20 +166,35 @@ fn Strip.cell(self, position: Int) -> Element { @cells.get(position - @first) el
 // Adds up the line through each pair of cells, or its square.
 fn sum_of_pairs(kind: Kind, cells: [Element]) -> Cubic {
   require cells.size % 2 == 0
+  claim is_sum_of_pairs(result, kind, cells) and result.coefficients[3] == field.zero
 
   match kind {
-    :sum => {
-      var left = field.zero, right = field.zero
-      for i in 0..cells.size / 2 {
-        (left, right) = (left.plus(cells[2 * i]), right.plus(cells[2 * i + 1]))
-      }
-
-      cubic.line(left, right)
-    }
-    :sum_of_squares => cubic.parabola(
-      field.sum_of_squares(cells, (left, _) => left),
-      field.sum_of_squares(cells, (_, right) => right),
-      field.sum_of_squares(cells, (left, right) => right.minus(left)),
-    )
+    :sum => sum_of_lines(cells)
+    :sum_of_squares => sum_of_parabolas(cells)
   }
+}
+
+fn sum_of_lines(cells: [Element]) -> Cubic {
+  claim is_sum_of_pairs(result, :sum, cells)
+
+  var left = field.zero, right = field.zero
+  for i in 0..cells.size / 2 {
+    invariant are_sums_of_sides(left, right, cells, i)
+
+    proof pair_is_added(left, right, cells, i)
+    (left, right) = (left.plus(cells[2 * i]), right.plus(cells[2 * i + 1]))
+  }
+
+  proof sums_give_the_line(cells, left, right)
+  cubic.line(left, right)
+}
+
+fn sum_of_parabolas(cells: [Element]) -> Cubic {
+  claim is_sum_of_pairs(result, :sum_of_squares, cells)
+
+  lefts = field.sum_of_squares(cells, (left, _) => left)
+  rights = field.sum_of_squares(cells, (_, right) => right)
+  slopes = field.sum_of_squares(cells, (left, right) => right.minus(left))
+  proof squares_give_the_parabola(cells, lefts, rights, slopes)
+  cubic.parabola(lefts, rights, slopes)
 }

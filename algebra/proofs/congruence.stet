@@ -37,6 +37,14 @@ pub proof fn multiples_are_congruent(factor: Int, a: Int, x: Int) {
   residue_ignores_multiple(factor * x, factor * i)
 }
 
+pub proof fn products_are_congruent(a: Int, x: Int, b: Int, y: Int) {
+  require congruent(a, x), congruent(b, y)
+  claim congruent(a * b, x * y)
+
+  multiples_are_congruent(a, b, y)
+  multiples_are_congruent(y, a, x)
+}
+
 pub proof fn plus_stands(a: Element, x: Int, b: Element, y: Int) {
   require a.stands_for(x), b.stands_for(y)
   claim a.plus(b).stands_for(x + y)
@@ -58,8 +66,7 @@ pub proof fn times_stands(a: Element, x: Int, b: Element, y: Int) {
   require a.stands_for(x), b.stands_for(y)
   claim a.times(b).stands_for(x * y)
 
-  multiples_are_congruent(a.value(), b.value(), y)
-  multiples_are_congruent(y, a.value(), x)
+  products_are_congruent(a.value(), x, b.value(), y)
   residue_is_remainder(a.value() * b.value())
 }
 

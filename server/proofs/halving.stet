@@ -1,3 +1,4 @@
+// Why blending a strip's pairs gives the next round's cells.
 part of strip
 
 spec fn is_blend(blend: Element, x: Element, left: Element, right: Element) -> Bool {
