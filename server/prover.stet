@@ -55,7 +55,7 @@ pub fn Prover.new(entries: [Int], query: Query) -> Prover fails CannotProve {
 
   seen = entries[..query.size]
   window = Window.new(query.start, query.end)
-  (ends, inside) = part.divide(seen, query.start, query.end)
+  (ends, inside) = part.divide(seen, query)
   var strips = ends.map(Part.cells), unhalved = List<Part>()
   match query.kind {
     :sum => strips.append(parallel.map(inside, Part.column_sums))

@@ -1,5 +1,9 @@
 // The entries that one of the server's strips or parts answers for. Only claims use these.
+part proofs/run
+
+import ../algebra/block
 import ../algebra/cubic { Cubic }
+import ../algebra/exact
 import ../algebra/field { Element }
 import ../protocol/honest
 import ../protocol/messages { Query }
@@ -23,4 +27,27 @@ pub spec fn Run.has_polynomial(
   every x: Element {
     field.congruent(polynomial.value(x), @share(query, challenges + [x]))
   }
+}
+
+pub spec fn Run.is_whole_blocks_inside(self, query: Query) -> Bool {
+  query.start <= @first and @end() <= query.end and @entries.size % block.size == 0
+}
+
+pub spec fn shares(runs: [Run], query: Query, challenges: [Element]) -> Int {
+  runs.sum(run => run.share(query, challenges))
+}
+
+// Says whether two sets of runs give the same replies, for as long as halving stays within blocks.
+pub spec fn are_equivalent(a: [Run], b: [Run], query: Query) -> Bool {
+  every challenges: List<Element> {
+    if challenges.size <= block.bits {
+      shares(a, query, challenges) == shares(b, query, challenges)
+    }
+  }
+}
+
+pub spec fn between(entries: [Int], start: Int, end: Int) -> Run {
+  require 0 <= start <= end <= entries.size
+
+  Run { first: start, entries: entries[start..end] }
 }

@@ -92,6 +92,10 @@ pub proof fn line_stands(left: Element, a: Int, right: Element, b: Int, x: Eleme
   value_by_coefficients(line(left, right), x, a, b - a, 0, 0)
 }
 
+pub spec fn parabola_at(x: Element, left: Int, right: Int, leading: Int) -> Int {
+  left + (right - left - leading) * x.value() + leading * squared(x.value())
+}
+
 pub proof fn parabola_stands(
   left: Element,
   a: Int,
@@ -102,10 +106,7 @@ pub proof fn parabola_stands(
   x: Element,
 ) {
   require left.stands_for(a), right.stands_for(b), leading.stands_for(c)
-  claim congruent(
-    parabola(left, right, leading).value(x),
-    a + (b - a - c) * x.value() + c * squared(x.value()),
-  )
+  claim congruent(parabola(left, right, leading).value(x), parabola_at(x, a, b, c))
 
   field.minus_stands(right, b, left, a)
   field.minus_stands(right.minus(left), b - a, leading, c)

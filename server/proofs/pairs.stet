@@ -85,15 +85,11 @@ spec fn slope_squares(cells: [Element], pairs: Int) -> Int {
   range_list(0, pairs).sum(i => field.squared(cells[2 * i + 1].minus(cells[2 * i]).value()))
 }
 
-spec fn parabola_at(x: Element, left: Int, right: Int, leading: Int) -> Int {
-  left + (right - left - leading) * x.value() + leading * field.squared(x.value())
-}
-
 proof fn square_is_a_parabola(left: Element, right: Element, x: Element) {
   (a, b, slope) = (left.value(), right.value(), right.minus(left).value())
   claim field.congruent(
     pair_term(:sum_of_squares, left, right, x),
-    parabola_at(x, a * a, b * b, slope * slope),
+    cubic.parabola_at(x, a * a, b * b, slope * slope),
   )
 
   (factor, rest) = (field.squared(x.value()) - x.value(), field.line_at(x, a * a, b * b))
@@ -108,7 +104,10 @@ proof fn parabolas_add(cells: [Element], x: Element, pairs: Int) {
   require 0 <= 2 * pairs <= cells.size
   decreases pairs
 
-  claim field.congruent(sum_of_terms(:sum_of_squares, cells, x, pairs), parabola_at(x, a, b, c))
+  claim field.congruent(
+    sum_of_terms(:sum_of_squares, cells, x, pairs),
+    cubic.parabola_at(x, a, b, c),
+  )
   claim a >= 0 and b >= 0 and c >= 0
 
   if pairs > 0 {
@@ -126,9 +125,9 @@ proof fn parabolas_add(cells: [Element], x: Element, pairs: Int) {
       and slope_squares(cells, i) == c - last_c
     field.sums_are_congruent(
       sum_of_terms(:sum_of_squares, cells, x, i),
-      parabola_at(x, a - last_a, b - last_b, c - last_c),
+      cubic.parabola_at(x, a - last_a, b - last_b, c - last_c),
       pair_term(:sum_of_squares, left, right, x),
-      parabola_at(x, last_a, last_b, last_c),
+      cubic.parabola_at(x, last_a, last_b, last_c),
     )
   }
 }

@@ -27,3 +27,87 @@ proof fn first_cell_is_a_line(entries: [Int], x: Element, at: Int) {
   require 0 <= at < entries.size - 1
   claim exact.cell(entries, [x], at) == field.line_at(x, entries[at], entries[at + 1])
 }
+
+spec fn Part.is_tile(self, entries: [Int], first: Int, end: Int) -> Bool {
+  @first == first
+    and first < end <= entries.size
+    and @entries == entries[first..min(first + max_size, end)]
+}
+
+// Says whether these parts cover a stretch of the table, in order and with no gaps.
+spec fn are_tiles(tiles: [Part], entries: [Int], start: Int, end: Int) -> Bool {
+  0 <= start <= end <= entries.size
+    and 0 <= start + tiles.size * max_size - end < max_size
+    and every i in 0..tiles.size { tiles[i].is_tile(entries, start + i * max_size, end) }
+}
+
+proof fn tiles_join(query: Query, entries: [Int], tiles: [Part], start: Int, end: Int) {
+  require are_tiles(tiles, entries, start, end)
+  decreases tiles.size
+  claim are_equivalent(runs(tiles), [run.between(entries, start, end)], query)
+
+  if tiles.size == 0 {
+    run.nothing_has_no_share(query, run.between(entries, start, end))
+  } else {
+    rest = tiles[..tiles.size - 1]
+    cut = start + rest.size * max_size
+    tiles_join(query, entries, rest, start, cut)
+    run.neighbors_join(query, entries, start, cut, end)
+    prove runs(tiles) == runs(rest) + [run.between(entries, cut, end)]
+  }
+}
+
+// Adds up the product of two entries from each pair, where 0 picks its left and 1 its right.
+spec fn products(entries: [Int], one: Int, other: Int, pairs: Int) -> Int {
+  require 0 <= one <= other <= 1, 2 * pairs <= entries.size
+  decreases pairs
+
+  if pairs <= 0 { return 0 }
+  at = 2 * pairs - 2
+  products(entries, one, other, pairs - 1) + entries[at + one] * entries[at + other]
+}
+
+proof fn squares_of_lines_add(query: Query, inner: Run, x: Element, pairs: Int) {
+  (left, right, mixed) = (
+    products(inner.entries, 0, 0, pairs),
+    products(inner.entries, 1, 1, pairs),
+    products(inner.entries, 0, 1, pairs),
+  )
+
+  require query.kind is :sum_of_squares,
+    inner.is_whole_blocks_inside(query),
+    2 * pairs <= inner.entries.size
+  decreases pairs
+
+  claim honest.sum_of_cells(query, inner.first, inner.entries, [x], pairs)
+    == cubic.parabola_at(x, left, right, left + right - 2 * mixed)
+
+  if pairs > 0 {
+    prove pow2(1) == 2
+    squares_of_lines_add(query, inner, x, pairs - 1)
+    first_cell_is_a_line(inner.entries, x, 2 * pairs - 2)
+    run.inside_weight_is_one(query, inner.first, inner.entries, [x], 2 * pairs - 2)
+  }
+}
+
+proof fn products_give_the_parabola(inner: Run, left: Element, right: Element, leading: Element) {
+  pairs = inner.entries.size / 2
+  (a, b) = (products(inner.entries, 0, 0, pairs), products(inner.entries, 1, 1, pairs))
+  c = a + b - 2 * products(inner.entries, 0, 1, pairs)
+  parabola = cubic.parabola(left, right, leading)
+
+  require left.stands_for(a), right.stands_for(b), leading.stands_for(c)
+
+  claim every query: Query {
+    if query.kind is :sum_of_squares and inner.is_whole_blocks_inside(query) {
+      inner.has_polynomial(parabola, query, [])
+    }
+  } by {
+    prove every x: Element { field.congruent(parabola.value(x), inner.share(query, [x])) } by {
+      prove pow2(1) == 2
+      cubic.parabola_stands(left, a, right, b, leading, c, x)
+      squares_of_lines_add(query, inner, x, pairs)
+      honest.enough_cells(query, inner.first, inner.entries, [x], pairs)
+    }
+  }
+}
