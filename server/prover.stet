@@ -3,13 +3,17 @@
 // Halving the whole table cell by cell would be slow, and would double the server's memory. But the
 // first eight rounds only mix entries within a block of 256, so in those it's enough to halve the
 // blocks that the range touches. One pass of vector code then catches the whole table up.
+part proofs/prover
+
 import parallel
 import ../algebra/block
 import ../algebra/cubic { Cubic }
 import ../algebra/field { Element, Factor }
-import ../algebra/window { Window }
+import ../algebra/window { Window, halving_extends_the_point }
+import ../protocol/honest
 import ../protocol/messages { Query, Reply }
 import ./part { Part }
+import ./run { Run }
 import ./strip { Strip }
 
 // It borrows the server's entries.
@@ -23,6 +27,22 @@ pub type Prover {
   strips: List<Strip>,
   // These only become strips at the first challenge, when they take half as much memory.
   unhalved: List<Part>,
+}
+  // Its reply is always the honest one.
+  claim honest.is_reply(@reply, @query, @entries, @challenges)
+  claim @window.is_for(@query.start, @query.end, @challenges)
+  claim every each_strip in @strips { each_strip.challenges == @challenges }
+  claim @challenges.is_empty() or @unhalved.is_empty()
+  claim answer_for_the_table(
+    strip.runs(@strips) + part.runs(@unhalved),
+    @query,
+    @entries,
+    @challenges.size,
+  )
+
+// Says whether it's answering this query about these entries, and has had just these challenges.
+pub spec fn Prover.is_at(self, query: Query, entries: [Int], challenges: [Element]) -> Bool {
+  @query == query and @entries == entries and @challenges == challenges
 }
 
 // `amount_out_of_bounds` has the entry's position in the table.
@@ -46,6 +66,9 @@ pub NoRoundsLeft is Shown {
 // Works out the total, and the reply for round 1. It fails if these can't be the entries that the
 // client saw, though they may go on past those.
 pub fn Prover.new(entries: [Int], query: Query) -> Prover fails CannotProve {
+  claim succeeds == (entries.size >= query.size and honest.is_about(query, entries[..query.size]))
+  claim if succeeds { result.is_at(query, entries[..query.size], []) }
+
   if entries.size < query.size { fail :too_few_entries }
 
   // The total could wrap around otherwise.
@@ -57,41 +80,140 @@ pub fn Prover.new(entries: [Int], query: Query) -> Prover fails CannotProve {
   window = Window.new(query.start, query.end)
   (ends, inside) = part.divide(seen, query)
   var strips = ends.map(Part.cells), unhalved = List<Part>()
+  prove strip.runs(strips) == part.runs(ends)
   match query.kind {
-    :sum => strips.append(parallel.map(inside, Part.column_sums))
+    :sum => strips.append(column_sums(inside, proof_only(query)))
     :sum_of_squares => unhalved = inside
   }
 
-  polynomial =
-    polynomial_of(strips, query, window).plus(sum(parallel.map(unhalved, Part.first_parabola)))
+  of_strips = polynomial_of(strips, query, window, proof_only([]))
+  of_unhalved = first_parabola(unhalved, proof_only(query))
+  polynomial = of_strips.plus(of_unhalved)
+  proof {
+    polynomials_add(of_strips, strip.runs(strips), of_unhalved, part.runs(unhalved), query, [])
+    runs_give_the_polynomial(polynomial, strip.runs(strips) + part.runs(unhalved), query, seen, [])
+    first_polynomial_gives_the_total(polynomial, query, seen)
+  }
+
   reply = Reply { total: polynomial.sum_over_bit().signed(), polynomial }
   Prover { reply, query, challenges: [], window, entries: seen, strips, unhalved }
 }
 
 // Halves the table at the client's challenge, and works out the next reply.
 pub fn Prover.halve(edit self, challenge: Element) fails NoRoundsLeft {
+  claim succeeds == (old @challenges.size + 1 < @query.bounds.rounds())
+  claim if succeeds {
+    @is_at(old @query, old @entries, old @challenges + [challenge])
+  } else {
+    identical(self, old self)
+  }
+
   if @challenges.size + 1 >= @query.bounds.rounds() { fail NoRoundsLeft {} }
 
   factor = Factor.new(challenge)
+  proof halving_extends_the_point(@window, @query.start, @query.end, @challenges, factor)
   @challenges.push(challenge)
   @window = @window.halved(factor)
   if @challenges.size == block.bits {
     @strips = [Strip.of_blocks(@challenges, @entries)]
   } else {
-    @strips.parallel_each((_, edit each_strip) => each_strip.halve(factor))
-    @strips.append(parallel.map(@unhalved, each_part => each_part.halved(challenge)))
+    halve_strips(edit @strips, factor)
+    @strips.append(halved_parts(@unhalved, challenge))
     @unhalved.clear()
   }
 
-  @reply.polynomial = polynomial_of(@strips, @query, @window)
+  @reply.polynomial = polynomial_of(@strips, @query, @window, proof_only(@challenges))
+  proof runs_give_the_polynomial(
+    @reply.polynomial,
+    strip.runs(@strips),
+    @query,
+    @entries,
+    @challenges,
+  )
 }
 
-fn polynomial_of(strips: [Strip], query: Query, window: Window) -> Cubic {
-  sum(parallel.map(strips, each_strip => each_strip.polynomial(query, window)))
+fn column_sums(inside: [Part], query: ProofOnly<Query>) -> List<Strip> {
+  proved require query.kind is :sum,
+    every inner in inside { inner.run().is_whole_blocks_inside(query) }
+  claim run.are_equivalent(strip.runs(result), part.runs(inside), query)
+  claim every each_strip in result { each_strip.challenges.size == 0 }
+
+  strips = parallel.map(inside, Part.column_sums)
+  proof all_column_sums_are_equivalent(strip.runs(strips), part.runs(inside), query)
+  strips
 }
 
-fn sum(polynomials: [Cubic]) -> Cubic {
+fn halve_strips(edit strips: [Strip], factor: Factor) {
+  claim strip.runs(strips) == strip.runs(old strips)
+  claim every i in 0..strips.size {
+    strips[i].challenges == (old strips)[i].challenges + [factor.element()]
+  }
+
+  strips.parallel_each((_, edit each_strip) => each_strip.halve(factor))
+}
+
+fn halved_parts(inside: [Part], challenge: Element) -> List<Strip> {
+  claim strip.runs(result) == part.runs(inside)
+  claim every each_strip in result { each_strip.challenges == [challenge] }
+
+  parallel.map(inside, inner => inner.halved(challenge))
+}
+
+fn first_parabola(inside: [Part], query: ProofOnly<Query>) -> Cubic {
+  proved require every inner in inside {
+    query.kind is :sum_of_squares and inner.run().is_whole_blocks_inside(query)
+  }
+
+  claim is_polynomial_of(result, part.runs(inside), query, [])
+
+  sum(
+    parallel.map(inside, Part.first_parabola),
+    proof_only(part.runs(inside)),
+    query,
+    proof_only([]),
+  )
+}
+
+fn polynomial_of(
+  strips: [Strip],
+  query: Query,
+  window: Window,
+  challenges: ProofOnly<List<Element>>,
+) -> Cubic {
+  proved require window.is_for(query.start, query.end, challenges)
+  proved require every each_strip in strips { each_strip.challenges == challenges }
+  claim is_polynomial_of(result, strip.runs(strips), query, challenges)
+
+  // This would be a `parallel.map`, but the prover can't use that function's claim here.
+  var polynomials = List.filled(strips.size, cubic.zero)
+  polynomials.parallel_each((i, edit polynomial) => {
+    polynomial = strips[i].polynomial(query, window)
+  })
+
+  sum(polynomials, proof_only(strip.runs(strips)), proof_only(query), challenges)
+}
+
+fn sum(
+  polynomials: [Cubic],
+  runs: ProofOnly<List<Run>>,
+  query: ProofOnly<Query>,
+  challenges: ProofOnly<List<Element>>,
+) -> Cubic {
+  proved require runs.size == polynomials.size
+  proved require every i in 0..runs.size {
+    runs[i].has_polynomial(polynomials[i], query, challenges)
+  }
+
+  claim is_polynomial_of(result, runs, query, challenges)
+
   var total = cubic.zero
-  for polynomial in polynomials { total = total.plus(polynomial) }
+  for i, polynomial in polynomials {
+    invariant is_polynomial_of(total, runs[..i], query, challenges)
+
+    proof polynomials_add(total, runs[..i], polynomial, [runs[i]], query, challenges)
+    prove runs[..i + 1] == runs[..i] + [runs[i]]
+    total = total.plus(polynomial)
+  }
+
   total
 }

@@ -20,6 +20,8 @@ pub type Strip {
 }
   claim is_halved_run(@first, @cells, @run, @challenges)
 
+pub spec fn runs(strips: [Strip]) -> [Run] { strips.map(each_strip => each_strip.run) }
+
 pub spec fn is_halved_run(first: Int, cells: [Element], run: Run, challenges: [Element]) -> Bool {
   width = pow2(challenges.size)
   run.first == first * width
@@ -113,14 +115,16 @@ fn blend_pairs(edit cells: [Element], challenge: Factor) {
 }
 
 // Says whether its cells pair up as the table's do, and the window has been halved as they have.
-pub spec fn Strip.goes_with(self, query: Query, window: Window) -> Bool {
+spec fn Strip.goes_with(self, query: Query, window: Window) -> Bool {
   @first % 2 == 0 and window.is_for(query.start, query.end, @challenges)
 }
 
 // Returns what these cells add to the round's polynomial.
 pub fn Strip.polynomial(self, query: Query, window: Window) -> Cubic {
   require @first % 2 == 0
-  claim if @goes_with(query, window) { @run.has_polynomial(result, query, @challenges) }
+  claim if window.is_for(query.start, query.end, @challenges) {
+    @run.has_polynomial(result, query, @challenges)
+  }
 
   (ends, middle) = (@end_pairs(query, window), @middle_pairs(query, window))
   proof ends_and_middle_add(self, query, window, ends, middle)
