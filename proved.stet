@@ -44,6 +44,8 @@ pub fn honest_answer_is_accepted(
 ) -> Outcome {
   proved require server_entries.starts_with(client.entries)
   proved require 0 <= start <= end <= client.size, client.fresh_checksums() > 0
+  claim never panics
+  claim terminates
   claim succeeds
     and result is :accepted(total)
     and is_exact(total, kind, server_entries[start..end])

@@ -29,6 +29,13 @@ pub spec fn Part.is_between(self, entries: [Int], start: Int, end: Int) -> Bool 
     and (stop % block.size == 0 or stop == end)
 }
 
+// Says whether it's whole blocks inside a query's range, and within that query's bounds.
+pub spec fn Part.is_inside(self, query: Query) -> Bool {
+  @run().is_whole_blocks_inside(query)
+    and @entries.size <= max_size
+    and every entry in @entries { -query.bounds.max_amount <= entry <= query.bounds.max_amount }
+}
+
 // Divides the blocks that a range touches into those that it only partly covers, at its ends, and
 // the whole ones inside it.
 pub fn divide(entries: [Int], query: Query) -> (List<Part>, List<Part>) {
@@ -79,7 +86,9 @@ pub fn Part.cells(self) -> Strip { Strip.of_entries(@first, @entries) }
 
 // Adds up whole blocks inside the range. Halving is linear, so for a plain sum, this one block
 // gives the same replies as they would.
-pub fn Part.column_sums(self) -> Strip {
+pub fn Part.column_sums(self, query: ProofOnly<Query>) -> Strip {
+  proved require @is_inside(query)
+  claim never panics
   claim result.run.first == @first and result.challenges.size == 0
   claim run.are_column_sums(result.run.entries, @entries, @entries.size / block.size)
 
@@ -93,6 +102,7 @@ pub fn Part.column_sums(self) -> Strip {
       invariant every i in 0..column { sums[i] == run.column_sum(@entries, i, row + 1) }
       invariant every i in column..block.size { sums[i] == run.column_sum(@entries, i, row) }
 
+      proof column_sum_fits(self, query, column, row + 1)
       sums[column] += entry
     }
   }
@@ -102,26 +112,26 @@ pub fn Part.column_sums(self) -> Strip {
 
 // Returns what whole blocks inside the range add to round 1 of a sum of squares. The bounds keep
 // each of these sums exact.
-pub fn Part.first_parabola(self) -> Cubic {
-  claim every query: Query {
-    if query.kind is :sum_of_squares and @run().is_whole_blocks_inside(query) {
-      @run().has_polynomial(result, query, [])
-    }
-  }
+pub fn Part.first_parabola(self, query: ProofOnly<Query>) -> Cubic {
+  proved require query.kind is :sum_of_squares and @is_inside(query)
+  claim never panics
+  claim @run().has_polynomial(result, query, [])
 
   var left: i128 = 0, right: i128 = 0, mixed: i128 = 0
   for i in 0..@entries.size / 2 {
     invariant left == products(@entries, 0, 0, i) and right == products(@entries, 1, 1, i)
     invariant mixed == products(@entries, 0, 1, i)
 
+    proof products_fit(self, query, i + 1)
     (a, b) = (@entries[2 * i], @entries[2 * i + 1])
     left += i128(a) * a
     right += i128(b) * b
     mixed += i128(a) * b
   }
 
+  proof products_fit(self, query, @entries.size / 2)
   (lefts, rights, slopes) = (field.of(left), field.of(right), field.of(left + right - 2 * mixed))
-  proof products_give_the_parabola(@run(), lefts, rights, slopes)
+  proof products_give_the_parabola(query, @run(), lefts, rights, slopes)
   cubic.parabola(lefts, rights, slopes)
 }
 

@@ -32,7 +32,10 @@ pub type Prover {
   claim honest.is_reply(@reply, @query, @entries, @challenges)
   claim @window.is_for(@query.start, @query.end, @challenges)
   claim every each_strip in @strips { each_strip.challenges == @challenges }
-  claim @challenges.is_empty() or @unhalved.is_empty()
+  claim every each_strip in @strips {
+    each_strip.run.is_aligned(@query) and each_strip.has_whole_pairs(@query)
+  }
+  claim every inner in @unhalved { @challenges.is_empty() and inner.is_inside(@query) }
   claim answer_for_the_table(
     strip.runs(@strips) + part.runs(@unhalved),
     @query,
@@ -66,6 +69,7 @@ pub NoRoundsLeft is Shown {
 // Works out the total, and the reply for round 1. It fails if these can't be the entries that the
 // client saw, though they may go on past those.
 pub fn Prover.new(entries: [Int], query: Query) -> Prover fails CannotProve {
+  claim never panics
   claim succeeds == (entries.size >= query.size and honest.is_about(query, entries[..query.size]))
   claim if succeeds { result.is_at(query, entries[..query.size], []) }
 
@@ -79,6 +83,7 @@ pub fn Prover.new(entries: [Int], query: Query) -> Prover fails CannotProve {
   seen = entries[..query.size]
   window = Window.new(query.start, query.end)
   (ends, inside) = part.divide(seen, query)
+  prove every inner in inside { inner.is_inside(query) }
   var strips = ends.map(Part.cells), unhalved = List<Part>()
   prove strip.runs(strips) == part.runs(ends)
   match query.kind {
@@ -86,6 +91,7 @@ pub fn Prover.new(entries: [Int], query: Query) -> Prover fails CannotProve {
     :sum_of_squares => unhalved = inside
   }
 
+  proof strips_have_whole_pairs(strips, query, seen, [])
   of_strips = polynomial_of(strips, query, window, proof_only([]))
   of_unhalved = first_parabola(unhalved, proof_only(query))
   polynomial = of_strips.plus(of_unhalved)
@@ -101,6 +107,7 @@ pub fn Prover.new(entries: [Int], query: Query) -> Prover fails CannotProve {
 
 // Halves the table at the client's challenge, and works out the next reply.
 pub fn Prover.halve(edit self, challenge: Element) fails NoRoundsLeft {
+  claim never panics
   claim succeeds == (old @challenges.size + 1 < @query.bounds.rounds())
   claim if succeeds {
     @is_at(old @query, old @entries, old @challenges + [challenge])
@@ -117,11 +124,12 @@ pub fn Prover.halve(edit self, challenge: Element) fails NoRoundsLeft {
   if @challenges.size == block.bits {
     @strips = [Strip.of_blocks(@challenges, @entries)]
   } else {
-    halve_strips(edit @strips, factor)
+    halve_strips(edit @strips, factor, proof_only(@query))
     @strips.append(halved_parts(@unhalved, challenge))
     @unhalved.clear()
   }
 
+  proof strips_have_whole_pairs(@strips, @query, @entries, @challenges)
   @reply.polynomial = polynomial_of(@strips, @query, @window, proof_only(@challenges))
   proof runs_give_the_polynomial(
     @reply.polynomial,
@@ -133,17 +141,18 @@ pub fn Prover.halve(edit self, challenge: Element) fails NoRoundsLeft {
 }
 
 fn column_sums(inside: [Part], query: ProofOnly<Query>) -> List<Strip> {
-  proved require query.kind is :sum,
-    every inner in inside { inner.run().is_whole_blocks_inside(query) }
+  proved require query.kind is :sum, every inner in inside { inner.is_inside(query) }
   claim run.are_equivalent(strip.runs(result), part.runs(inside), query)
   claim every each_strip in result { each_strip.challenges.size == 0 }
 
-  strips = parallel.map(inside, Part.column_sums)
+  strips = parallel.map(inside, inner => inner.column_sums(query))
   proof all_column_sums_are_equivalent(strip.runs(strips), part.runs(inside), query)
   strips
 }
 
-fn halve_strips(edit strips: [Strip], factor: Factor) {
+fn halve_strips(edit strips: [Strip], factor: Factor, query: ProofOnly<Query>) {
+  proved require every each_strip in strips { each_strip.has_whole_pairs(query) }
+  claim never panics
   claim strip.runs(strips) == strip.runs(old strips)
   claim every i in 0..strips.size {
     strips[i].challenges == (old strips)[i].challenges + [factor.element()]
@@ -153,6 +162,8 @@ fn halve_strips(edit strips: [Strip], factor: Factor) {
 }
 
 fn halved_parts(inside: [Part], challenge: Element) -> List<Strip> {
+  proved require every inner in inside { inner.run().entries.size % 2 == 0 }
+  claim never panics
   claim strip.runs(result) == part.runs(inside)
   claim every each_strip in result { each_strip.challenges == [challenge] }
 
@@ -160,14 +171,12 @@ fn halved_parts(inside: [Part], challenge: Element) -> List<Strip> {
 }
 
 fn first_parabola(inside: [Part], query: ProofOnly<Query>) -> Cubic {
-  proved require every inner in inside {
-    query.kind is :sum_of_squares and inner.run().is_whole_blocks_inside(query)
-  }
+  proved require every inner in inside { query.kind is :sum_of_squares and inner.is_inside(query) }
 
   claim is_polynomial_of(result, part.runs(inside), query, [])
 
   sum(
-    parallel.map(inside, Part.first_parabola),
+    parallel.map(inside, inner => inner.first_parabola(query)),
     proof_only(part.runs(inside)),
     query,
     proof_only([]),
@@ -181,7 +190,10 @@ fn polynomial_of(
   challenges: ProofOnly<List<Element>>,
 ) -> Cubic {
   proved require window.is_for(query.start, query.end, challenges)
-  proved require every each_strip in strips { each_strip.challenges == challenges }
+  proved require every each_strip in strips {
+    each_strip.challenges == challenges and each_strip.has_whole_pairs(query)
+  }
+
   claim is_polynomial_of(result, strip.runs(strips), query, challenges)
 
   // This would be a `parallel.map`, but the prover can't use that function's claim here.

@@ -51,3 +51,9 @@ pub spec fn between(entries: [Int], start: Int, end: Int) -> Run {
 
   Run { first: start, entries: entries[start..end] }
 }
+
+// Says whether its cells keep pairing up while halving stays within blocks. One that's left over at
+// its end does no harm if the range doesn't go past it.
+pub spec fn Run.is_aligned(self, query: Query) -> Bool {
+  @first % block.size == 0 and (@entries.size % block.size == 0 or @end() >= query.end)
+}

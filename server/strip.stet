@@ -119,12 +119,17 @@ spec fn Strip.goes_with(self, query: Query, window: Window) -> Bool {
   @first % 2 == 0 and window.is_for(query.start, query.end, @challenges)
 }
 
+// Says whether it starts with a pair, and has no cell left over unless the range ends there.
+pub spec fn Strip.has_whole_pairs(self, query: Query) -> Bool {
+  @first % 2 == 0 and (@cells.size % 2 == 0 or @run.end() >= query.end)
+}
+
 // Returns what these cells add to the round's polynomial.
 pub fn Strip.polynomial(self, query: Query, window: Window) -> Cubic {
   require @first % 2 == 0
-  claim if window.is_for(query.start, query.end, @challenges) {
-    @run.has_polynomial(result, query, @challenges)
-  }
+  proved require window.is_for(query.start, query.end, @challenges) and @has_whole_pairs(query)
+  claim never panics
+  claim @run.has_polynomial(result, query, @challenges)
 
   (ends, middle) = (@end_pairs(query, window), @middle_pairs(query, window))
   proof ends_and_middle_add(self, query, window, ends, middle)
@@ -146,11 +151,14 @@ fn Strip.end_pairs(self, query: Query, window: Window) -> Cubic {
 
 // Returns what's added by the pairs between those two, whose weights are all 1.
 fn Strip.middle_pairs(self, query: Query, window: Window) -> Cubic {
-  claim if @goes_with(query, window) { @middle_gives(result, query, window) }
+  proved require @goes_with(query, window) and @has_whole_pairs(query)
+  claim never panics
+  claim @middle_gives(result, query, window)
 
   (first_pair, last_pair) = window.end_pairs()
   from = max(2 * (first_pair + 1) - @first, 0)
   to = min(2 * last_pair - @first, @cells.size)
+  proof leftover_cell_is_past_the_middle(self, query, window)
   sum = if from < to { sum_of_pairs(query.kind, @cells[from..to]) } else { cubic.zero }
   proof middle_is_between(self, query, window, from, to, sum)
   sum

@@ -58,3 +58,31 @@ proof fn blends_are_the_halved_run(strip: Strip, x: Element, blends: [Element]) 
     line_gives_the_next_cell(strip, x, i)
   }
 }
+
+pub proof fn aligned_run_has_whole_pairs(strip: Strip, query: Query) {
+  require strip.run.is_aligned(query)
+  require strip.challenges.size < block.bits
+    or (strip.run.first == 0 and strip.run.end() >= query.end)
+  claim strip.has_whole_pairs(query)
+
+  width = pow2(strip.challenges.size)
+  exact.cells_are_in_order(0, strip.first, width)
+  if strip.challenges.size < block.bits {
+    blocks_have_even_cells(strip.first, strip.run.first, strip.challenges.size)
+    blocks_have_even_cells(strip.cells.size, strip.run.entries.size, strip.challenges.size)
+  }
+}
+
+proof fn blocks_have_even_cells(cells: Int, entries: Int, halvings: Int) {
+  width = pow2(halvings)
+
+  require 0 <= halvings < block.bits, 0 <= cells * width - entries < width
+
+  claim if entries % block.size == 0 { cells % 2 == 0 } by {
+    pairs = entries / block.size * run.cells_in_block(halvings + 1)
+    prove pow2(halvings + 1) == 2 * width
+    prove 2 * pairs * width == entries
+    exact.cells_are_in_order(cells, 2 * pairs, width)
+    exact.cells_are_in_order(2 * pairs, cells, width)
+  }
+}

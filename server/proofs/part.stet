@@ -90,24 +90,90 @@ proof fn squares_of_lines_add(query: Query, inner: Run, x: Element, pairs: Int) 
   }
 }
 
-proof fn products_give_the_parabola(inner: Run, left: Element, right: Element, leading: Element) {
+proof fn products_give_the_parabola(
+  query: Query,
+  inner: Run,
+  left: Element,
+  right: Element,
+  leading: Element,
+) {
   pairs = inner.entries.size / 2
   (a, b) = (products(inner.entries, 0, 0, pairs), products(inner.entries, 1, 1, pairs))
   c = a + b - 2 * products(inner.entries, 0, 1, pairs)
   parabola = cubic.parabola(left, right, leading)
 
+  require query.kind is :sum_of_squares, inner.is_whole_blocks_inside(query)
   require left.stands_for(a), right.stands_for(b), leading.stands_for(c)
 
-  claim every query: Query {
-    if query.kind is :sum_of_squares and inner.is_whole_blocks_inside(query) {
-      inner.has_polynomial(parabola, query, [])
-    }
-  } by {
-    prove every x: Element { field.congruent(parabola.value(x), inner.share(query, [x])) } by {
-      prove pow2(1) == 2
-      cubic.parabola_stands(left, a, right, b, leading, c, x)
-      squares_of_lines_add(query, inner, x, pairs)
-      honest.enough_cells(query, inner.first, inner.entries, [x], pairs)
-    }
+  claim inner.has_polynomial(parabola, query, [])
+
+  prove every x: Element { field.congruent(parabola.value(x), inner.share(query, [x])) } by {
+    prove pow2(1) == 2
+    cubic.parabola_stands(left, a, right, b, leading, c, x)
+    squares_of_lines_add(query, inner, x, pairs)
+    honest.enough_cells(query, inner.first, inner.entries, [x], pairs)
   }
+}
+
+proof fn products_fit(inner: Part, query: Query, pairs: Int) {
+  (left, right) = (products(inner.entries, 0, 0, pairs), products(inner.entries, 1, 1, pairs))
+
+  require inner.is_inside(query), 0 <= 2 * pairs <= inner.entries.size
+
+  claim left >= 0 and right >= 0 and left + right <= field.largest_exact
+  claim -(left + right) <= 2 * products(inner.entries, 0, 1, pairs) <= left + right
+
+  products_are_bounded(inner.entries, query.bounds.max_amount, pairs)
+  honest.squares_have_room(query, 2 * pairs)
+}
+
+proof fn products_are_bounded(entries: [Int], limit: Int, pairs: Int) {
+  (left, right) = (products(entries, 0, 0, pairs), products(entries, 1, 1, pairs))
+
+  require 0 <= 2 * pairs <= entries.size, every entry in entries { -limit <= entry <= limit }
+  decreases pairs
+
+  claim left >= 0 and right >= 0 and left + right <= 2 * pairs * limit * limit
+  claim -(left + right) <= 2 * products(entries, 0, 1, pairs) <= left + right
+
+  if pairs > 0 {
+    products_are_bounded(entries, limit, pairs - 1)
+    pair_is_bounded(entries[2 * pairs - 2], entries[2 * pairs - 1], limit)
+  }
+}
+
+proof fn pair_is_bounded(a: Int, b: Int, limit: Int) {
+  require -limit <= a <= limit, -limit <= b <= limit
+  claim 0 <= a * a <= limit * limit and 0 <= b * b <= limit * limit
+  claim -(a * a + b * b) <= 2 * a * b <= a * a + b * b
+
+  prove (a - b) * (a - b) >= 0 and (a + b) * (a + b) >= 0
+}
+
+proof fn column_sum_fits(inner: Part, query: Query, column: Int, rows: Int) {
+  require inner.is_inside(query), 0 <= rows * block.size <= inner.entries.size
+  claim Int.min_value() <= run.column_sum(inner.entries, column, rows) <= Int.max_value()
+
+  column_sum_is_bounded(inner.entries, query.bounds.max_amount, column, rows)
+  honest.squares_have_room(query, rows * block.size)
+  rows_have_room(rows, query.bounds.max_amount)
+}
+
+proof fn rows_have_room(rows: Int, limit: Int) {
+  require 0 <= rows * block.size <= max_size, limit >= 0
+  require rows * block.size * limit * limit <= field.largest_exact
+  claim rows * limit <= Int.max_value()
+
+  largest = rows * limit
+  prove largest * limit >= 0
+  prove rows * (largest * limit) <= block.size * (largest * limit)
+  prove if largest >= 1 << 63 { largest * largest >= 1 << 126 }
+}
+
+proof fn column_sum_is_bounded(entries: [Int], limit: Int, column: Int, rows: Int) {
+  require rows >= 0, limit >= 0, every entry in entries { -limit <= entry <= limit }
+  decreases rows
+  claim -rows * limit <= run.column_sum(entries, column, rows) <= rows * limit
+
+  if rows > 0 { column_sum_is_bounded(entries, limit, column, rows - 1) }
 }

@@ -209,6 +209,17 @@ proof fn middle_pairs_are_unweighted(
   }
 }
 
+proof fn leftover_cell_is_past_the_middle(strip: Strip, query: Query, window: Window) {
+  to = 2 * window.end_pairs().1 - strip.first
+
+  require strip.goes_with(query, window)
+
+  claim if strip.run.end() >= query.end { to <= strip.cells.size }
+
+  ends_are_in_their_pairs(window, query.start, query.end, strip.challenges)
+  exact.cells_are_in_order(strip.cells.size, to, pow2(strip.challenges.size))
+}
+
 // The rest says the same of whole polynomials, which the code works with.
 
 spec fn Strip.pair_gives(self, polynomial: Cubic, query: Query, pair: Int) -> Bool {

@@ -85,3 +85,20 @@ proof fn all_column_sums_are_equivalent(sums: [Run], runs: [Run], query: Query) 
     prove sums == sums[..last] + [sums[last]] and runs == runs[..last] + [runs[last]]
   }
 }
+
+proof fn strips_have_whole_pairs(
+  strips: [Strip],
+  query: Query,
+  entries: [Int],
+  challenges: [Element],
+) {
+  require query.end <= entries.size
+  require every each_strip in strips {
+    each_strip.challenges == challenges and each_strip.run.is_aligned(query)
+  }
+
+  require challenges.size < block.bits or strip.runs(strips) == [Run { first: 0, entries }]
+  claim every each_strip in strips { each_strip.has_whole_pairs(query) } by {
+    strip.aligned_run_has_whole_pairs(each_strip, query)
+  }
+}

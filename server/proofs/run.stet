@@ -46,7 +46,7 @@ proof fn share_is_cut(query: Query, first: Int, entries: [Int], challenges: [Ele
   }
 }
 
-spec fn cells_in_block(halvings: Int) -> Int {
+pub spec fn cells_in_block(halvings: Int) -> Int {
   opaque
 
   require 0 <= halvings <= block.bits
