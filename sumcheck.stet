@@ -120,6 +120,7 @@ pub fn Client.ask(edit self, kind: Kind, start: Int, end: Int) -> Check fails Qu
   claim never panics
   claim succeeds == (0 <= start <= end <= @size and (old self).fresh_checksums() > 0)
   claim if fails { identical(self, old self) }
+  claim (fails :invalid_range) == not (0 <= start <= end <= @size)
   claim if succeeds {
     (old self).points() == @points() + [result.point()]
       and result.query == Query { bounds: @bounds, size: @size, kind, start, end }

@@ -1,3 +1,4 @@
+import tasks
 import ./algebra/plain
 
 test "each checksum is the table's polynomial at its point" (batches: List<List<i32>>) {
@@ -24,6 +25,27 @@ test "no two coordinates are the same, within a client or between two" {
   }
 
   expect words.size == 2 * 3 * 10 * 2
+}
+
+// A point that was drawn from fewer bits would pass every proof, and be easier to guess.
+test "each of a coordinate's 127 bits is set about half of the time" {
+  client = Client.new(Bounds.new(1 << 50, 1), 20)
+  coordinates = client.fresh.flat_map(checksum => checksum.point)
+  expect coordinates.size == 1000
+  for bit in 0..127 {
+    expect 380 < coordinates.count(coordinate => coordinate.bits().shr(bit).low & 1 == 1) < 620
+  }
+}
+
+test "a client streams 800 KB of entries in 64 KB of memory" {
+  size = tasks.isolated(limits: tasks.Limits { memory: 64 << 10 }, () => {
+    var client = Client.new(Bounds.new(1_000_000, 100), 2)
+    batch = plain.sample_entries(1, 1000, 100)
+    for _ in 0..100 { client.add(batch) }
+    client.size
+  })
+
+  expect size == 100_000
 }
 
 test "a batch outside the bounds is refused whole" {
@@ -59,4 +81,9 @@ test "a range outside the entries is refused, and costs no checksum" {
   (start, end) = each((-1, 2), (2, 1), (0, 4), (Int.min_value(), Int.max_value()))
   expect client.ask(:sum, start, end) fails :invalid_range
   expect client.fresh_checksums() == 1
+}
+
+test "an invalid range is refused for that, even if no checksum remains" {
+  var client = Client.new(Bounds.new(8, 100), 0)
+  expect client.ask(:sum, 0, 1) fails :invalid_range
 }

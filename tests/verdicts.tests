@@ -117,6 +117,13 @@ test "the total can't change after round 1" {
   expect verdict == rejected(bad_round, :total_changed)
 }
 
+test "a reply that's repeated is judged as the next round's" {
+  var check = check_of_ledger(each(Kind.all), 2, 9)
+  reply = PlainServer.new(ledger, check.query).reply()
+  expect check.receive(reply) is :challenge(_)
+  expect check.receive(reply) == rejected(2, :wrong_sum)
+}
+
 test "a rejected server gets no second try" {
   var check = check_of_ledger(:sum, 2, 9)
   verdict = verdict_on(edit check, ledger, (_, edit reply) => { reply.total += 1 })
