@@ -199,11 +199,7 @@ pub inline fn sum_of_squares(cells: [Element], pick: fn(Element, Element) -> Ele
     top = mul_wide(x.high, x.high << 1)
       .wrapping_add(word(middle.high))
       .wrapping_add(word(middle.high))
-    prove (middle.low + top.high) * (1 << 64)
-        + bottom.low
-        + top.low
-        + 2 * (x.high * x.high + middle.high) * prime
-      == squared(x.value())
+    proof square_is_in_words(x, bottom, middle, top)
     spec primes_dropped += 2 * (x.high * x.high + middle.high)
     low_words = low_words.wrapping_add(word(bottom.low)).wrapping_add(word(top.low))
     high_words = high_words.wrapping_add(word(middle.low)).wrapping_add(word(top.high))

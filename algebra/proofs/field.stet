@@ -88,3 +88,13 @@ proof fn multiple_is_ignored(n: Int, multiple: Int) {
   require n >= 0, multiple >= 0
   claim (n + multiple * prime) % prime == n % prime
 }
+
+proof fn square_is_in_words(x: Element, bottom: U128, middle: U128, top: U128) {
+  words = (middle.low + top.high) * (1 << 64) + bottom.low + top.low
+
+  require bottom.value() == x.low * x.low
+  require middle.value() == 2 * x.low * x.high + bottom.high
+  require top.value() == 2 * x.high * x.high + 2 * middle.high
+
+  claim words + 2 * (x.high * x.high + middle.high) * prime == squared(x.value())
+}
