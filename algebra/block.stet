@@ -33,11 +33,10 @@ pub fn Weights.new(point: [Element]) -> Weights {
 
   var weights = [field.one; size]
   for bit, coordinate in point {
+    // The first weights are right for the coordinates so far.
     invariant every i in 0..1 << bit { weights[i].stands_for(basis(point[..bit], i)) }
 
     factor = Factor.new(coordinate)
-    proof pow2_is_shift(bit)
-    prove point[..bit + 1] == point[..bit] + [coordinate]
     split(edit weights, 1 << bit, factor, proof_only(point[..bit]))
   }
 
@@ -109,10 +108,6 @@ simd fn Weights.evaluate_whole(self, entries: [Int]) -> Element {
     for j in 0..limb_count {
       invariant every i in 0..j {
         column_holds(low_sums[i], high_sums[i], entries, @limbs[i], at + lanes)
-      }
-
-      invariant every i in j..limb_count {
-        column_holds(low_sums[i], high_sums[i], entries, @limbs[i], at)
       }
 
       add_products(edit low_sums[j], edit high_sums[j], entries, @limbs[j], at)

@@ -144,11 +144,6 @@ pub inline fn Factor.blend(self, left: Element, right: Element) -> Element {
 inline fn Factor.multiply_add(self, n: U128, addend: Element) -> Element {
   claim result.value() == (n.value() * @lower.value() + addend.value()) % prime
 
-  proof factor_is_reduced(
-    n.high,
-    @lower.value() * (1 << 64),
-    n.low * @lower.value() + addend.value(),
-  )
   combine(n.low, @lower, n.high, @upper, addend)
 }
 

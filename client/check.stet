@@ -135,6 +135,7 @@ fn Check.last_term(self) -> Element {
 
   var window = Window.new(@query.start, @query.end)
   for done, challenge in @checksum.point {
+    // The window has been halved at the coordinates so far.
     invariant window.is_for(@query.start, @query.end, @point()[..done])
 
     proof halving_extends_the_point(
@@ -144,7 +145,6 @@ fn Check.last_term(self) -> Element {
       @point()[..done],
       Factor.new(challenge),
     )
-    prove @point()[..done + 1] == @point()[..done] + [challenge]
     window = window.halved(Factor.new(challenge))
   }
 

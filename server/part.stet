@@ -99,9 +99,6 @@ pub fn Part.column_sums(self, query: ProofOnly<Query>) -> Strip {
     invariant run.are_column_sums(sums, @entries, row)
 
     for column, entry in @entries[row * block.size..(row + 1) * block.size] {
-      invariant every i in 0..column { sums[i] == run.column_sum(@entries, i, row + 1) }
-      invariant every i in column..block.size { sums[i] == run.column_sum(@entries, i, row) }
-
       proof column_sum_fits(self, query, column, row + 1)
       sums[column] += entry
     }

@@ -220,10 +220,7 @@ fn sum(
 
   var total = cubic.zero
   for i, polynomial in polynomials {
-    invariant is_polynomial_of(total, runs[..i], query, challenges)
-
     proof polynomials_add(total, runs[..i], polynomial, [runs[i]], query, challenges)
-    prove runs[..i + 1] == runs[..i] + [runs[i]]
     total = total.plus(polynomial)
   }
 

@@ -103,15 +103,7 @@ fn blend_pairs(edit cells: [Element], challenge: Factor) {
     is_blend(cells[i], x, (old cells)[2 * i], (old cells)[2 * i + 1])
   }
 
-  for i in 0..cells.size / 2 {
-    invariant every k in 0..i {
-      is_blend(cells[k], x, (old cells)[2 * k], (old cells)[2 * k + 1])
-    }
-
-    invariant every k in i..cells.size { cells[k] == (old cells)[k] }
-
-    cells[i] = challenge.blend(cells[2 * i], cells[2 * i + 1])
-  }
+  for i in 0..cells.size / 2 { cells[i] = challenge.blend(cells[2 * i], cells[2 * i + 1]) }
 }
 
 // Says whether its cells pair up as the table's do, and the window has been halved as they have.

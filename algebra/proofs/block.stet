@@ -106,8 +106,6 @@ proof fn lane_has_room(low: u64, high: u64, entries: [Int], row: [u32; size], at
     high +% (biased >> 32) * limb,
     product(entries, row, at),
   )
-
-  prove biased * limb == (biased & 0xffff_ffff) * limb + (biased >> 32) * limb * (1 << 32)
 }
 
 spec fn columns_up_to(low_sums: LaneSums, high_sums: LaneSums, count: Int) -> Int {
@@ -126,8 +124,6 @@ proof fn column_is_added(value: Element, n: Int, column: U128, count: Int) {
     .stands_for(n + column.value() * (1 << count))
 
   reduced = field.reduce(column)
-  field.residue_is_remainder(column.value())
-  field.residue_is_remainder(reduced.value() * (1 << count))
   field.multiples_are_congruent(1 << count, reduced.value(), column.value())
   field.plus_stands(value, n, reduced.shifted(count), column.value() * (1 << count))
 }
@@ -223,11 +219,6 @@ proof fn columns_give_the_cell(
     column_total(low_sums[j], high_sums[j]) == limb_products(entries, weights.limbs[j], size)
   }
 
-  prove sum == all_products(entries, weights.limbs, size) by {
-    unfold columns_up_to(low_sums, high_sums, limb_count) 6
-  }
-
-  pow2_is_shift(bits)
   products_are_the_dot(weights, entries, size)
   dot_is_the_cell(entries, 0, weights.point)
   field.sums_are_congruent(sum, dot(entries, 0, weights.point, size), field.bias, field.bias)

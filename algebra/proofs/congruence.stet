@@ -32,7 +32,6 @@ pub proof fn multiples_are_congruent(factor: Int, a: Int, x: Int) {
   claim congruent(factor * a, factor * x)
 
   i = quotient(a) - quotient(x)
-  prove a == x + i * prime
   prove factor * a == factor * x + factor * i * prime
   residue_ignores_multiple(factor * x, factor * i)
 }
@@ -50,7 +49,6 @@ pub proof fn plus_stands(a: Element, x: Int, b: Element, y: Int) {
   claim a.plus(b).stands_for(x + y)
 
   sums_are_congruent(a.value(), x, b.value(), y)
-  residue_is_remainder(a.value() + b.value())
 }
 
 pub proof fn minus_stands(a: Element, x: Int, b: Element, y: Int) {
@@ -58,8 +56,6 @@ pub proof fn minus_stands(a: Element, x: Int, b: Element, y: Int) {
   claim a.minus(b).stands_for(x - y)
 
   sums_are_congruent(a.value(), x, b.value(), y)
-  residue_ignores_multiple(a.value() - b.value(), 1)
-  residue_is_remainder(a.value() + prime - b.value())
 }
 
 pub proof fn times_stands(a: Element, x: Int, b: Element, y: Int) {
@@ -67,7 +63,6 @@ pub proof fn times_stands(a: Element, x: Int, b: Element, y: Int) {
   claim a.times(b).stands_for(x * y)
 
   products_are_congruent(a.value(), x, b.value(), y)
-  residue_is_remainder(a.value() * b.value())
 }
 
 pub proof fn lines_are_congruent(at: Element, a: Int, x: Int, b: Int, y: Int) {
@@ -82,6 +77,4 @@ pub proof fn lines_are_congruent(at: Element, a: Int, x: Int, b: Int, y: Int) {
 pub proof fn exact_number_comes_back(element: Element, n: Int) {
   require -largest_exact <= n <= largest_exact
   claim element.stands_for(n) == (element.signed() == n)
-
-  residue_ignores_multiple(n, 1)
 }

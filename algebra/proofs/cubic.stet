@@ -28,7 +28,6 @@ proof fn value_by_coefficients(cubic: Cubic, x: Element, n0: Int, n1: Int, n2: I
     n * n * c2.value() + n * n * n * c3.value(),
     n * n * n2 + n * n * n * n3,
   )
-  unfold cubic.value(x)
 }
 
 proof fn sum_adds_values(a: Cubic, b: Cubic, sum: Cubic) {
@@ -47,8 +46,6 @@ proof fn sum_adds_values(a: Cubic, b: Cubic, sum: Cubic) {
       a2.value() + b2.value(),
       a3.value() + b3.value(),
     )
-    unfold a.value(x)
-    unfold b.value(x)
   }
 }
 
@@ -71,7 +68,6 @@ proof fn product_multiplies_values(cubic: Cubic, left: Element, right: Element, 
     field.times_stands(c[1], n1, slope, rise)
     field.times_stands(c[2], n2, slope, rise)
     field.plus_stands(c[0].times(slope), n0 * rise, c[1].times(left), n1 * start)
-    field.plus_stands(c[1].times(slope), n1 * rise, c[2].times(left), n2 * start)
     value_by_coefficients(
       product,
       x,
@@ -80,7 +76,6 @@ proof fn product_multiplies_values(cubic: Cubic, left: Element, right: Element, 
       n1 * rise + n2 * start,
       n2 * rise,
     )
-    unfold cubic.value(x)
   }
 }
 
@@ -109,6 +104,5 @@ pub proof fn parabola_stands(
   claim congruent(parabola(left, right, leading).value(x), parabola_at(x, a, b, c))
 
   field.minus_stands(right, b, left, a)
-  field.minus_stands(right.minus(left), b - a, leading, c)
   value_by_coefficients(parabola(left, right, leading), x, a, b - a - c, c, 0)
 }

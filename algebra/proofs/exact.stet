@@ -3,8 +3,6 @@ part of exact
 pub proof fn cell_is_halved(entries: [Int], point: [Element], x: Element, first: Int) {
   claim cell(entries, point + [x], first)
     == line_at(x, cell(entries, point, first), cell(entries, point, first + pow2(point.size)))
-
-  prove (point + [x])[..point.size] == point
 }
 
 pub proof fn weight_is_halved(start: Int, end: Int, point: [Element], x: Element, first: Int) {
@@ -13,8 +11,6 @@ pub proof fn weight_is_halved(start: Int, end: Int, point: [Element], x: Element
     range_weight(start, end, point, first),
     range_weight(start, end, point, first + pow2(point.size)),
   )
-
-  prove (point + [x])[..point.size] == point
 }
 
 pub proof fn range_is_a_difference(start: Int, end: Int, point: [Element], first: Int) {
@@ -42,8 +38,6 @@ pub proof fn cells_agree(a: [Int], a_first: Int, b: [Int], b_first: Int, point: 
   }
 
   claim cell(a, point, a_first) == cell(b, point, b_first)
-
-  cells_add(a, a_first, b, b_first, [], 0, point)
 }
 
 // Halving is linear.

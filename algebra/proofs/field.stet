@@ -15,7 +15,6 @@ proof fn rotation_multiplies(n: U128, count: Int, rotated: U128) {
   separate_bits_add(left.high, right.high)
   separate_bits_add(left.low, right.low)
   left_shift_multiplies(n, count)
-  right_shift_divides(n, 127 - count)
   moved_bits_fold(n.value(), count, right.value())
   top_bit_is_ignored(n.value() * pow2(count), right.value())
 }
@@ -23,7 +22,7 @@ proof fn rotation_multiplies(n: U128, count: Int, rotated: U128) {
 proof fn shifts_share_no_bit(n: U128, count: Int) {
   require 0 <= count < 127, n.high < 1 << 63
   claim n.shr(127 - count).low & n.shl(count).low == 0 by { cases count < 64 }
-  claim n.shr(127 - count).high & n.shl(count).high == 0 by { cases count < 64 }
+  claim n.shr(127 - count).high & n.shl(count).high == 0
 }
 
 proof fn separate_bits_add(a: u64, b: u64) {
@@ -33,13 +32,6 @@ proof fn separate_bits_add(a: u64, b: u64) {
 proof fn left_shift_multiplies(n: U128, count: Int) {
   require 0 <= count <= 127
   claim n.shl(count).value() == n.value() * pow2(count) % (1 << 128)
-
-  powers_agree(count)
-}
-
-proof fn right_shift_divides(n: U128, count: Int) {
-  require 0 <= count <= 127
-  claim 0 <= n.value() - n.shr(count).value() * pow2(count) < pow2(count)
 
   powers_agree(count)
 }
@@ -63,30 +55,10 @@ proof fn moved_bits_fold(n: Int, count: Int, moved: Int) {
   (up, down) = (pow2(count), pow2(127 - count))
   pow2_of_sum(count, 127 - count)
   pow2_is_shift(count)
-  pow2_is_shift(127)
-  prove up * down == 1 << 127
   kept = n - moved * down
-  prove 0 <= moved < up
   prove 0 <= kept * up <= (down - 1) * up
-  prove moved * (up * down) == moved * (1 << 127)
-  prove n * up == moved * (1 << 127) + kept * up
   prove moved + kept * up < prime
   top_bits_fold(n * up, moved, kept * up)
-  prove n << count == n * up
-}
-
-proof fn factor_is_reduced(a: Int, b: Int, rest: Int) {
-  require a >= 0, b >= 0, rest >= 0
-  claim (a * (b % prime) + rest) % prime == (a * b + rest) % prime
-
-  prove a * b == a * (b % prime) + a * (b / prime) * prime
-
-  multiple_is_ignored(a * (b % prime) + rest, a * (b / prime))
-}
-
-proof fn multiple_is_ignored(n: Int, multiple: Int) {
-  require n >= 0, multiple >= 0
-  claim (n + multiple * prime) % prime == n % prime
 }
 
 proof fn square_is_in_words(x: Element, bottom: U128, middle: U128, top: U128) {

@@ -5,8 +5,6 @@ pub proof fn weight_stands(window: Window, start: Int, end: Int, point: [Element
   claim window.weight(cell).stands_for(range_weight(start, end, point, cell * pow2(point.size)))
 
   first = cell * pow2(point.size)
-  edge_weight_stands(window.start, start, point, cell)
-  edge_weight_stands(window.end, end, point, cell)
   exact.range_is_a_difference(start, end, point, first)
   field.minus_stands(
     window.end.weight(cell),
@@ -24,10 +22,6 @@ pub proof fn ends_are_in_their_pairs(window: Window, start: Int, end: Int, point
 
   claim first_pair <= last_pair
   claim 0 <= start - first_pair * width < width and 0 <= end - last_pair * width < width
-
-  edge_is_in_its_pair(window.start.cell, start, pow2(point.size))
-  edge_is_in_its_pair(window.end.cell, end, pow2(point.size))
-  exact.cells_are_in_order(last_pair, first_pair, width)
 }
 
 pub proof fn halving_extends_the_point(
@@ -40,6 +34,7 @@ pub proof fn halving_extends_the_point(
   require window.is_for(start, end, point)
   claim window.halved(challenge).is_for(start, end, point + [challenge.element()])
 
+  // The same argument covers both edges.
   edge_is_halved(window.start, start, point, challenge)
   edge_is_halved(window.end, end, point, challenge)
 }
@@ -47,16 +42,6 @@ pub proof fn halving_extends_the_point(
 proof fn edge_is_in_its_pair(cell: Int, end: Int, width: Int) {
   require cell >= 0, 0 <= end - cell * width < width
   claim 0 <= end - cell / 2 * 2 * width < 2 * width
-
-  prove cell * width == cell / 2 * 2 * width + (if cell % 2 == 0 { 0 } else { width })
-}
-
-proof fn edge_weight_stands(edge: Edge, end: Int, point: [Element], cell: Int) {
-  require edge.is_for(end, point), cell >= 0
-  claim edge.weight(cell).stands_for(range_weight(0, end, point, cell * pow2(point.size)))
-
-  exact.cells_are_in_order(cell, edge.cell, pow2(point.size))
-  exact.cells_are_in_order(edge.cell, cell, pow2(point.size))
 }
 
 proof fn edge_is_halved(edge: Edge, end: Int, point: [Element], challenge: Factor) {
@@ -66,9 +51,6 @@ proof fn edge_is_halved(edge: Edge, end: Int, point: [Element], challenge: Facto
   (pair, width, x) = (edge.cell / 2, pow2(point.size), challenge.element())
   prove pow2((point + [x]).size) == 2 * width
   edge_is_in_its_pair(edge.cell, end, width)
-  edge_weight_stands(edge, end, point, 2 * pair)
-  edge_weight_stands(edge, end, point, 2 * pair + 1)
-  exact.weight_is_halved(0, end, point, x, 2 * pair * width)
   field.lines_are_congruent(
     x,
     edge.weight(2 * pair).value(),

@@ -18,7 +18,6 @@ proof fn one_cell_remains(check: Check, window: Window) {
   prove honest.remainder(query, entries, point) == weight * honest.term(query.kind, cell)
   weight_stands(window, query.start, query.end, point, 0)
   field.times_stands(window.weight(0), weight, value, cell)
-  field.times_stands(term, weight * cell, value, cell)
 }
 
 proof fn honest_reply_passes(check: Check, reply: Reply) {
@@ -45,7 +44,6 @@ proof fn false_claim_stays_false(check: Check, reply: Reply) {
     }
 
     first_sum_is_the_total(check, reply)
-    last_round_uses_the_point(check)
   }
 }
 
@@ -55,7 +53,6 @@ proof fn first_sum_is_the_total(check: Check, reply: Reply) {
     sum.stands_for(honest.remainder(query, entries, check.challenges()))
       == (sum.signed() == honest.total(query, entries))
   } by {
-    prove check.challenges() == []
     honest.remainder_starts_as_total(query, entries)
     honest.total_is_exact(query, entries)
     field.exact_number_comes_back(sum, honest.total(query, entries))

@@ -36,8 +36,6 @@ pub proof fn totals_are_exact(query: Query, run: [Int]) {
 
   sums_are_bounded(run, limit)
   squares_have_room(query, run.size)
-  prove limit <= limit * limit
-  prove run.size * limit <= run.size * (limit * limit)
 }
 
 pub proof fn squares_have_room(query: Query, count: Int) {
@@ -48,7 +46,6 @@ pub proof fn squares_have_room(query: Query, count: Int) {
   claim count * square <= field.largest_exact
 
   quotient_bound(field.largest_exact, query.bounds.max_entries, square)
-  prove count * square <= query.bounds.max_entries * square
 }
 
 // Before any challenge, what remains is the total.
@@ -65,11 +62,7 @@ proof fn first_cells_are_entries(query: Query, entries: [Int], count: Int) {
   claim sum_of_cells(query, 0, entries, [], count)
     == total_of(query.kind, entries[query.start..max(query.start, min(query.end, count))])
 
-  if count > 0 {
-    first_cells_are_entries(query, entries, count - 1)
-    prove weighted_term(query, 0, entries, [], count - 1)
-      == if query.start < count <= query.end { term(query.kind, entries[count - 1]) } else { 0 }
-  }
+  if count > 0 { first_cells_are_entries(query, entries, count - 1) }
 }
 
 // Each round's two halves add up to what remained before it.
@@ -93,10 +86,8 @@ proof fn pairs_add_up(query: Query, entries: [Int], challenges: [Element], pairs
 
   if pairs > 0 {
     width = pow2(challenges.size)
-    prove pow2(challenges.size + 1) == 2 * width
     pairs_add_up(query, entries, challenges, pairs - 1)
     bit_picks_a_cell(query, entries, challenges, (pairs - 1) * 2 * width)
-    unfold sum_of_cells(query, 0, entries, challenges, 2 * pairs) 2
   }
 }
 
@@ -138,26 +129,4 @@ pub proof fn enough_cells(query: Query, first: Int, run: [Int], challenges: [Ele
   claim sum_of_cells(query, first, run, challenges, count) == share(query, first, run, challenges)
 
   prove run.size * pow2(challenges.size) >= run.size
-
-  later_cells_add_nothing(query, first, run, challenges, min(count, run.size), max(count, run.size))
-}
-
-proof fn later_cells_add_nothing(
-  query: Query,
-  first: Int,
-  run: [Int],
-  challenges: [Element],
-  count: Int,
-  more: Int,
-) {
-  require 0 <= count <= more, count * pow2(challenges.size) >= run.size
-  decreases more
-  claim sum_of_cells(query, first, run, challenges, more)
-    == sum_of_cells(query, first, run, challenges, count)
-
-  if more > count {
-    later_cells_add_nothing(query, first, run, challenges, count, more - 1)
-    exact.cells_are_in_order(more - 1, count, pow2(challenges.size))
-    prove weighted_term(query, first, run, challenges, (more - 1) * pow2(challenges.size)) == 0
-  }
 }

@@ -11,13 +11,6 @@ spec fn Strip.padded(self, i: Int) -> Element {
   if 0 <= i < @cells.size { @cells[i] } else { field.zero }
 }
 
-proof fn padding_is_right(strip: Strip, i: Int) {
-  claim is_cell(strip.padded(i), strip.run.entries, strip.challenges, i)
-
-  exact.cells_are_in_order(i, 0, pow2(strip.challenges.size))
-  exact.cells_are_in_order(i, strip.cells.size, pow2(strip.challenges.size))
-}
-
 proof fn line_gives_the_next_cell(strip: Strip, x: Element, pair: Int) {
   (left, right) = (strip.padded(2 * pair).value(), strip.padded(2 * pair + 1).value())
   (entries, width) = (strip.run.entries, pow2(strip.challenges.size))
@@ -27,9 +20,6 @@ proof fn line_gives_the_next_cell(strip: Strip, x: Element, pair: Int) {
   )
 
   at = 2 * pair * width
-  padding_is_right(strip, 2 * pair)
-  padding_is_right(strip, 2 * pair + 1)
-  exact.cell_is_halved(entries, strip.challenges, x, at)
   field.lines_are_congruent(
     x,
     left,
@@ -49,9 +39,6 @@ proof fn blends_are_the_halved_run(strip: Strip, x: Element, blends: [Element]) 
 
   width = pow2(strip.challenges.size)
   prove pow2(strip.challenges.size + 1) == 2 * width
-  prove strip.first / 2 * 2 * width == strip.first * width
-  prove blends.size * 2 * width
-    == strip.cells.size * width + (if strip.cells.size % 2 == 0 { 0 } else { width })
   prove every i in 0..blends.size {
     is_cell(blends[i], strip.run.entries, strip.challenges + [x], i)
   } by {
@@ -65,10 +52,7 @@ pub proof fn aligned_run_has_whole_pairs(strip: Strip, query: Query) {
     or (strip.run.first == 0 and strip.run.end() >= query.end)
   claim strip.has_whole_pairs(query)
 
-  width = pow2(strip.challenges.size)
-  exact.cells_are_in_order(0, strip.first, width)
   if strip.challenges.size < block.bits {
-    blocks_have_even_cells(strip.first, strip.run.first, strip.challenges.size)
     blocks_have_even_cells(strip.cells.size, strip.run.entries.size, strip.challenges.size)
   }
 }
@@ -80,9 +64,6 @@ proof fn blocks_have_even_cells(cells: Int, entries: Int, halvings: Int) {
 
   claim if entries % block.size == 0 { cells % 2 == 0 } by {
     pairs = entries / block.size * run.cells_in_block(halvings + 1)
-    prove pow2(halvings + 1) == 2 * width
     prove 2 * pairs * width == entries
-    exact.cells_are_in_order(cells, 2 * pairs, width)
-    exact.cells_are_in_order(2 * pairs, cells, width)
   }
 }

@@ -153,8 +153,6 @@ proof fn squares_give_the_parabola(
   } by {
     parabolas_add(cells, x, pairs)
     field.residue_is_remainder(a)
-    field.residue_is_remainder(b)
-    field.residue_is_remainder(c)
     cubic.parabola_stands(lefts, a, rights, b, slopes, c, x)
   }
 }

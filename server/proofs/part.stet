@@ -11,7 +11,6 @@ proof fn biased_pair_is_blended(entries: [Int], x: Element, pair: Int) {
   (first, second) = (a * complement.value(), b * x.value())
   first_cell_is_a_line(entries, x, 2 * pair)
   field.multiples_are_congruent(a, complement.value(), 1 - x.value())
-  field.sums_are_congruent(first, a * (1 - x.value()), second, second)
   field.sums_are_congruent(
     first + second,
     a * (1 - x.value()) + second,
@@ -19,8 +18,6 @@ proof fn biased_pair_is_blended(entries: [Int], x: Element, pair: Int) {
     -Int(field.bias),
   )
   field.residue_is_remainder(first + second + correction.value())
-  prove a * (1 - x.value()) + second - field.bias
-    == field.line_at(x, entries[2 * pair], entries[2 * pair + 1])
 }
 
 proof fn first_cell_is_a_line(entries: [Int], x: Element, at: Int) {
@@ -46,14 +43,11 @@ proof fn tiles_join(query: Query, entries: [Int], tiles: [Part], start: Int, end
   decreases tiles.size
   claim are_equivalent(runs(tiles), [run.between(entries, start, end)], query)
 
-  if tiles.size == 0 {
-    run.nothing_has_no_share(query, run.between(entries, start, end))
-  } else {
+  if tiles.size > 0 {
     rest = tiles[..tiles.size - 1]
     cut = start + rest.size * max_size
     tiles_join(query, entries, rest, start, cut)
     run.neighbors_join(query, entries, start, cut, end)
-    prove runs(tiles) == runs(rest) + [run.between(entries, cut, end)]
   }
 }
 
@@ -83,9 +77,7 @@ proof fn squares_of_lines_add(query: Query, inner: Run, x: Element, pairs: Int) 
     == cubic.parabola_at(x, left, right, left + right - 2 * mixed)
 
   if pairs > 0 {
-    prove pow2(1) == 2
     squares_of_lines_add(query, inner, x, pairs - 1)
-    first_cell_is_a_line(inner.entries, x, 2 * pairs - 2)
     run.inside_weight_is_one(query, inner.first, inner.entries, [x], 2 * pairs - 2)
   }
 }
@@ -108,7 +100,6 @@ proof fn products_give_the_parabola(
   claim inner.has_polynomial(parabola, query, [])
 
   prove every x: Element { field.congruent(parabola.value(x), inner.share(query, [x])) } by {
-    prove pow2(1) == 2
     cubic.parabola_stands(left, a, right, b, leading, c, x)
     squares_of_lines_add(query, inner, x, pairs)
     honest.enough_cells(query, inner.first, inner.entries, [x], pairs)
@@ -136,18 +127,7 @@ proof fn products_are_bounded(entries: [Int], limit: Int, pairs: Int) {
   claim left >= 0 and right >= 0 and left + right <= 2 * pairs * limit * limit
   claim -(left + right) <= 2 * products(entries, 0, 1, pairs) <= left + right
 
-  if pairs > 0 {
-    products_are_bounded(entries, limit, pairs - 1)
-    pair_is_bounded(entries[2 * pairs - 2], entries[2 * pairs - 1], limit)
-  }
-}
-
-proof fn pair_is_bounded(a: Int, b: Int, limit: Int) {
-  require -limit <= a <= limit, -limit <= b <= limit
-  claim 0 <= a * a <= limit * limit and 0 <= b * b <= limit * limit
-  claim -(a * a + b * b) <= 2 * a * b <= a * a + b * b
-
-  prove (a - b) * (a - b) >= 0 and (a + b) * (a + b) >= 0
+  if pairs > 0 { products_are_bounded(entries, limit, pairs - 1) }
 }
 
 proof fn column_sum_fits(inner: Part, query: Query, column: Int, rows: Int) {
@@ -163,11 +143,6 @@ proof fn rows_have_room(rows: Int, limit: Int) {
   require 0 <= rows * block.size <= max_size, limit >= 0
   require rows * block.size * limit * limit <= field.largest_exact
   claim rows * limit <= Int.max_value()
-
-  largest = rows * limit
-  prove largest * limit >= 0
-  prove rows * (largest * limit) <= block.size * (largest * limit)
-  prove if largest >= 1 << 63 { largest * largest >= 1 << 126 }
 }
 
 proof fn column_sum_is_bounded(entries: [Int], limit: Int, column: Int, rows: Int) {

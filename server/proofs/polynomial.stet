@@ -40,12 +40,6 @@ proof fn share_is_weight_times_term(strip: Strip, query: Query, x: Element, pair
     == strip.pair_weight(query, x, pair) * strip.exact_term(query.kind, x, pair)
   claim strip.share_before(query, x, pair + 1)
     == strip.share_before(query, x, pair) + strip.pair_share(query, x, pair)
-
-  width = pow2(strip.challenges.size)
-  prove pow2(strip.challenges.size + 1) == 2 * width
-  prove strip.first / 2 * 2 * width == strip.run.first
-  exact.cells_are_in_order(pair - strip.first / 2, 0, 2 * width)
-  prove if pair < strip.first / 2 { strip.exact_term(query.kind, x, pair) == 0 }
 }
 
 proof fn cells_give_the_term(strip: Strip, kind: Kind, x: Element, pair: Int) {
@@ -57,7 +51,6 @@ proof fn cells_give_the_term(strip: Strip, kind: Kind, x: Element, pair: Int) {
   cell = exact.cell(strip.run.entries, strip.challenges + [x], 2 * i * pow2(strip.challenges.size))
   line_gives_the_next_cell(strip, x, i)
   field.products_are_congruent(line, cell, line, cell)
-  unfold strip.exact_term(kind, x, pair)
 }
 
 proof fn pair_is_weighted(
@@ -116,11 +109,6 @@ proof fn only_the_ends_have_weights(
 
   width = 2 * pow2(strip.challenges.size)
   prove pow2(strip.challenges.size + 1) == width
-  ends_are_in_their_pairs(window, query.start, query.end, strip.challenges)
-  exact.cells_are_in_order(pair, first_pair, width)
-  exact.cells_are_in_order(first_pair, pair, width)
-  exact.cells_are_in_order(pair, last_pair, width)
-  exact.cells_are_in_order(last_pair, pair, width)
 }
 
 proof fn pairs_outside_add_nothing(strip: Strip, query: Query, x: Element, pair: Int) {
@@ -129,8 +117,6 @@ proof fn pairs_outside_add_nothing(strip: Strip, query: Query, x: Element, pair:
   claim if 2 * count >= strip.cells.size {
     strip.share_before(query, x, pair) == strip.run.share(query, strip.challenges + [x])
   } by {
-    prove pow2(strip.challenges.size + 1) == 2 * pow2(strip.challenges.size)
-    exact.cells_are_in_order(2 * count, strip.cells.size, pow2(strip.challenges.size))
     honest.enough_cells(query, strip.run.first, strip.run.entries, strip.challenges + [x], count)
   }
 }
@@ -151,7 +137,6 @@ proof fn pairs_beyond_the_range_add_nothing(
   if from < to {
     pairs_beyond_the_range_add_nothing(strip, query, window, x, from, to - 1)
     only_the_ends_have_weights(strip, query, window, x, to - 1)
-    share_is_weight_times_term(strip, query, x, to - 1)
   }
 }
 
@@ -163,7 +148,6 @@ proof fn ends_and_middle_are_all(strip: Strip, query: Query, window: Window, x: 
   (first_pair, last_pair) = window.end_pairs()
   past_the_end = last_pair + 1 + strip.first + strip.cells.size
   ends_are_in_their_pairs(window, query.start, query.end, strip.challenges)
-  pairs_outside_add_nothing(strip, query, x, 0)
   pairs_beyond_the_range_add_nothing(strip, query, window, x, 0, first_pair)
   share_is_weight_times_term(strip, query, x, first_pair)
   share_is_weight_times_term(strip, query, x, last_pair)
@@ -198,8 +182,6 @@ proof fn middle_pairs_are_unweighted(
     only_the_ends_have_weights(strip, query, window, x, pair)
     share_is_weight_times_term(strip, query, x, pair)
     cells_give_the_term(strip, query.kind, x, pair)
-    prove cells[2 * pairs - 2] == strip.padded(2 * (pair - strip.first / 2))
-    prove cells[2 * pairs - 1] == strip.padded(2 * (pair - strip.first / 2) + 1)
     field.sums_are_congruent(
       sum_of_terms(query.kind, cells, x, pairs - 1),
       strip.share_before(query, x, pair) - strip.share_before(query, x, first_pair),
@@ -215,9 +197,6 @@ proof fn leftover_cell_is_past_the_middle(strip: Strip, query: Query, window: Wi
   require strip.goes_with(query, window)
 
   claim if strip.run.end() >= query.end { to <= strip.cells.size }
-
-  ends_are_in_their_pairs(window, query.start, query.end, strip.challenges)
-  exact.cells_are_in_order(strip.cells.size, to, pow2(strip.challenges.size))
 }
 
 // The rest says the same of whole polynomials, which the code works with.

@@ -51,10 +51,6 @@ proof fn runs_give_the_polynomial(
   require is_polynomial_of(polynomial, runs, query, challenges),
     answer_for_the_table(runs, query, entries, challenges.size)
   claim honest.is_polynomial(polynomial, query, entries, challenges)
-
-  prove every x: Element {
-    run.shares(runs, query, challenges + [x]) == honest.remainder(query, entries, challenges + [x])
-  }
 }
 
 proof fn first_polynomial_gives_the_total(polynomial: Cubic, query: Query, entries: [Int]) {
@@ -64,7 +60,6 @@ proof fn first_polynomial_gives_the_total(polynomial: Cubic, query: Query, entri
   honest.right_reply_adds_up(polynomial, query, entries, [])
   honest.remainder_starts_as_total(query, entries)
   honest.total_is_exact(query, entries)
-  field.exact_number_comes_back(polynomial.sum_over_bit(), honest.total(query, entries))
 }
 
 proof fn all_column_sums_are_equivalent(sums: [Run], runs: [Run], query: Query) {
@@ -82,7 +77,6 @@ proof fn all_column_sums_are_equivalent(sums: [Run], runs: [Run], query: Query) 
     last = runs.size - 1
     all_column_sums_are_equivalent(sums[..last], runs[..last], query)
     run.column_sums_are_equivalent(query, runs[last], sums[last].entries)
-    prove sums == sums[..last] + [sums[last]] and runs == runs[..last] + [runs[last]]
   }
 }
 

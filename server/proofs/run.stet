@@ -9,8 +9,6 @@ pub proof fn neighbors_join(query: Query, entries: [Int], start: Int, cut: Int, 
 
   claim are_equivalent([lower, upper], [whole], query)
 
-  prove whole.entries[..cut - start] == lower.entries
-    and whole.entries[cut - start..] == upper.entries
   prove every challenges: List<Element> {
     if challenges.size <= block.bits {
       whole.share(query, challenges)
@@ -19,11 +17,6 @@ pub proof fn neighbors_join(query: Query, entries: [Int], start: Int, cut: Int, 
   } by {
     share_is_cut(query, start, whole.entries, challenges, cut - start)
   }
-}
-
-pub proof fn nothing_has_no_share(query: Query, run: Run) {
-  require run.entries.size == 0
-  claim are_equivalent([], [run], query)
 }
 
 proof fn share_is_cut(query: Query, first: Int, entries: [Int], challenges: [Element], cut: Int) {
@@ -38,10 +31,7 @@ proof fn share_is_cut(query: Query, first: Int, entries: [Int], challenges: [Ele
 
   if cut < entries.size {
     count = cut / block.size * cells_in_block(challenges.size)
-    prove count * pow2(challenges.size) == cut
     cells_are_cut(query, first, entries, challenges, cut, count, count + entries.size)
-    honest.enough_cells(query, first, entries, challenges, count + entries.size)
-    honest.enough_cells(query, first, lower, challenges, count)
     honest.enough_cells(query, first + cut, upper, challenges, entries.size)
   }
 }
@@ -77,15 +67,11 @@ proof fn cells_are_cut(
 
   if count > 0 {
     at = (count - 1) * pow2(challenges.size)
-    term = honest.weighted_term(query, first, entries, challenges, at)
     cells_are_cut(query, first, entries, challenges, cut, lower_count, count - 1)
-    exact.cells_are_in_order(count - 1, lower_count, pow2(challenges.size))
     if count <= lower_count {
       exact.cells_agree(entries, at, lower, at, challenges)
-      prove term == honest.weighted_term(query, first, lower, challenges, at)
     } else {
       exact.cells_agree(entries, at, upper, at - cut, challenges)
-      prove term == honest.weighted_term(query, first + cut, upper, challenges, at - cut)
     }
   }
 }
@@ -112,7 +98,6 @@ pub proof fn column_sums_are_equivalent(query: Query, run: Run, sums: [Int]) {
 
   claim are_equivalent([Run { first: run.first, entries: sums }], [run], query)
 
-  prove run.entries[..rows * block.size] == run.entries
   prove every challenges: List<Element> {
     if challenges.size <= block.bits {
       honest.share(query, run.first, sums, challenges) == run.share(query, challenges)
@@ -141,10 +126,7 @@ proof fn rows_add(query: Query, run: Run, sums: [Int], challenges: [Element], ro
     earlier = range_list(0, block.size).map(column => column_sum(run.entries, column, rows - 1))
     rows_add(query, run, earlier, challenges, rows - 1)
     share_is_cut(query, run.first, done, challenges, cut)
-    prove done[..cut] == run.entries[..cut]
     blocks_add(query, run.first, sums, earlier, run.first + cut, done[cut..], challenges, count)
-    honest.enough_cells(query, run.first, earlier, challenges, count)
-    honest.enough_cells(query, run.first + cut, done[cut..], challenges, count)
   }
 }
 
@@ -211,17 +193,16 @@ pub proof fn only_the_range_counts(query: Query, entries: [Int], start: Int, end
   require start % block.size == 0, end % block.size == 0 or end == entries.size
   claim are_equivalent([between(entries, start, end)], [Run { first: 0, entries }], query)
 
-  prove entries[..end][start..] == entries[start..end]
   prove every challenges: List<Element> {
     if challenges.size <= block.bits {
       between(entries, start, end).share(query, challenges)
         == honest.share(query, 0, entries, challenges)
     }
   } by {
+    // The table is cut at both ends, and the pieces outside have no weight.
     share_is_cut(query, 0, entries, challenges, end)
     share_is_cut(query, 0, entries[..end], challenges, start)
     count = start / block.size * cells_in_block(challenges.size)
-    prove count * pow2(challenges.size) == start
     cells_outside_add_nothing(query, 0, entries[..end][..start], challenges, count)
     honest.enough_cells(query, 0, entries[..end][..start], challenges, count)
     cells_outside_add_nothing(query, end, entries[end..], challenges, entries.size)
@@ -242,12 +223,5 @@ proof fn cells_outside_add_nothing(
 
   if count > 0 {
     cells_outside_add_nothing(query, first, entries, challenges, count - 1)
-    prove honest.weighted_term(
-      query,
-      first,
-      entries,
-      challenges,
-      (count - 1) * pow2(challenges.size),
-    ) == 0
   }
 }
