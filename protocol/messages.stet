@@ -22,6 +22,7 @@ pub Reply is Bytes
 // Says whether the bounds leave room for this total. The rounds only confirm a total modulo the
 // prime, so it's this test that makes it exact.
 pub fn Query.allows(self, total: i128) -> Bool {
+  claim never panics
   claim if result { -field.largest_exact <= total <= field.largest_exact }
 
   spec largest_square = @bounds.max_amount * @bounds.max_amount

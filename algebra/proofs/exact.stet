@@ -26,11 +26,6 @@ pub proof fn range_is_a_difference(start: Int, end: Int, point: [Element], first
   }
 }
 
-pub proof fn cells_are_in_order(a: Int, b: Int, width: Int) {
-  require width > 0
-  claim if a < b { a * width + width <= b * width } else { a * width >= b * width }
-}
-
 // A cell depends only on the entries that it covers.
 pub proof fn cells_agree(a: [Int], a_first: Int, b: [Int], b_first: Int, point: [Element]) {
   require every at in a_first..a_first + pow2(point.size) {
