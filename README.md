@@ -59,20 +59,31 @@ These times are for a billion entries, on four cores of a Xeon. To repeat them, 
 Add entries in batches of a few thousand or more. One at a time, each costs hundreds of times as much.
 
 ## What's proved
-- Whatever a client is told to do, each of its secret points goes to at most one check, and never comes back (proved.stet).
+proved.stet states the first three, of the real client and server.
+
+- **An honest answer is always accepted, with the exact total.** That holds for any bounds, batches, range and secret point, as long as the server's table starts with the client's entries. The check ends, and neither side fails or panics.
+- **A false total is only accepted by luck.** Whatever a server replies, an accepted total is the exact one, unless some reply wasn't the honest polynomial and yet agreed with it at a coordinate that hadn't been revealed. How unlikely that is isn't proved.
+- **No secret point is used twice.** Whatever a client is told to do, each of its points goes to at most one check, and never comes back.
+- Each checksum is the polynomial, at its point, of just the entries that were added, in their order.
+- The server's reply is the honest one in every round, whatever the challenges. It refuses a query exactly when it has too few entries or one in the range is beyond the bounds, and a challenge exactly when no round is left.
 - A query is refused exactly when no fresh checksum remains or its range is invalid, and a batch exactly when it's outside the bounds. A refused call changes nothing.
-- The true total of entries within the bounds always passes the client's test of a total's size. A claimed total has to match the first reply exactly, and not only modulo the prime.
-- A reply is rejected exactly when its total is out of bounds or has changed, when it doesn't add up to the previous claim, or when it's the last and doesn't match the checksum. The rejection names that round. Evaluating a reply, and working out what the last one has to match, are only tested.
+- A reply is rejected exactly when its total is out of bounds or has changed, when it doesn't add up to the previous claim, or when it's the last and doesn't match the checksum. The rejection names that round.
 - A coordinate of the point is revealed only after its round's reply has passed, a total is accepted only in the last round, and a verdict is final.
-- No reply can make `check.receive` panic.
-- Addition, subtraction and reduction modulo the prime are right.
+- A check has the fewest rounds that cover a full table, and at least one.
+- The arithmetic modulo the prime is right, and loses no carry. That includes the vector code.
+- No input can make `client.add`, `client.ask`, `check.receive`, `Prover.new` or `prover.halve` panic. That leaves out running out of memory, or of stack in `add`, which recurses once for each round.
+
+The claims rest on definitions in plain integers, in algebra/exact.stet and protocol/honest.stet, which share no arithmetic with the code. Read those to judge them. The lemmas are in each folder's proofs/.
 
 The compiler refuses a program that copies a client or a check, or reads a secret point (test/misuse.sh).
 
 ## What's only tested
-- **An honest answer is accepted, with the exact total.** The server's replies are compared with a textbook server's, and totals with plain sums, for every range of small tables, at the edges of the bounds, and on 30 million entries.
-- **Multiplication and the checksums' values,** against big integers and the polynomial's definition.
-- **A false total is rejected.** Tests try several kinds of liar. By the protocol's usual argument, which isn't machine-checked here, any liar's chance is below 2^-119 for each query, as long as the points stay secret. Nothing checks that the client's timing hides them.
-- **The client stays small.**
+- **The points are random.** Tests see that coordinates differ, and that each of their 127 bits is set about half of the time. The system's random bytes are trusted.
+- **Messages come back from their bytes.** The proofs pass them directly from one side to the other. A query or an element that's read from bytes is checked as it's read, and refused if it's impossible.
+- **The reason that a rejection or a refusal gives,** and the entry that it names. Only `client.ask`'s reasons are proved.
+- **The client stays small.** It's proved that a checksum has one coordinate for each round. A test streams entries past a client that has too little memory to keep them.
+- **The optimized build,** with real threads and vector instructions, on 30 million entries. Other tests compare the server with a textbook one, and try several kinds of liar.
 
-The server's indexes and sums, and the ranges of field elements, keep some checks at run time.
+## What's neither
+- **A liar's chance is below 2^-119 for each query.** That's the protocol's usual argument: two different cubics modulo a prime agree at three values at most, and there are at most 56 rounds. It needs the points to stay secret.
+- Nothing checks that the client's timing hides its points.
