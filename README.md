@@ -4,7 +4,7 @@ Lets a small client verify a server's totals over a huge table, while rememberin
 As entries stream past, the client folds them into secret checksums, each the table's polynomial at a random point. Later the server claims the sum, or the sum of squares, of a range of entries. It answers a short series of challenges, halving its table each round, and the client accepts the total or names the round that failed. This is the sum-check protocol, modulo 2^127 - 1.
 
 ## Using it
-Add the package with `stet add PATH_TO_THIS_FOLDER tax/sumcheck`. It draws its secret points from the system, so put `may use Random`, indented, below its entry in your package.stet.
+Add the package with `stet add PATH_TO_THIS_FOLDER tax/sumcheck`. It draws its secret points from the system, so put `may use Random`, indented, below its entry in your package.stet. Your first `stet prove` repeats some of the package's proofs, which takes about a minute.
 
 ```stet
 import tax/sumcheck { Bounds, Client, Prover }
@@ -75,7 +75,7 @@ proved.stet states the first three, of the real client and server.
 
 The claims rest on definitions in plain integers, in algebra/exact.stet and protocol/honest.stet, which share no arithmetic with the code. Read those to judge them. The lemmas are in each folder's proofs/.
 
-The compiler refuses a program that copies a client or a check, or reads a secret point (test/misuse.sh).
+The compiler refuses a program that copies a client or a check, or reads a secret point (test/misuse.sh). After changing a proof, run slow/importer.sh, which sees that a program that adds the package still proves.
 
 ## What's only tested
 - **The points are random.** Tests see that coordinates differ, and that each of their 127 bits is set about half of the time. The system's random bytes are trusted.

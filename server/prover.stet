@@ -140,12 +140,14 @@ pub fn Prover.halve(edit self, challenge: Element) fails NoRoundsLeft {
   )
 }
 
+// `parallel.map` would be plainer here, in `first_parabola` and in `polynomial_of`. But its claim
+// isn't always proved for their closures, so run slow/importer.sh if you change them.
 fn column_sums(inside: [Part], query: ProofOnly<Query>) -> List<Strip> {
   proved require query.kind is :sum, every inner in inside { inner.is_inside(query) }
   claim run.are_equivalent(strip.runs(result), part.runs(inside), query)
   claim every each_strip in result { each_strip.challenges.size == 0 }
 
-  strips = parallel.map(inside, inner => inner.column_sums(query))
+  strips = parallel.filled_by(inside.size, i => inside[i].column_sums(query))
   proof all_column_sums_are_equivalent(strip.runs(strips), part.runs(inside), query)
   strips
 }
@@ -175,12 +177,9 @@ fn first_parabola(inside: [Part], query: ProofOnly<Query>) -> Cubic {
 
   claim is_polynomial_of(result, part.runs(inside), query, [])
 
-  sum(
-    parallel.map(inside, inner => inner.first_parabola(query)),
-    proof_only(part.runs(inside)),
-    query,
-    proof_only([]),
-  )
+  var parabolas = List.filled(inside.size, cubic.zero)
+  parabolas.parallel_each((i, edit parabola) => { parabola = inside[i].first_parabola(query) })
+  sum(parabolas, proof_only(part.runs(inside)), query, proof_only([]))
 }
 
 fn polynomial_of(
@@ -196,7 +195,6 @@ fn polynomial_of(
 
   claim is_polynomial_of(result, strip.runs(strips), query, challenges)
 
-  // This would be a `parallel.map`, but the prover can't use that function's claim here.
   var polynomials = List.filled(strips.size, cubic.zero)
   polynomials.parallel_each((i, edit polynomial) => {
     polynomial = strips[i].polynomial(query, window)

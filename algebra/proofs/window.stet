@@ -1,7 +1,7 @@
 part of window
 
 pub proof fn weight_stands(window: Window, start: Int, end: Int, point: [Element], cell: Int) {
-  require window.is_for(start, end, point), cell >= 0
+  require window.is_for(start, end, point), 0 <= cell <= Int.max_value()
   claim window.weight(cell).stands_for(range_weight(start, end, point, cell * pow2(point.size)))
 
   first = cell * pow2(point.size)

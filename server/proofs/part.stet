@@ -5,6 +5,7 @@ proof fn biased_pair_is_blended(entries: [Int], x: Element, pair: Int) {
   (complement, correction) = (field.one.minus(x), field.of(-i128(field.bias)))
 
   require 0 <= pair < entries.size / 2
+  require every entry in entries { Int.min_value() <= entry <= Int.max_value() }
 
   claim strip.is_cell(field.combine(a, complement, b, x, correction), entries, [x], pair)
 
