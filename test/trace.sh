@@ -5,11 +5,29 @@ mkdir -p tmp/trace
 trap 'rm -r tmp/trace' EXIT
 
 cat > tmp/trace/main.stet <<'PROGRAM'
-import sumcheck { Bounds, Client }
+import sumcheck { Bounds, Client, Kind, Prover }
 
 fn main() {
-  client = Client.new(Bounds.new(8, 100), 2)
+  var client = Client.new(Bounds.new(512, 100), 5)
   trace(client)
+  for size in [3, 300] {
+    client.add(List.filled(size, 7))
+    trace(client)
+  }
+
+  // A server of zeros gives the same replies whatever the challenges are. It's accepted for the
+  // empty range, and rejected in the last round for the other.
+  zeros = List.filled(client.size, 0)
+  for kind in Kind.all {
+    for end in [1, 200] {
+      var check = client.ask(kind, 1, end)
+      reply = Prover.new(zeros, check.query).reply
+      trace(client)
+      trace(check)
+      while check.receive(reply) is :challenge(_) { trace(check) }
+      trace(check)
+    }
+  }
 }
 PROGRAM
 stet build tmp/trace/main.stet --dev -o tmp/trace/main
@@ -20,3 +38,7 @@ if grep '^client = .*Element *{' tmp/trace/first; then
   echo "a trace of the client shows its secrets"
   exit 1
 fi
+
+# Two runs differ only in their secrets, so nothing that's shown at any stage may differ.
+tmp/trace/main 2> tmp/trace/second
+cmp tmp/trace/first tmp/trace/second
