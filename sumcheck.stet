@@ -45,7 +45,7 @@ pub unique type Client {
   claim @size <= @bounds.max_entries and @size == @entries.size
   claim every entry in @entries { -@bounds.max_amount <= entry <= @bounds.max_amount }
   claim every checksum in @fresh { checksum.entries == @entries }
-  claim every checksum in @fresh { checksum.point.size == @bounds.rounds() }
+  claim every checksum in @fresh { checksum.point().size == @bounds.rounds() }
 
   // Points only ever leave, so one that has gone to a check can't come back.
   claim every pub method { (old self).points().starts_with(@points()) }
@@ -136,4 +136,4 @@ pub fn Client.ask(edit self, kind: Kind, start: Int, end: Int) -> Check fails Qu
 }
 
 // The secret points of the checksums that remain.
-pub spec fn Client.points(self) -> [List<Element>] { @fresh.map(checksum => checksum.point) }
+pub spec fn Client.points(self) -> [List<Element>] { @fresh.map(checksum => checksum.point()) }

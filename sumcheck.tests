@@ -11,7 +11,7 @@ test "each checksum is the table's polynomial at its point" (batches: List<List<
 
   expect client.size == entries.size
   for checksum in client.fresh {
-    expect checksum.value == plain.table_value(checksum.point, 0, entries)
+    expect checksum.value() == plain.table_value(checksum.point(), 0, entries)
   }
 }
 
@@ -20,7 +20,7 @@ test "no two coordinates are the same, within a client or between two" {
   for _ in 0..2 {
     client = Client.new(Bounds.new(1024, 5), 3)
     for checksum in client.fresh {
-      for coordinate in checksum.point { words.extend([coordinate.high, coordinate.low]) }
+      for coordinate in checksum.point() { words.extend([coordinate.high, coordinate.low]) }
     }
   }
 
@@ -30,7 +30,7 @@ test "no two coordinates are the same, within a client or between two" {
 // A point that was drawn from fewer bits would pass every proof, and be easier to guess.
 test "each of a coordinate's 127 bits is set about half of the time" {
   client = Client.new(Bounds.new(1 << 50, 1), 20)
-  coordinates = client.fresh.flat_map(checksum => checksum.point)
+  coordinates = client.fresh.flat_map(checksum => checksum.point())
   expect coordinates.size == 1000
   for bit in 0..127 {
     expect 380 < coordinates.count(coordinate => coordinate.bits().shr(bit).low & 1 == 1) < 620
@@ -51,17 +51,17 @@ test "a client streams 800 KB of entries in 64 KB of memory" {
 test "a batch outside the bounds is refused whole" {
   var client = Client.new(Bounds.new(4, 100), 1)
   client.add([100, -100])
-  before = client.fresh[0].value
+  before = client.fresh[0].value()
   expect client.add([1, 101]) fails :amount_out_of_bounds(1)
   expect client.add([1, 2, 3]) fails :too_many_entries
-  expect client.size == 2 and client.fresh[0].value == before
+  expect client.size == 2 and client.fresh[0].value() == before
   expect client.add([1, 2]) succeeds
 }
 
 test "a checksum for up to a million entries is 21 numbers" {
   var client = Client.new(Bounds.new(1_000_000, 100), 2)
   client.add(plain.sample_entries(1, 5000, 100))
-  expect client.fresh.map(checksum => checksum.point.size + 1) == [21, 21]
+  expect client.fresh.map(checksum => checksum.point().size + 1) == [21, 21]
 }
 
 test "each query takes one checksum, even if it's abandoned, until none remains" {

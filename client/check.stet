@@ -24,7 +24,7 @@ pub unique type Check {
   // It's `:accepted` or `:rejected`, once the check has ended.
   verdict: Outcome?,
 }
-  claim 1 <= @round <= @checksum.point.size and (@round == 1) == (@claimed is none)
+  claim 1 <= @round <= @checksum.point().size and (@round == 1) == (@claimed is none)
   claim can_check(@query, @checksum)
 
 data Claimed { total: i128, remainder: Element }
@@ -47,7 +47,7 @@ pub Rejection is Shown {
 }
 
 pub fn begin(query: Query, take checksum: Checksum) -> Check {
-  proved require checksum.point.size >= 1 and can_check(query, checksum)
+  proved require checksum.point().size >= 1 and can_check(query, checksum)
 
   Check { query, round: 1, checksum, claimed: none, verdict: none }
 }
@@ -102,9 +102,9 @@ pub fn Check.receive(edit self, reply: Reply) -> Outcome {
     return @end(:rejected(Rejection { round: @round, reason }))
   }
 
-  if @round == @checksum.point.size { return @end(:accepted(reply.total)) }
+  if @round == @checksum.point().size { return @end(:accepted(reply.total)) }
 
-  challenge = @checksum.point[@round - 1]
+  challenge = @checksum.point()[@round - 1]
   @claimed = Claimed { total: reply.total, remainder: reply.polynomial.at(challenge) }
   @round += 1
   :challenge(challenge)
@@ -121,8 +121,8 @@ fn Check.fault_in(self, reply: Reply) -> Reason? {
   if reply.total != claimed.total { return :total_changed }
   if reply.polynomial.sum_over_bit() != claimed.remainder { return :wrong_sum }
 
-  is_last = @round == @checksum.point.size
-  if is_last and reply.polynomial.at(@checksum.point[@round - 1]) != @last_term() {
+  is_last = @round == @checksum.point().size
+  if is_last and reply.polynomial.at(@checksum.point()[@round - 1]) != @last_term() {
     return :checksum_mismatch
   }
 
@@ -134,7 +134,7 @@ fn Check.last_term(self) -> Element {
   claim result.stands_for(honest.remainder(@query, @entries(), @point()))
 
   var window = Window.new(@query.start, @query.end)
-  for done, challenge in @checksum.point {
+  for done, challenge in @checksum.point() {
     // The window has been halved at the coordinates so far.
     invariant window.is_for(@query.start, @query.end, @point()[..done])
 
@@ -149,16 +149,16 @@ fn Check.last_term(self) -> Element {
   }
 
   proof one_cell_remains(self, window)
-  term = window.weight(0).times(@checksum.value)
+  term = window.weight(0).times(@checksum.value())
   match @query.kind {
     :sum => term
-    :sum_of_squares => term.times(@checksum.value)
+    :sum_of_squares => term.times(@checksum.value())
   }
 }
 
 // The claims are written in terms of these definitions, which are never compiled.
 
-pub spec fn Check.point(self) -> List<Element> { @checksum.point }
+pub spec fn Check.point(self) -> List<Element> { @checksum.point() }
 pub spec fn Check.entries(self) -> [Int] { @checksum.entries }
 pub spec fn Check.is_new(self) -> Bool { @round == 1 and @claimed is none and @verdict is none }
 
@@ -169,7 +169,7 @@ pub spec fn Check.challenges(self) -> [Element] { @point()[..@round - 1] }
 spec fn Check.secret(self) -> Element { @point()[@round - 1] }
 
 spec fn can_check(query: Query, checksum: Checksum) -> Bool {
-  honest.is_about(query, checksum.entries) and query.size <= 1 << checksum.point.size
+  honest.is_about(query, checksum.entries) and query.size <= 1 << checksum.point().size
 }
 
 pub spec fn Check.is_honest(self, reply: Reply) -> Bool {

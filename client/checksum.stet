@@ -4,22 +4,28 @@ import ../algebra/exact
 import ../algebra/field { Element }
 import ../algebra/multilinear
 
+// `trace` prints private fields, but not what's sealed.
+sealed Hidden
+
 // It's unique, so that no copy can outlive the check that reveals its point.
 pub unique type Checksum {
-  pub readonly point: List<Element>,
-  pub readonly value: Element,
+  hidden_point: Hidden<List<Element>>,
+  hidden_value: Hidden<Element>,
   // All that has been folded in. Only proofs have this list, so it takes no memory.
   pub readonly entries: ProofOnly<List<Int>>,
 }
-  claim @value.stands_for(exact.cell(@entries, @point, 0))
+  claim @value().stands_for(exact.cell(@entries, @point(), 0))
+
+pub fn Checksum.point(self) -> [Element] { reveal @hidden_point }
+pub fn Checksum.value(self) -> Element { reveal @hidden_value }
 
 // Returns the checksum of an empty table, at a new random point.
 pub fn Checksum.draw(rounds: Size) -> Checksum {
-  claim result.point.size == rounds and result.entries.size == 0
+  claim result.point().size == rounds and result.entries.size == 0
 
   Checksum {
-    point: List.filled_by(rounds, _ => random_element()),
-    value: field.zero,
+    hidden_point: Hidden(List.filled_by(rounds, _ => random_element())),
+    hidden_value: Hidden(field.zero),
     entries: proof_only([]),
   }
 }
@@ -33,19 +39,19 @@ fn random_element() -> Element {
 // Folds in the table's next entries, which it has from `start` on.
 pub fn Checksum.add(edit self, start: Size, batch: [Int]) {
   proved require start == @entries.size
-  claim @point == old @point and @entries == old @entries + batch
+  claim @point() == (old self).point() and @entries == old @entries + batch
 
-  added = multilinear.evaluate(@point, start, batch)
+  added = multilinear.evaluate(@point(), start, batch)
   proof {
-    exact.cells_add(@entries + batch, 0, @entries, 0, batch, -start, @point)
+    exact.cells_add(@entries + batch, 0, @entries, 0, batch, -start, @point())
     field.plus_stands(
-      @value,
-      exact.cell(@entries, @point, 0),
+      @value(),
+      exact.cell(@entries, @point(), 0),
       added,
-      exact.cell(batch, @point, -start),
+      exact.cell(batch, @point(), -start),
     )
   }
 
-  @value = @value.plus(added)
+  @hidden_value = Hidden(@value().plus(added))
   @entries = proof_only(@entries + batch)
 }

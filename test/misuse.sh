@@ -30,8 +30,8 @@ build ''
 refuse unmet-trait 'var twin = copy client; twin.add([1])'
 refuse use-after-move 'var twin = client; twin.add([1])'
 refuse unmet-trait 'twins = [copy check]; Console.print("{twins.size}")'
-refuse private-field 'Console.print("{client.fresh[0].point[0].low}")'
-refuse private-field 'Console.print("{check.checksum.point[0].low}")'
+refuse private-field 'Console.print("{client.fresh[0].point()[0].low}")'
+refuse private-field 'Console.print("{check.checksum.point()[0].low}")'
 refuse proof-only-function 'Console.print("{check.point()[0].low}")'
 refuse not-printable 'Console.print("{client}")'
 refuse private-field 'check.round = 1'

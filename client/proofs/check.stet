@@ -1,7 +1,7 @@
 part of check
 
 proof fn one_cell_remains(check: Check, window: Window) {
-  (query, value) = (check.query, check.checksum.value)
+  (query, value) = (check.query, check.checksum.value())
   term = window.weight(0).times(value)
 
   require window.is_for(query.start, query.end, check.point())
