@@ -11,6 +11,11 @@ test "bounds that no table could meet are refused" {
   expect Bounds.new(5, each(-1, Int.min_value())) fails InvalidBounds {}
 }
 
+test "a max_entries from a setting is refused if no table could have that size" {
+  max_entries = each("-1", "72057594037927937", "9223372036854775807").to_int() else panic("an Int")
+  expect Bounds.new(max_entries, 1_000_000_000) fails InvalidBounds {}
+}
+
 fn rounds_for(max_entries: Size) -> Int { Bounds.new(max_entries, 1).rounds() }
 
 test rounds_for {
