@@ -1,6 +1,16 @@
 // Laws about several calls. This file is only here for its proofs, and users can't import it.
 import ./sumcheck { Bounds, Check, Client, Kind, Outcome, Prover, Reply }
 
+// Whatever two numbers a user declares, they're either the bounds or refused, and never a crash.
+pub fn any_bounds_are_answered(max_entries: Int, max_amount: Int) -> Bounds {
+  claim never panics
+  claim if succeeds {
+    result.max_entries == max_entries and result.max_amount == max_amount
+  }
+
+  Bounds.new(max_entries, max_amount)
+}
+
 pub type Call = add(List<Int>) | ask(Kind, Int, Int)
 
 // Whatever a client is told to do, each point that it began with is either still fresh or in just
