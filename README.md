@@ -34,8 +34,8 @@ That prints `the total is 10075`. The package has no networking: send the `Query
 
 | Call | What it does |
 |-|-|
-| `Bounds.new(max_entries, max_amount)` | Declares a table whose entries are from -max_amount to max_amount. max_entries × max_amount² has to be below 2^126, which allows a trillion entries of $90 billion each, in cents. |
-| `Client.new(bounds, checksums)` | Makes a client that's good for that many queries. |
+| `Bounds.new(max_entries, max_amount)` | Declares a table whose entries are from -max_amount to max_amount. It fails unless max_entries is from 1 to 2^56 and max_entries × max_amount² is below 2^126, which allows a trillion entries of $90 billion each, in cents. |
+| `Client.new(bounds, checksums)` | Makes a client that's good for that many queries. The count is a `Size`, so a negative one panics, as it would for a list. |
 | `client.add(batch)` | Folds in the next entries, or refuses the whole batch if it's outside the bounds. |
 | `client.ask(kind, start, end)` | Spends a checksum on the `:sum` or `:sum_of_squares` of entries `start` to `end - 1`, counting from 0. `client.fresh_checksums()` says how many remain. |
 | `check.receive(reply)` | Returns the next challenge, or the verdict. A total is an i128. |
@@ -71,7 +71,7 @@ proved.stet states the first three, of the real client and server.
 - A coordinate of the point is revealed only after its round's reply has passed, a total is accepted only in the last round, and a verdict is final.
 - A check has the fewest rounds that cover a full table, and at least one.
 - The arithmetic modulo the prime is right, and loses no carry. That includes the vector code.
-- No input can make `client.add`, `client.ask`, `check.receive`, `Prover.new` or `prover.halve` panic. That leaves out running out of memory, or of stack in `add`, which recurses once for each round.
+- No input can make `Bounds.new`, `client.add`, `client.ask`, `check.receive`, `Prover.new` or `prover.halve` panic. That leaves out running out of memory, or of stack in `add`, which recurses once for each round.
 
 The claims rest on definitions in plain integers, in algebra/exact.stet and protocol/honest.stet, which share no arithmetic with the code. Read those to judge them. The lemmas are in each folder's proofs/.
 

@@ -12,21 +12,24 @@ pub data InvalidBounds {}
 
 pub InvalidBounds is Shown {
   fn text(self) -> Text {
-    "bounds need max_entries >= 1, max_amount >= 0 and max_entries * max_amount^2 < 2^126"
+    "bounds need 1 <= max_entries <= 2^56, max_amount >= 0 and max_entries * max_amount^2 < 2^126"
   }
 }
 
-// Fails if a sum of squares could be too large to tell from another one.
-pub fn Bounds.new(max_entries: Size, max_amount: Int) -> Bounds fails InvalidBounds {
+// Fails if no table has that size, or a sum of squares could be too large to tell from another one.
+pub fn Bounds.new(max_entries: Int, max_amount: Int) -> Bounds fails InvalidBounds {
   claim succeeds
-    == (max_entries >= 1 and max_amount >= 0 and max_entries * max_amount * max_amount < 1 << 126)
+    == (1 <= max_entries <= 1 << 56
+      and max_amount >= 0
+      and max_entries * max_amount * max_amount < 1 << 126)
 
   claim if succeeds {
     result.max_entries == max_entries and result.max_amount == max_amount
   }
 
-  if not are_exact(max_entries, max_amount) { fail InvalidBounds {} }
-  Bounds { max_entries, max_amount }
+  size = Size.of(max_entries) else fail InvalidBounds {}
+  if not are_exact(size, max_amount) { fail InvalidBounds {} }
+  Bounds { max_entries: size, max_amount }
 }
 
 fn are_exact(max_entries: Size, max_amount: Int) -> Bool {
