@@ -64,6 +64,7 @@ proved.stet states the first three, of the real client and server.
 - **An honest answer is always accepted, with the exact total.** That holds for any bounds, batches, range and secret point, as long as the server's table starts with the client's entries. The check ends, and neither side fails or panics.
 - **A false total is only accepted by luck.** Whatever a server replies, an accepted total is the exact one, unless some reply wasn't the honest polynomial and yet agreed with it at a coordinate that hadn't been revealed. How unlikely that is isn't proved.
 - **No secret point is used twice.** Whatever a client is told to do, each of its points goes to at most one check, and never comes back.
+- Each coordinate of each point is made from 16 random bytes of its own, so none is worked out from another.
 - Each checksum is the polynomial, at its point, of just the entries that were added, in their order.
 - The server's reply is the honest one in every round, whatever the challenges. It refuses a query exactly when it has too few entries or one in the range is beyond the bounds, and a challenge exactly when no round is left.
 - A query is refused exactly when no fresh checksum remains or its range is invalid, and a batch exactly when it's outside the bounds. A refused call changes nothing.
@@ -78,7 +79,7 @@ The claims rest on definitions in plain integers, in algebra/exact.stet and prot
 The compiler refuses a program that copies a client or a check, or reads a secret point (test/misuse.sh). After changing a proof, run slow/importer.sh, which sees that a program that adds the package still proves.
 
 ## What's only tested
-- **The points are random.** Tests see that coordinates differ, and that each of their 127 bits is set about half of the time. The system's random bytes are trusted.
+- **The system's bytes are random.** Tests see that coordinates differ, and that each of their 127 bits is set about half of the time. Beyond that, they're trusted.
 - **Messages come back from their bytes.** The proofs pass them directly from one side to the other. A query or an element that's read from bytes is checked as it's read, and refused if it's impossible.
 - **The reason that a rejection or a refusal gives,** and the entry that it names. Only `client.ask`'s reasons are proved.
 - **The client stays small.** It's proved that a checksum has one coordinate for each round. A test streams entries past a client that has too little memory to keep them.

@@ -5,7 +5,7 @@ pub module
 import ./algebra/cubic
 import ./algebra/field
 import ./client/check
-import ./client/checksum { Checksum }
+import ./client/checksum { Checksum, random_point }
 import ./protocol/bounds
 import ./protocol/messages
 import ./server/prover
@@ -76,6 +76,12 @@ pub QueryRefused is Shown {
 // Each query uses up one checksum, and none can be added once entries have gone by.
 pub fn Client.new(bounds: Bounds, checksums: Size) -> Client uses Random {
   claim result.bounds == bounds and result.size == 0 and result.fresh_checksums() == checksums
+
+  // Each point is drawn by itself, so one that's been revealed says nothing about another.
+  claim random_point.calls.size == checksums
+  claim every i in 0..checksums {
+    random_point.calls[i].result is some(drawn) and result.points()[i] == drawn
+  }
 
   Client {
     bounds,

@@ -24,10 +24,25 @@ pub fn Checksum.draw(rounds: Size) -> Checksum {
   claim result.point().size == rounds and result.entries.size == 0
 
   Checksum {
-    hidden_point: Hidden(List.filled_by(rounds, _ => random_element())),
+    hidden_point: Hidden(random_point(rounds)),
     hidden_value: Hidden(field.zero),
     entries: proof_only([]),
   }
+}
+
+pub fn random_point(rounds: Size) -> List<Element> {
+  // Each coordinate has random bytes of its own, so the revealed ones say nothing about the rest.
+  claim result.size == rounds and Random.bytes.calls.size == rounds
+  claim every i in 0..rounds {
+    Random.bytes.calls[i].result is some(noise) and is_made_of(result[i], noise)
+  }
+
+  List.filled_by(rounds, _ => random_element())
+}
+
+// Says whether it's the remainder of these 16 bytes, read as one number.
+spec fn is_made_of(element: Element, noise: [u8]) -> Bool {
+  noise.size == 16 and element.stands_for(Int(noise.load_le64(0)) * (1 << 64) + noise.load_le64(8))
 }
 
 // No element's chance is above 3 in 2^128.
