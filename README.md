@@ -63,7 +63,7 @@ proved.stet states the first three, of the real client and server.
 
 - **An honest answer is always accepted, with the exact total.** That holds for any bounds, batches, range and secret point, as long as the server's table starts with the client's entries. The check ends, and neither side fails or panics.
 - **A false total is only accepted by luck.** Whatever a server replies, an accepted total is the exact one, unless some reply wasn't the honest polynomial and yet agreed with it at a coordinate that hadn't been revealed. How unlikely that is isn't proved.
-- **No secret point is used twice.** Whatever a client is told to do, each of its points goes to at most one check, and never comes back.
+- **No secret point is used twice.** Whatever a client is told to do, each of its points goes to at most one check, and never comes back. No call on a check can take it back to an earlier round or change its query.
 - Each coordinate of each point is made from 16 random bytes of its own, so none is worked out from another.
 - Each checksum is the polynomial, at its point, of just the entries that were added, in their order.
 - The server's reply is the honest one in every round, whatever the challenges. It refuses a query exactly when it has too few entries or one in the range is beyond the bounds, and a challenge exactly when no round is left.

@@ -27,6 +27,15 @@ pub unique type Check {
   claim 1 <= @round <= @checksum.point().size and (@round == 1) == (@claimed is none)
   claim can_check(@query, @checksum)
 
+  // Nothing can start a check over, change its question or take back its verdict, since the server
+  // would then answer with coordinates that it has seen.
+  claim every pub method {
+    @round >= old @round and @query == old @query and identical(@checksum, old @checksum)
+  }
+  claim every pub method {
+    if old @verdict is not none { identical(self, old self) }
+  }
+
 data Claimed { total: i128, remainder: Element }
 
 // A challenge goes to the server, which replies again. The other two end the check.
