@@ -69,6 +69,7 @@ proved.stet states the first three, of the real client and server.
 - The server's reply is the honest one in every round, whatever the challenges. It refuses a query exactly when it has too few entries or one in the range is beyond the bounds, and a challenge exactly when no round is left.
 - A query is refused exactly when no fresh checksum remains or its range is invalid, and a batch exactly when it's outside the bounds. A refused call changes nothing.
 - A reply is rejected exactly when its total is out of bounds or has changed, when it doesn't add up to the previous claim, or when it's the last and doesn't match the checksum. The rejection names that round.
+- The reason that a rejection or a refusal gives is true, and an entry that it names is the first in the batch or the range that's beyond the bounds. That's about the reason's case, and not its wording.
 - A coordinate of the point is revealed only after its round's reply has passed, a total is accepted only in the last round, and a verdict is final.
 - A check has the fewest rounds that cover a full table, and at least one.
 - The arithmetic modulo the prime is right, and loses no carry. That includes the vector code.
@@ -81,7 +82,6 @@ The compiler refuses a program that copies a client or a check, or reads a secre
 ## What's only tested
 - **The system's bytes are random.** Tests see that coordinates differ, and that each of their 127 bits is set about half of the time. Beyond that, they're trusted.
 - **Messages come back from their bytes.** The proofs pass them directly from one side to the other. A query or an element that's read from bytes is checked as it's read, and refused if it's impossible.
-- **The reason that a rejection or a refusal gives,** and the entry that it names. Only `client.ask`'s reasons are proved.
 - **The client stays small.** It's proved that a checksum has one coordinate for each round. A test streams entries past a client that has too little memory to keep them.
 - **The optimized build,** with real threads and vector instructions, on 30 million entries. Other tests compare the server with a textbook one, and try several kinds of liar.
 

@@ -107,6 +107,8 @@ pub fn Client.add(edit self, batch: [Int]) fails BatchRefused {
     identical(self, old self)
   }
 
+  claim (fails :too_many_entries) == (old @size + batch.size > @bounds.max_entries)
+  claim if fails :amount_out_of_bounds(at) { @bounds.is_first_outlier(batch, at) }
   claim @bounds == old @bounds and @points() == (old self).points()
 
   if batch.size > @bounds.max_entries - @size { fail :too_many_entries }

@@ -83,7 +83,9 @@ pub fn Check.receive(edit self, reply: Reply) -> Outcome {
         and @verdict is none
         and @claimed == Claimed { total: reply.total, remainder: reply.polynomial.at(challenge) }
       :accepted(total) => is_last and total == reply.total and @verdict == result
-      :rejected(rejection) => rejection.round == old @round and @verdict == result
+      :rejected(rejection) => rejection.round == old @round
+        and (old self).has_fault(reply, rejection.reason)
+        and @verdict == result
     }
   }
 
@@ -209,14 +211,25 @@ spec fn Check.is_right_at(self, x: Element, reply: Reply) -> Bool {
   honest.is_right_at(x, reply.polynomial, @query, @entries(), @challenges())
 }
 
-// The first reply has to add up to the total exactly, and not only modulo the prime.
-spec fn Check.is_passed_by(self, reply: Reply) -> Bool {
+// Says whether this would be a true reason to give for rejecting the reply.
+spec fn Check.has_fault(self, reply: Reply, reason: Reason) -> Bool {
   sum = reply.polynomial.sum_over_bit()
-  @query.allows(reply.total)
-    and (if @claimed is some(claimed) {
-      reply.total == claimed.total and sum == claimed.remainder
+  match reason {
+    :total_out_of_bounds => not @query.allows(reply.total)
+    :total_changed => not @may_give(reply.total)
+    // The first reply has to add up to the total exactly, and not only modulo the prime.
+    :wrong_sum => if @claimed is some(claimed) {
+      sum != claimed.remainder
     } else {
-      sum.signed() == reply.total
-    })
-    and (@round < @point().size or reply.polynomial.at(@point()[@round - 1]) == @last_term())
+      sum.signed() != reply.total
+    }
+    :checksum_mismatch => @round == @point().size and reply.polynomial.at(@secret()) != @last_term()
+  }
+}
+
+spec fn Check.is_passed_by(self, reply: Reply) -> Bool {
+  not @has_fault(reply, :total_out_of_bounds)
+    and not @has_fault(reply, :total_changed)
+    and not @has_fault(reply, :wrong_sum)
+    and not @has_fault(reply, :checksum_mismatch)
 }

@@ -49,3 +49,10 @@ pub fn Bounds.rounds(self) -> Int {
 }
 
 pub fn Bounds.admits(self, entry: Int) -> Bool { (-@max_amount <= entry) & (entry <= @max_amount) }
+
+// Says whether this is the position of the first entry that's beyond max_amount.
+pub spec fn Bounds.is_first_outlier(self, entries: [Int], at: Int) -> Bool {
+  0 <= at < entries.size
+    and not (-@max_amount <= entries[at] <= @max_amount)
+    and every i in 0..at { -@max_amount <= entries[i] <= @max_amount }
+}

@@ -22,12 +22,18 @@ pub Reply is Bytes
 // Says whether the bounds leave room for this total. The rounds only confirm a total modulo the
 // prime, so it's this test that makes it exact.
 pub fn Query.allows(self, total: i128) -> Bool {
+  spec count = @end - @start
+  spec largest_square = @bounds.max_amount * @bounds.max_amount
+
   claim never panics
   claim if result { -field.largest_exact <= total <= field.largest_exact }
+  claim result == match @kind {
+    :sum => max(total, -total) <= count * @bounds.max_amount
+    :sum_of_squares => 0 <= total <= count * largest_square
+  }
 
-  spec largest_square = @bounds.max_amount * @bounds.max_amount
   prove @bounds.max_entries * largest_square <= field.largest_exact
-  prove (@end - @start) * largest_square <= @bounds.max_entries * largest_square
+  prove count * largest_square <= @bounds.max_entries * largest_square
 
   largest_sum = i128(@end - @start) * @bounds.max_amount
   match @kind {

@@ -72,6 +72,10 @@ pub fn Prover.new(entries: [Int], query: Query) -> Prover fails CannotProve {
   claim never panics
   claim succeeds == (entries.size >= query.size and honest.is_about(query, entries[..query.size]))
   claim if succeeds { result.is_at(query, entries[..query.size], []) }
+  claim (fails :too_few_entries) == (entries.size < query.size)
+  claim if fails :amount_out_of_bounds(at) {
+    query.bounds.is_first_outlier(entries[query.start..query.end], at - query.start)
+  }
 
   if entries.size < query.size { fail :too_few_entries }
 
