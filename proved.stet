@@ -1,5 +1,6 @@
 // Laws about several calls. This file is only here for its proofs, and users can't import it.
-import ./sumcheck { Bounds, Check, Client, Kind, Outcome, Prover, Reply }
+import bytes
+import ./sumcheck { Bounds, Check, Client, Element, Kind, Outcome, Prover, Query, Reply }
 
 // Whatever two numbers a user declares, they're either the bounds or refused, and never a crash.
 pub fn any_bounds_are_answered(max_entries: Int, max_amount: Int) -> Bounds {
@@ -103,4 +104,11 @@ pub fn false_total_needs_luck(
   }
 
   proof_only(true)
+}
+
+// The laws above pass messages directly. Sending their bytes instead changes nothing.
+pub proof fn messages_come_back(query: Query, reply: Reply, challenge: Element) {
+  claim bytes.try_decode<Query>(bytes.encode(query)) == query
+  claim bytes.try_decode<Reply>(bytes.encode(reply)) == reply
+  claim bytes.try_decode<Element>(bytes.encode(challenge)) == challenge
 }
