@@ -72,9 +72,10 @@ proved.stet states the first three, of the real client and server.
 - The reason that a rejection or a refusal gives is true, and an entry that it names is the first in the batch or the range that's beyond the bounds. That's about the reason's case, and not its wording.
 - A coordinate of the point is revealed only after its round's reply has passed, a total is accepted only in the last round, and a verdict is final.
 - A check has the fewest rounds that cover a full table, and at least one.
+- The client never grows. A checksum has one coordinate for each round, and `client.add`, `client.ask` and `check.receive` allocate nothing.
 - Every query, reply and challenge comes back unchanged from its bytes.
 - The arithmetic modulo the prime is right, and loses no carry. That includes the vector code.
-- No input can make `Bounds.new`, `client.add`, `client.ask`, `check.receive`, `Prover.new` or `prover.halve` panic. That leaves out running out of memory, or of stack in `add`, which recurses once for each round.
+- No input can make `Bounds.new`, `client.add`, `client.ask`, `check.receive`, `Prover.new` or `prover.halve` panic. That leaves out running out of memory, or of stack in `add`, which recurses once for each round and always ends.
 
 The claims rest on definitions in plain integers, in algebra/exact.stet and protocol/honest.stet, which share no arithmetic with the code. Read those to judge them. The lemmas are in each folder's proofs/.
 
@@ -83,7 +84,6 @@ The compiler refuses a program that copies a client or a check, or reads a secre
 ## What's only tested
 - **The system's bytes are random.** Tests see that coordinates differ, and that each of their 127 bits is set about half of the time. Beyond that, they're trusted.
 - **Bytes that hold an impossible query or element are refused.** Each is checked as it's read.
-- **The client stays small.** It's proved that a checksum has one coordinate for each round. A test streams entries past a client that has too little memory to keep them.
 - **The optimized build,** with real threads and vector instructions, on 30 million entries. Other tests compare the server with a textbook one, and try several kinds of liar.
 
 ## What's neither

@@ -97,6 +97,8 @@ pub fn Client.fresh_checksums(self) -> Size { @fresh.size }
 // Folds the table's next entries into every fresh checksum. If it fails, it has added none of them.
 pub fn Client.add(edit self, batch: [Int]) fails BatchRefused {
   claim never panics except ["deep recursion"]
+  claim never allocates
+  claim terminates
   claim succeeds
     == (old @size + batch.size <= @bounds.max_entries
       and every entry in batch { -@bounds.max_amount <= entry <= @bounds.max_amount })
@@ -126,6 +128,7 @@ pub fn Client.add(edit self, batch: [Int]) fails BatchRefused {
 // and begin other checks.
 pub fn Client.ask(edit self, kind: Kind, start: Int, end: Int) -> Check fails QueryRefused {
   claim never panics
+  claim never allocates
   claim succeeds == (0 <= start <= end <= @size and (old self).fresh_checksums() > 0)
   claim if fails { identical(self, old self) }
   claim (fails :invalid_range) == not (0 <= start <= end <= @size)

@@ -68,6 +68,7 @@ pub fn Check.receive(edit self, reply: Reply) -> Outcome {
   spec is_last = old @round == (old self).point().size
 
   claim never panics
+  claim never allocates
   claim @query == old @query and identical(@checksum, old @checksum)
   claim if old @verdict is some(verdict) { result == verdict and identical(self, old self) }
   claim if is_open {
