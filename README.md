@@ -39,10 +39,12 @@ That prints `the total is 10075`. The package has no networking: send the `Query
 | `client.add(batch)` | Folds in the next entries, or refuses the whole batch if it's outside the bounds. |
 | `client.ask(kind, start, end)` | Spends a checksum on the `:sum` or `:sum_of_squares` of entries `start` to `end - 1`, counting from 0. `client.fresh_checksums()` says how many remain. |
 | `check.receive(reply)` | Returns the next challenge, or the verdict. A total is an i128. |
-| `Prover.new(entries, query)` | Works out the total and the first `reply`. It borrows the entries, and ignores any that came after the query. |
+| `Prover.new(entries, query)` | Works out the total and the first `reply`. It ignores entries that came after the query. It borrows the list, which can't grow until the prover is done. |
 | `prover.halve(challenge)` | Works out the next `reply`. |
 
 **Choose the number of checksums for the table's whole life.** More can't be made without seeing the entries again. A client can't be copied or saved, so it lasts only as long as its process (NOTES.md says why).
+
+**Deliver each reply and each challenge once, and in order.** They have no round numbers, so a repeat gets an honest server rejected, and the checksum is spent. Keep the challenges that you've sent. If the server is lost partway, send a new one the query and then each of those, and give the check only its last reply.
 
 ## Size and speed
 A check has log2(max_entries) rounds, rounded up, and each reply is a total and four 16-byte numbers. A checksum is one such number for each round, and one more: 496 bytes for a billion entries.

@@ -1,7 +1,7 @@
 // The package's client and server together, as a user would run them.
 import bytes
 import sumcheck {
-  Bounds, Check, Client, Element, InvalidBounds, Kind, Outcome, Prover, Query, Reply,
+  Bounds, Check, Client, Element, InvalidBounds, Kind, Outcome, Prover, Query, Rejection, Reply,
 }
 import ../algebra/plain
 import ./plain_server { plain_total }
@@ -94,6 +94,34 @@ test "a client agrees with a plain list" (steps: Steps) {
   for edit left in open {
     expect verdict_on(edit left.check, entries) == :accepted(left.total)
   }
+}
+
+test "a server that's lost partway catches up from the query and the challenges so far" {
+  entries = plain.sample_entries(2, 1000, 99)
+  var client = Client.new(Bounds.new(1024, 99), 1)
+  client.add(entries)
+  kind = each(Kind.all)
+  var check = client.ask(kind, 5, 900), sent = List<Element>()
+  loop {
+    // Each reply comes from a new server.
+    var prover = Prover.new(entries, check.query)
+    for challenge in sent { prover.halve(challenge) }
+    outcome = check.receive(prover.reply)
+    :challenge(challenge) = outcome else {
+      expect outcome == :accepted(plain_total(kind, entries[5..900]))
+      return
+    }
+
+    sent.push(challenge)
+  }
+}
+
+test "a server that's lost partway is rejected if it's sent only the query again" {
+  var client = Client.new(Bounds.new(8, 10), 1)
+  client.add([1, 2, 3])
+  var check = client.ask(each(Kind.all), 0, 3)
+  expect check.receive(Prover.new([1, 2, 3], check.query).reply) is :challenge(_)
+  expect verdict_on(edit check, [1, 2, 3]) == :rejected(Rejection { round: 2, reason: :wrong_sum })
 }
 
 test "no challenge is ever revealed twice" {
