@@ -79,15 +79,16 @@ proved.stet states the first three, of the real client and server.
 - The arithmetic modulo the prime is right, and loses no carry. That includes the vector code.
 - No input can make `Bounds.new`, `client.add`, `client.ask`, `check.receive`, `Prover.new` or `prover.halve` panic. That leaves out running out of memory, or of stack in `add`, which recurses once for each round and always ends.
 
-The claims rest on definitions in plain integers, in algebra/exact.stet and protocol/honest.stet, which share no arithmetic with the code. Read those to judge them. The lemmas are in each folder's proofs/.
+The claims rest on definitions in plain integers, in algebra/exact.stet and protocol/honest.stet, which share no arithmetic with the code. Read those to judge them, along with the end of client/check.stet, which says what counts as luck and as a fault. The lemmas are in each folder's proofs/.
 
 The compiler refuses a program that copies a client or a check, or reads a secret point (test/misuse.sh). After changing a proof, run slow/importer.sh, which sees that a program that adds the package still proves.
 
 ## What's only tested
 - **The system's bytes are random.** Tests see that coordinates differ, and that each of their 127 bits is set about half of the time. Beyond that, they're trusted.
+- **`trace` shows no secret** of a client or a check, at any stage (test/trace.sh).
 - **Bytes that hold an impossible query or element are refused.** Each is checked as it's read.
 - **The optimized build,** with real threads and vector instructions, on 30 million entries. Other tests compare the server with a textbook one, and try several kinds of liar.
 
 ## What's neither
 - **A liar's chance is below 2^-119 for each query.** That's the protocol's usual argument: two different cubics modulo a prime agree at three values at most, and there are at most 56 rounds. It needs the points to stay secret.
-- Nothing checks that the client's timing hides its points.
+- Nothing checks that the client's timing hides its points (NOTES.md has the question).
