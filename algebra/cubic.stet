@@ -30,7 +30,6 @@ pub fn Cubic.at(self, x: Element) -> Element {
       x,
       c0,
     )
-    unfold @value(x)
   }
 
   c3.times(x).plus(c2).times(x).plus(c1).times(x).plus(c0)

@@ -32,6 +32,8 @@ pub proof fn multiples_are_congruent(factor: Int, a: Int, x: Int) {
   claim congruent(factor * a, factor * x)
 
   i = quotient(a) - quotient(x)
+
+  // They differ by a multiple of the prime.
   prove factor * a == factor * x + factor * i * prime
   residue_ignores_multiple(factor * x, factor * i)
 }

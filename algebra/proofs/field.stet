@@ -56,6 +56,8 @@ proof fn moved_bits_fold(n: Int, count: Int, moved: Int) {
   pow2_of_sum(count, 127 - count)
   pow2_is_shift(count)
   kept = n - moved * down
+
+  // The bits that are kept leave room below them for those that moved.
   prove 0 <= kept * up <= (down - 1) * up
   prove moved + kept * up < prime
   top_bits_fold(n * up, moved, kept * up)

@@ -39,18 +39,12 @@ pub proof fn halving_extends_the_point(
   edge_is_halved(window.end, end, point, challenge)
 }
 
-proof fn edge_is_in_its_pair(cell: Int, end: Int, width: Int) {
-  require cell >= 0, 0 <= end - cell * width < width
-  claim 0 <= end - cell / 2 * 2 * width < 2 * width
-}
-
 proof fn edge_is_halved(edge: Edge, end: Int, point: [Element], challenge: Factor) {
   require edge.is_for(end, point)
   claim edge.halved(challenge).is_for(end, point + [challenge.element()])
 
   (pair, width, x) = (edge.cell / 2, pow2(point.size), challenge.element())
   prove pow2((point + [x]).size) == 2 * width
-  edge_is_in_its_pair(edge.cell, end, width)
   field.lines_are_congruent(
     x,
     edge.weight(2 * pair).value(),
