@@ -2,7 +2,6 @@
 ## Open questions
 - **Should a client survive a restart?** SPEC.md doesn't ask for it, and a saved client that was restored twice, or from a backup, would reuse checksums whose points are known. That breaks rule 4, and a package can't prevent it. So a client can't be saved or copied, and after a restart the entries have to stream past a new one.
 - **Can an entry change once it has streamed past?** We assume not, as in a ledger, where a correction is a new entry. The client has no records, so it couldn't tell whether a changed entry was still within the bounds.
-- **Should messages carry round numbers?** They don't, so if a network delivers one twice, an honest server is rejected and a checksum is lost. The caller has to prevent that. With numbers the package could ignore a repeat, but the messages' bytes and the calls would change.
 - **Does the server have to take new entries during a check?** A prover borrows the table, so that list can't grow until the client has finished, and new entries have to wait elsewhere. The alternative is to pass the table to each `halve`, and trust the caller that it's the same one.
 - **Should the compiler check that the client's timing hides its points?** Nothing does. That would mean marking them `secret`, and every program that imports the package would have to grant it `may reveal`.
 
@@ -13,6 +12,8 @@
 4. A checksum whose random point has been revealed is never used again.
 5. My query is refused when no fresh checksum remains, and a call that's refused costs me nothing.
 6. My machine keeps only a few numbers, however many entries stream past.
+7. An honest server is never rejected because my checks' messages were repeated, late, out of order or mixed up with each other. Once each has arrived in its turn, I get the exact total.
+8. A server gets one try at each round. Nothing that it sends out of turn earns it another, or shows it a challenge early.
 
 ## Other rules
 - A range may be empty, and its total is 0.
@@ -21,5 +22,4 @@
 - A client's checks may overlap with each other and with new entries. Each is about the table as it was when it was asked.
 - A check covers the whole table, so a server with a wrong entry is rejected even if that entry is outside the range. There are two exceptions, and in both the accepted total is right: an empty range's 0 is accepted whatever the server holds, and so is a sum of squares from a server that has flipped the sign of every entry.
 - Rounds are numbered from 1, and there's always at least one. A lie that's kept consistent is reported in the last round, wherever it began.
-- A reply or a challenge that's repeated is taken as the next round's.
-- The server refuses a query if it has fewer entries than the client saw, or if an entry in the range is beyond the query's bounds. It also refuses a challenge after the last round.
+- The server refuses a query if it has fewer entries than the client saw, or if an entry in the range is beyond the query's bounds.

@@ -7,7 +7,7 @@ As entries stream past, the client folds them into secret checksums, each the ta
 Add the package with `stet add PATH_TO_THIS_FOLDER tax/sumcheck`. It draws its secret points from the system, so put `may use Random`, indented, below its entry in your package.stet. Your first `stet prove` repeats some of the package's proofs, which takes about a minute.
 
 ```stet
-import tax/sumcheck { Bounds, Client, Prover }
+import tax/sumcheck { Bounds, Client, OutOfTurn, Prover }
 
 fn main() {
   entries = [1250, -300, 9900, 475]
@@ -20,7 +20,8 @@ fn main() {
   var prover = Prover.new(entries, check.query)  // This runs on the server.
   loop {
     match check.receive(prover.reply) {
-      :challenge(challenge) => prover.halve(challenge)
+      :challenge(challenge) => prover.halve(challenge) catch OutOfTurn(_) {}
+      :out_of_turn => {}  // Each side ignores a message that's repeated or late.
       :accepted(total) => return Console.print("the total is {total}")
       :rejected(rejection) => fail rejection
     }
@@ -28,7 +29,7 @@ fn main() {
 }
 ```
 
-That prints `the total is 10075`. The package has no networking: send the `Query`, each `Reply` and each challenge (an `Element`) with `bytes.encode`. demo/main.stet does, and also catches a server that has lost a cent:
+That prints `the total is 10075`. The package has no networking: send the `Query`, each `Reply` and each `Challenge` with `bytes.encode`. demo/main.stet does, and also catches a server that has lost a cent:
 
     stet build demo/main.stet -o tmp/demo && tmp/demo
 
@@ -38,16 +39,22 @@ That prints `the total is 10075`. The package has no networking: send the `Query
 | `Client.new(bounds, checksums)` | Makes a client that's good for that many queries. The count is a `Size`, so a negative one panics, as it would for a list. |
 | `client.add(batch)` | Folds in the next entries, or refuses the whole batch if it's outside the bounds. |
 | `client.ask(kind, start, end)` | Spends a checksum on the `:sum` or `:sum_of_squares` of entries `start` to `end - 1`, counting from 0. `client.fresh_checksums()` says how many remain. |
-| `check.receive(reply)` | Returns the next challenge, or the verdict. A total is an i128. |
+| `check.receive(reply)` | Returns the next challenge, the verdict or `:out_of_turn`. A total is an i128. |
 | `Prover.new(entries, query)` | Works out the total and the first `reply`. It ignores entries that came after the query. It borrows the list, which can't grow until the prover is done. |
-| `prover.halve(challenge)` | Works out the next `reply`. |
+| `prover.halve(challenge)` | Works out the next `reply`, or fails with `OutOfTurn` or `NoRoundsLeft`. |
 
 **Choose the number of checksums for the table's whole life.** More can't be made without seeing the entries again. A client can't be copied or saved, so it lasts only as long as its process (NOTES.md says why).
 
-**Deliver each reply and each challenge once, and in order.** They have no round numbers, so a repeat gets an honest server rejected, and the checksum is spent. Keep the challenges that you've sent. If the server is lost partway, send a new one the query and then each of those, and give the check only its last reply.
+## On a network
+Messages may be repeated, late, out of order or mixed up among one client's checks. A client numbers its checks from 1, in the order that they're asked, and a refused query takes no number. The `Query`, each `Reply` and each `Challenge` have that `check_number`. A reply also has its `round`, and a challenge has the round of the reply that it answers.
+
+- **An open check** judges only a reply that has its number and the round that's due, which is `check.round`. It returns `:out_of_turn` for any other, whatever that holds, and goes on waiting. That's no verdict on the server. Once there's a verdict, every reply gets it again, even another check's, so a total answers `check.query` and not the reply that was passed in.
+- **A prover** takes only a challenge that has its query's number and the round of its current reply. It fails with `OutOfTurn` for any other, and nothing changes, so catch that and carry on. A challenge that's in turn in the last round fails with `NoRoundsLeft`.
+
+**Keeping different clients' messages apart is your job.** Every client has a check 1, including one that replaces another after a restart. If their messages are mixed up, an honest server can be rejected.
 
 ## Size and speed
-A check has log2(max_entries) rounds, rounded up, and each reply is a total and four 16-byte numbers. A checksum is one such number for each round, and one more: 496 bytes for a billion entries.
+A check has log2(max_entries) rounds, rounded up, and each reply is its check's number, its round, a total and four 16-byte numbers. A checksum is one such number for each round, and one more: 496 bytes for a billion entries.
 
 These times are for a billion entries, on four cores of a Xeon. To repeat them, with 16 GB of memory, run `stet build bench/main.stet -o tmp/bench && tmp/bench 1000000000`.
 

@@ -1,6 +1,6 @@
 // Laws about several calls. This file is only here for its proofs, and users can't import it.
 import bytes
-import ./sumcheck { Bounds, Check, Client, Element, Kind, Outcome, Prover, Query, Reply }
+import ./sumcheck { Bounds, Challenge, Check, Client, Kind, Outcome, Prover, Query, Reply }
 
 // Whatever two numbers a user declares, they're either the bounds or refused, and never a crash.
 pub fn any_bounds_are_answered(max_entries: Int, max_amount: Int) -> Bounds {
@@ -97,7 +97,7 @@ pub fn false_total_needs_luck(
 
     spec was_lucky = was_lucky or check.is_lucky(reply)
     match check.receive(reply) {
-      :challenge(_) => {}
+      :challenge(_) | :out_of_turn => {}
       :accepted(total) => return proof_only(was_lucky or is_exact(total, kind, range))
       :rejected(_) => break
     }
@@ -107,8 +107,8 @@ pub fn false_total_needs_luck(
 }
 
 // The laws above pass messages directly. Sending their bytes instead changes nothing.
-pub proof fn messages_come_back(query: Query, reply: Reply, challenge: Element) {
+pub proof fn messages_come_back(query: Query, reply: Reply, challenge: Challenge) {
   claim bytes.try_decode<Query>(bytes.encode(query)) == query
   claim bytes.try_decode<Reply>(bytes.encode(reply)) == reply
-  claim bytes.try_decode<Element>(bytes.encode(challenge)) == challenge
+  claim bytes.try_decode<Challenge>(bytes.encode(challenge)) == challenge
 }

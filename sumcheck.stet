@@ -19,6 +19,7 @@ pub type InvalidBounds = bounds.InvalidBounds
 pub type Kind = messages.Kind
 pub type Query = messages.Query
 pub type Reply = messages.Reply
+pub type Challenge = messages.Challenge
 pub type Cubic = cubic.Cubic
 
 pub type Check = check.Check
@@ -28,6 +29,7 @@ pub type Reason = check.Reason
 
 pub type Prover = prover.Prover
 pub type CannotProve = prover.CannotProve
+pub type OutOfTurn = prover.OutOfTurn
 pub type NoRoundsLeft = prover.NoRoundsLeft
 
 // The small machine's side: it watches the entries go by, and keeps only checksums of them.
@@ -38,17 +40,23 @@ pub unique type Client {
   pub readonly bounds: Bounds,
   // The number of entries so far.
   pub readonly size: Size,
+  // Checks are numbered from 1, so this is also the latest one's number.
+  pub readonly checks_asked: Size,
   fresh: List<Checksum>,
   // The entries so far. Only proofs have this list, so it takes no memory.
   pub readonly entries: ProofOnly<List<Int>>,
 }
   claim @size <= @bounds.max_entries and @size == @entries.size
+  claim @checks_asked + @fresh.size <= 1 << 56
   claim every entry in @entries { -@bounds.max_amount <= entry <= @bounds.max_amount }
   claim every checksum in @fresh { checksum.entries == @entries }
   claim every checksum in @fresh { checksum.point().size == @bounds.rounds() }
 
   // Points only ever leave, so one that has gone to a check can't come back.
   claim every pub method { (old self).points().starts_with(@points()) }
+
+  // A number is never given out again, or one check's messages could pass for another's.
+  claim every pub method { @checks_asked >= old @checks_asked }
 
 // `amount_out_of_bounds` has the entry's position in its batch.
 pub type BatchRefused = too_many_entries | amount_out_of_bounds(Int)
@@ -76,6 +84,7 @@ pub QueryRefused is Shown {
 // Each query uses up one checksum, and none can be added once entries have gone by.
 pub fn Client.new(bounds: Bounds, checksums: Size) -> Client uses Random {
   claim result.bounds == bounds and result.size == 0 and result.fresh_checksums() == checksums
+  claim result.checks_asked == 0
 
   // Each point is drawn by itself, so one that's been revealed says nothing about another.
   claim random_point.calls.size == checksums
@@ -86,6 +95,7 @@ pub fn Client.new(bounds: Bounds, checksums: Size) -> Client uses Random {
   Client {
     bounds,
     size: 0,
+    checks_asked: 0,
     fresh: List.filled_by(checksums, _ => Checksum.draw(bounds.rounds())),
     entries: proof_only([]),
   }
@@ -111,7 +121,9 @@ pub fn Client.add(edit self, batch: [Int]) fails BatchRefused {
 
   claim (fails :too_many_entries) == (old @size + batch.size > @bounds.max_entries)
   claim if fails :amount_out_of_bounds(at) { @bounds.is_first_outlier(batch, at) }
-  claim @bounds == old @bounds and @points() == (old self).points()
+  claim @bounds == old @bounds
+    and @checks_asked == old @checks_asked
+    and @points() == (old self).points()
 
   if batch.size > @bounds.max_entries - @size { fail :too_many_entries }
   if batch.find_where(entry => not @bounds.admits(entry)) is some(at) {
@@ -134,7 +146,9 @@ pub fn Client.ask(edit self, kind: Kind, start: Int, end: Int) -> Check fails Qu
   claim (fails :invalid_range) == not (0 <= start <= end <= @size)
   claim if succeeds {
     (old self).points() == @points() + [result.point()]
-      and result.query == Query { bounds: @bounds, size: @size, kind, start, end }
+      and @checks_asked == old @checks_asked + 1
+      and result.query
+        == Query { check_number: @checks_asked, bounds: @bounds, size: @size, kind, start, end }
       and result.is_new()
       and result.entries() == @entries
   }
@@ -143,7 +157,9 @@ pub fn Client.ask(edit self, kind: Kind, start: Int, end: Int) -> Check fails Qu
 
   if not (0 <= start <= end <= @size) { fail :invalid_range }
   checksum = @fresh.pop() else fail :no_fresh_checksum
-  check.begin(Query { bounds: @bounds, size: @size, kind, start, end }, checksum)
+  @checks_asked += 1
+  query = Query { check_number: @checks_asked, bounds: @bounds, size: @size, kind, start, end }
+  check.begin(query, checksum)
 }
 
 // The secret points of the checksums that remain.

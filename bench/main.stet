@@ -27,6 +27,7 @@ fn time_query(edit client: Client, entries: [Int], kind: Kind, start: Int, end: 
   loop {
     match check.receive(prover.reply) {
       :challenge(challenge) => prover.halve(challenge)
+      :out_of_turn => panic("each reply is delivered once, in its turn")
       :accepted(accepted) => {
         if accepted != expected { fail WrongTotal { accepted, expected } }
         break

@@ -9,7 +9,7 @@ import ../algebra/exact
 import ../algebra/field { Element, Factor }
 import ../algebra/window { Window, halving_extends_the_point, weight_stands }
 import ../protocol/honest
-import ../protocol/messages { Query, Reply }
+import ../protocol/messages { Challenge, Query, Reply }
 import ./checksum { Checksum }
 
 // It's unique, since a copy would let a server answer a round again after seeing its challenge.
@@ -38,8 +38,9 @@ pub unique type Check {
 
 data Claimed { total: i128, remainder: Element }
 
-// A challenge goes to the server, which replies again. The other two end the check.
-pub type Outcome = challenge(Element) | accepted(i128) | rejected(Rejection)
+// A challenge goes to the server, which replies again. `out_of_turn` says nothing against the
+// server: the reply was for another check or round, and wasn't judged. The other two end the check.
+pub type Outcome = challenge(Challenge) | out_of_turn | accepted(i128) | rejected(Rejection)
 
 // A server that keeps its lie consistent is only caught by the checksum, in the last round.
 pub data Rejection { round: Int, reason: Reason }
@@ -61,10 +62,11 @@ pub fn begin(query: Query, take checksum: Checksum) -> Check {
   Check { query, round: 1, checksum, claimed: none, verdict: none }
 }
 
-// Judges the server's reply for this round. After a verdict, it only repeats that verdict, so a
-// server never gets a second try.
+// Judges the server's reply for this round, and goes on waiting if it's given any other. After a
+// verdict, it only repeats that verdict, so a server never gets a second try.
 pub fn Check.receive(edit self, reply: Reply) -> Outcome {
   spec is_open = old @verdict is none
+  spec is_due = (old self).is_due(reply)
   spec is_last = old @round == (old self).point().size
 
   claim never panics
@@ -72,17 +74,22 @@ pub fn Check.receive(edit self, reply: Reply) -> Outcome {
   claim @query == old @query and identical(@checksum, old @checksum)
   claim if old @verdict is some(verdict) { result == verdict and identical(self, old self) }
   claim if is_open {
-    (result is :rejected(_)) == not (old self).is_passed_by(reply)
+    (result is :out_of_turn) == not is_due
+      and (result is :rejected(_)) == (is_due and not (old self).is_passed_by(reply))
   }
 
   claim if is_open {
     match result {
       // Each coordinate is revealed in turn, and only once the reply that it tests has come.
       :challenge(challenge) => not is_last
-        and challenge == @point()[old @round - 1]
+        and challenge.check_number == @query.check_number
+        and challenge.round == old @round
+        and challenge.coordinate == @point()[old @round - 1]
         and @round == old @round + 1
         and @verdict is none
-        and @claimed == Claimed { total: reply.total, remainder: reply.polynomial.at(challenge) }
+        and @claimed
+          == Claimed { total: reply.total, remainder: reply.polynomial.at(challenge.coordinate) }
+      :out_of_turn => identical(self, old self)
       :accepted(total) => is_last and total == reply.total and @verdict == result
       :rejected(rejection) => rejection.round == old @round
         and (old self).has_fault(reply, rejection.reason)
@@ -110,16 +117,17 @@ pub fn Check.receive(edit self, reply: Reply) -> Outcome {
   }
 
   if @verdict is some(verdict) { return verdict }
+  if reply.check_number != @query.check_number or reply.round != @round { return :out_of_turn }
   if @fault_in(reply) is some(reason) {
     return @end(:rejected(Rejection { round: @round, reason }))
   }
 
   if @round == @checksum.point().size { return @end(:accepted(reply.total)) }
 
-  challenge = @checksum.point()[@round - 1]
-  @claimed = Claimed { total: reply.total, remainder: reply.polynomial.at(challenge) }
+  coordinate = @checksum.point()[@round - 1]
+  @claimed = Claimed { total: reply.total, remainder: reply.polynomial.at(coordinate) }
   @round += 1
-  :challenge(challenge)
+  :challenge(Challenge { check_number: reply.check_number, round: reply.round, coordinate })
 }
 
 fn Check.end(edit self, verdict: Outcome) -> Outcome {
@@ -184,6 +192,11 @@ spec fn can_check(query: Query, checksum: Checksum) -> Bool {
   honest.is_about(query, checksum.entries) and query.size <= 1 << checksum.point().size
 }
 
+// Says whether the reply is for this check, and for the round that it's waiting for.
+pub spec fn Check.is_due(self, reply: Reply) -> Bool {
+  reply.check_number == @query.check_number and reply.round == @round
+}
+
 pub spec fn Check.is_honest(self, reply: Reply) -> Bool {
   honest.is_reply(reply, @query, @entries(), @challenges())
 }
@@ -203,8 +216,10 @@ pub spec fn Check.may_give(self, total: i128) -> Bool {
 }
 
 // A lucky reply isn't the honest one, and yet agrees with it at a coordinate that's still secret.
+// Only one that's due counts, or a server could try its luck as often as it liked.
 pub spec fn Check.is_lucky(self, reply: Reply) -> Bool {
-  @is_right_at(@secret(), reply)
+  @is_due(reply)
+    and @is_right_at(@secret(), reply)
     and not (@is_right_at(field.zero, reply) and @is_right_at(field.one, reply))
 }
 

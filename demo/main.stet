@@ -1,7 +1,7 @@
 // An office checks a server's totals over a ledger that it didn't keep. Both sides run here, and
 // pass each other only the bytes that would cross the network.
 import bytes
-import sumcheck { Bounds, Check, Client, Element, Kind, Prover, Query, Reply }
+import sumcheck { Bounds, Challenge, Check, Client, Kind, OutOfTurn, Prover, Query, Reply }
 
 const ledger_size = 100_000
 
@@ -10,7 +10,8 @@ data Unreadable {}
 // Payments and refunds, in cents.
 fn amount(row: Int) -> Int { row * 7919 % 500_000 - 100_000 }
 
-// Returns the total if it's accepted, and fails if it's rejected.
+// Returns the total if it's accepted, and fails if it's rejected. Each side ignores a message
+// that's out of turn, as it would have to on a real network.
 fn run_check(take check: Check, server_entries: [Int]) -> i128 {
   query = bytes.try_decode<Query>(bytes.encode(check.query)) else fail Unreadable {}
   var prover = Prover.new(server_entries, query)
@@ -18,8 +19,10 @@ fn run_check(take check: Check, server_entries: [Int]) -> i128 {
     reply = bytes.try_decode<Reply>(bytes.encode(prover.reply)) else fail Unreadable {}
     match check.receive(reply) {
       :challenge(sent) => {
-        prover.halve(bytes.try_decode<Element>(bytes.encode(sent)) else fail Unreadable {})
+        challenge = bytes.try_decode<Challenge>(bytes.encode(sent)) else fail Unreadable {}
+        prover.halve(challenge) catch OutOfTurn(_) {}
       }
+      :out_of_turn => {}
       :accepted(total) => return total
       :rejected(rejection) => fail rejection
     }

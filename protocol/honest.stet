@@ -30,6 +30,8 @@ pub spec fn total_of(kind: Kind, range: [Int]) -> Int {
 // Says whether this is the honest reply to a query, after these challenges.
 pub spec fn is_reply(reply: Reply, query: Query, entries: [Int], challenges: [Element]) -> Bool {
   is_about(query, entries)
+    and reply.check_number == query.check_number
+    and reply.round == challenges.size + 1
     and reply.total == total(query, entries)
     and is_polynomial(reply.polynomial, query, entries, challenges)
 }

@@ -1,23 +1,29 @@
-// What the client and the server send each other. A challenge is just an Element.
+// What the client and the server send each other. Each message says which check it's for, and a
+// reply or a challenge says which round, so one that's repeated or late isn't taken for another.
 import bytes { Bytes }
 import ../algebra/cubic { Cubic }
-import ../algebra/field
+import ../algebra/field { Element }
 import ./bounds { Bounds }
 
 pub type Kind = sum | sum_of_squares
 
 // Asks for a total of the entries from `start` up to but not including `end`. `size` is how many
 // entries the client has seen, so that a server which has more can leave those out.
-pub data Query { bounds: Bounds, size: Size, kind: Kind, start: Size, end: Size }
-  where start <= end and end <= size and size <= bounds.max_entries
+pub data Query { check_number: Int, bounds: Bounds, size: Size, kind: Kind, start: Size, end: Size }
+  where check_number >= 1 and start <= end and end <= size and size <= bounds.max_entries
 
 pub Query is Bytes
 
 // The server's message in each round. `total` is what it claims, and is the same every time.
 // `polynomial` is what's left of that sum, as a function of this round's variable.
-pub data Reply { total: i128, polynomial: Cubic }
+pub data Reply { check_number: Int, round: Int, total: i128, polynomial: Cubic }
 
 pub Reply is Bytes
+
+// The client's answer to the reply of this round: the value that the round's variable is fixed at.
+pub data Challenge { check_number: Int, round: Int, coordinate: Element }
+
+pub Challenge is Bytes
 
 // Says whether the bounds leave room for this total. The rounds only confirm a total modulo the
 // prime, so it's this test that makes it exact.

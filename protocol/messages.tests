@@ -1,5 +1,5 @@
 fn query_of_three(kind: Kind) -> Query {
-  Query { bounds: Bounds.new(100, 10), size: 8, kind, start: 2, end: 5 }
+  Query { check_number: 1, bounds: Bounds.new(100, 10), size: 8, kind, start: 2, end: 5 }
 }
 
 test "a total is allowed only as far as the range's entries could reach" {
@@ -8,20 +8,31 @@ test "a total is allowed only as far as the range's entries could reach" {
     == [false, true, true, false]
 }
 
-test "messages come back from their bytes" (query: Query, reply: Reply) {
+test "messages come back from their bytes" (query: Query, reply: Reply, challenge: Challenge) {
   expect bytes.try_decode<Query>(bytes.encode(query)) == query
   expect bytes.try_decode<Reply>(bytes.encode(reply)) == reply
+  expect bytes.try_decode<Challenge>(bytes.encode(challenge)) == challenge
 }
 
 data LooseBounds { max_entries: Int, max_amount: Int }
-data LooseQuery { bounds: LooseBounds, size: Int, kind: Kind, start: Int, end: Int }
+
+data LooseQuery {
+  check_number: Int,
+  bounds: LooseBounds,
+  size: Int,
+  kind: Kind,
+  start: Int,
+  end: Int,
+}
+
 LooseQuery is Bytes
 
-test "bytes with an impossible range or bounds aren't a query" {
+test "bytes with an impossible number, range or bounds aren't a query" {
   bounds = LooseBounds { max_entries: 100, max_amount: 10 }
-  valid = LooseQuery { bounds, size: 8, kind: :sum, start: 2, end: 5 }
+  valid = LooseQuery { check_number: 1, bounds, size: 8, kind: :sum, start: 2, end: 5 }
   expect bytes.try_decode<Query>(bytes.encode(valid)) == query_of_three(:sum)
   invalid = each(
+    LooseQuery { ..valid, check_number: 0 },
     LooseQuery { ..valid, start: -1 },
     LooseQuery { ..valid, start: 6 },
     LooseQuery { ..valid, end: 9 },

@@ -11,7 +11,7 @@ import ../algebra/cubic { Cubic }
 import ../algebra/field { Element, Factor }
 import ../algebra/window { Window, halving_extends_the_point }
 import ../protocol/honest
-import ../protocol/messages { Query, Reply }
+import ../protocol/messages { Challenge, Query, Reply }
 import ./part { Part }
 import ./run { Run }
 import ./strip { Strip }
@@ -60,6 +60,14 @@ pub CannotProve is Shown {
   }
 }
 
+pub data OutOfTurn {}
+
+pub OutOfTurn is Shown {
+  fn text(self) -> Text {
+    "a challenge was for another check or round, and was ignored"
+  }
+}
+
 pub data NoRoundsLeft {}
 
 pub NoRoundsLeft is Shown {
@@ -105,35 +113,46 @@ pub fn Prover.new(entries: [Int], query: Query) -> Prover fails CannotProve {
     first_polynomial_gives_the_total(polynomial, query, seen)
   }
 
-  reply = Reply { total: polynomial.sum_over_bit().signed(), polynomial }
+  total = polynomial.sum_over_bit().signed()
+  reply = Reply { check_number: query.check_number, round: 1, total, polynomial }
   Prover { reply, query, challenges: [], window, entries: seen, strips, unhalved }
 }
 
-// Halves the table at the client's challenge, and works out the next reply.
-pub fn Prover.halve(edit self, challenge: Element) fails NoRoundsLeft {
+// Halves the table at the client's challenge to the current reply, and works out the next reply.
+// Any other challenge is out of turn. If it fails, nothing has changed.
+pub fn Prover.halve(edit self, challenge: Challenge) fails OutOfTurn | NoRoundsLeft {
+  spec is_due =
+    challenge.check_number == old @query.check_number and challenge.round == old @reply.round
+
   claim never panics
-  claim succeeds == (old @challenges.size + 1 < @query.bounds.rounds())
+  claim succeeds == (is_due and old @challenges.size + 1 < @query.bounds.rounds())
+  claim (fails OutOfTurn) == not is_due
   claim if succeeds {
-    @is_at(old @query, old @entries, old @challenges + [challenge])
+    @is_at(old @query, old @entries, old @challenges + [challenge.coordinate])
   } else {
     identical(self, old self)
   }
 
+  if challenge.check_number != @query.check_number or challenge.round != @reply.round {
+    fail OutOfTurn {}
+  }
+
   if @challenges.size + 1 >= @query.bounds.rounds() { fail NoRoundsLeft {} }
 
-  factor = Factor.new(challenge)
+  factor = Factor.new(challenge.coordinate)
   proof halving_extends_the_point(@window, @query.start, @query.end, @challenges, factor)
-  @challenges.push(challenge)
+  @challenges.push(challenge.coordinate)
   @window = @window.halved(factor)
   if @challenges.size == block.bits {
     @strips = [Strip.of_blocks(@challenges, @entries)]
   } else {
     halve_strips(edit @strips, factor, proof_only(@query))
-    @strips.append(halved_parts(@unhalved, challenge))
+    @strips.append(halved_parts(@unhalved, challenge.coordinate))
     @unhalved.clear()
   }
 
   proof strips_have_whole_pairs(@strips, @query, @entries, @challenges)
+  @reply.round += 1
   @reply.polynomial = polynomial_of(@strips, @query, @window, proof_only(@challenges))
   proof runs_give_the_polynomial(
     @reply.polynomial,

@@ -5,7 +5,7 @@ mkdir -p tmp/trace
 trap 'rm -r tmp/trace' EXIT
 
 cat > tmp/trace/main.stet <<'PROGRAM'
-import sumcheck { Bounds, Client, Kind, Prover }
+import sumcheck { Bounds, Client, Kind, Prover, Reply }
 
 fn main() {
   var client = Client.new(Bounds.new(512, 100), 5)
@@ -15,7 +15,7 @@ fn main() {
     trace(client)
   }
 
-  // A server of zeros gives the same replies whatever the challenges are. It's accepted for the
+  // A server of zeros gives the same polynomial whatever the challenges are. It's accepted for the
   // empty range, and rejected in the last round for the other.
   zeros = List.filled(client.size, 0)
   for kind in Kind.all {
@@ -24,7 +24,11 @@ fn main() {
       reply = Prover.new(zeros, check.query).reply
       trace(client)
       trace(check)
-      while check.receive(reply) is :challenge(_) { trace(check) }
+      while check.receive(Reply { ..reply, round: check.round }) is :challenge(_) {
+        trace(check.receive(reply))
+        trace(check)
+      }
+      if check.round != 9 { panic("the check reaches its last round") }
       trace(check)
     }
   }

@@ -1,7 +1,7 @@
 // The package's client and server together, as a user would run them.
 import bytes
 import sumcheck {
-  Bounds, Check, Client, Element, InvalidBounds, Kind, Outcome, Prover, Query, Rejection, Reply,
+  Bounds, Challenge, Check, Client, InvalidBounds, Kind, Outcome, Prover, Query, Reply,
 }
 import ../algebra/plain
 import ./plain_server { plain_total }
@@ -14,7 +14,9 @@ fn verdict_on(edit check: Check, entries: [Int]) -> Outcome {
     reply = bytes.try_decode<Reply>(bytes.encode(prover.reply)) else panic("a reply reads back")
     outcome = check.receive(reply)
     :challenge(sent) = outcome else return outcome
-    prover.halve(bytes.try_decode<Element>(bytes.encode(sent)) else panic("a challenge reads back"))
+    prover.halve(
+      bytes.try_decode<Challenge>(bytes.encode(sent)) else panic("a challenge reads back")
+    )
   }
 }
 
@@ -101,7 +103,7 @@ test "a server that's lost partway catches up from the query and the challenges 
   var client = Client.new(Bounds.new(1024, 99), 1)
   client.add(entries)
   kind = each(Kind.all)
-  var check = client.ask(kind, 5, 900), sent = List<Element>()
+  var check = client.ask(kind, 5, 900), sent = List<Challenge>()
   loop {
     // Each reply comes from a new server.
     var prover = Prover.new(entries, check.query)
@@ -116,12 +118,12 @@ test "a server that's lost partway catches up from the query and the challenges 
   }
 }
 
-test "a server that's lost partway is rejected if it's sent only the query again" {
+test "a server that's lost partway is out of turn if it's sent only the query again" {
   var client = Client.new(Bounds.new(8, 10), 1)
   client.add([1, 2, 3])
   var check = client.ask(each(Kind.all), 0, 3)
   expect check.receive(Prover.new([1, 2, 3], check.query).reply) is :challenge(_)
-  expect verdict_on(edit check, [1, 2, 3]) == :rejected(Rejection { round: 2, reason: :wrong_sum })
+  expect verdict_on(edit check, [1, 2, 3]) == :out_of_turn and check.round == 2
 }
 
 test "no challenge is ever revealed twice" {
@@ -130,7 +132,7 @@ test "no challenge is ever revealed twice" {
   while client.fresh_checksums() > 0 {
     var check = client.ask(:sum, 0, 3), prover = Prover.new([1, 2, 3], check.query)
     while check.receive(prover.reply) is :challenge(challenge) {
-      revealed.add((challenge.high, challenge.low))
+      revealed.add((challenge.coordinate.high, challenge.coordinate.low))
       prover.halve(challenge)
     }
   }

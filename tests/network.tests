@@ -1,18 +1,18 @@
 // A client's checks and their honest servers, on a network that may deliver any message that was
 // ever sent, to any of them, at any time.
-import sumcheck { Bounds, Check, Client, Element, Kind, Outcome, Prover, Reply }
+import sumcheck { Bounds, Challenge, Check, Client, Kind, OutOfTurn, Outcome, Prover, Reply }
 import ./plain_server { plain_total }
 import ./wire { sent }
 
 const ledger: List<Int> = [1250, -300, 9900, 475, -10_000, 7]
 
 // One check with its server, and the challenges that it has given out.
-type Exchange { check: Check, prover: Prover, challenges: List<Element> = [] }
+type Exchange { check: Check, prover: Prover, challenges: List<Challenge> = [] }
 
 type Network {
   exchanges: List<Exchange> = [],
   replies: List<Reply> = [],
-  challenges: List<Element> = [],
+  challenges: List<Challenge> = [],
 }
 
 fn Network.open(edit self, take check: Check) {
@@ -26,8 +26,8 @@ fn Network.deliver_query(edit self, to: Int) {
   @exchanges[to].prover = Prover.new(ledger, sent(@exchanges[to].check.query))
 }
 
-fn Network.deliver_challenge(edit self, challenge: Element, to: Int) {
-  @exchanges[to].prover.halve(sent(challenge)) catch _ { return }
+fn Network.deliver_challenge(edit self, challenge: Challenge, to: Int) {
+  @exchanges[to].prover.halve(sent(challenge)) catch OutOfTurn(_) { return }
   @replies.push(@exchanges[to].prover.reply)
 }
 

@@ -1,13 +1,22 @@
 // The textbook's server. It writes out the whole table and the range's ones and zeros, and shares
 // only the field's arithmetic with the package.
-import sumcheck { Cubic, Kind, Query, Reply }
+import sumcheck { Challenge, Cubic, Kind, Query, Reply }
 import ../algebra/field { Element }
 
-pub type PlainServer { kind: Kind, pub total: i128, cells: List<Element>, weights: List<Element> }
+pub type PlainServer {
+  check_number: Int,
+  round: Int,
+  kind: Kind,
+  pub total: i128,
+  cells: List<Element>,
+  weights: List<Element>,
+}
 
 pub fn PlainServer.new(entries: [Int], query: Query) -> PlainServer {
   size = 1 << query.bounds.rounds()
   PlainServer {
+    check_number: query.check_number,
+    round: 1,
     kind: query.kind,
     total: plain_total(query.kind, entries[query.start..query.end]),
     cells: List.filled_by(size, i => field.of(if i < query.size { entries[i] } else { 0 })),
@@ -33,7 +42,8 @@ pub fn PlainServer.reply(self) -> Reply {
     for k in 0..4 { sum[k] = sum[k].plus(term[k]) }
   }
 
-  Reply { total: @total, polynomial: Cubic { coefficients: sum } }
+  polynomial = Cubic { coefficients: sum }
+  Reply { check_number: @check_number, round: @round, total: @total, polynomial }
 }
 
 // Multiplies by the line that has these values at 0 and 1.
@@ -47,9 +57,11 @@ fn times_line(polynomial: [Element; 4], ends: [Element]) -> [Element; 4] {
   product
 }
 
-pub fn PlainServer.halve(edit self, challenge: Element) {
-  @cells = halved(@cells, challenge)
-  @weights = halved(@weights, challenge)
+pub fn PlainServer.halve(edit self, challenge: Challenge) {
+  if (challenge.check_number, challenge.round) != (@check_number, @round) { return }
+  @round += 1
+  @cells = halved(@cells, challenge.coordinate)
+  @weights = halved(@weights, challenge.coordinate)
 }
 
 fn halved(cells: [Element], x: Element) -> List<Element> {

@@ -1,5 +1,5 @@
 // The package's server, beside the textbook's.
-import sumcheck { Bounds, Element, Kind, NoRoundsLeft, Prover, Query }
+import sumcheck { Bounds, Challenge, Element, Kind, NoRoundsLeft, Prover, Query }
 import ../algebra/field
 import ../algebra/plain
 import ./plain_server { PlainServer }
@@ -7,13 +7,16 @@ import ./plain_server { PlainServer }
 fn expect_plain_replies(entries: [Int], query: Query, point: [Element]) {
   var prover = Prover.new(entries, query), server = PlainServer.new(entries, query)
   expect prover.reply == server.reply()
-  for challenge in point[..query.bounds.rounds() - 1] {
+  (check_number, rounds) = (query.check_number, query.bounds.rounds())
+  for round in 1..rounds {
+    challenge = Challenge { check_number, round, coordinate: point[round - 1] }
     prover.halve(challenge)
     server.halve(challenge)
     expect prover.reply == server.reply()
   }
 
-  expect prover.halve(field.one) fails NoRoundsLeft {}
+  last = Challenge { check_number, round: rounds, coordinate: field.one }
+  expect prover.halve(last) fails NoRoundsLeft {}
 }
 
 test "its replies are the textbook's for every range of every small table" {
@@ -21,14 +24,22 @@ test "its replies are the textbook's for every range of every small table" {
   (kind, size) = (each(Kind.all), each(0..=8))
   for start in 0..=size {
     for end in start..=size {
-      query = Query { bounds: Bounds.new(8, 1 << 61), size, kind, start, end }
+      query = Query { check_number: 7, bounds: Bounds.new(8, 1 << 61), size, kind, start, end }
       expect_plain_replies(entries, query, plain.sample_point(5, 3))
     }
   }
 }
 
 test "its replies are the textbook's at challenges that cancel cells out" {
-  query = Query { bounds: Bounds.new(16, 99), size: 13, kind: each(Kind.all), start: 3, end: 11 }
+  query = Query {
+    check_number: 7,
+    bounds: Bounds.new(16, 99),
+    size: 13,
+    kind: each(Kind.all),
+    start: 3,
+    end: 11,
+  }
+
   point = List.filled(4, field.of(each(0, 1, -1, 1 << 126)))
   expect_plain_replies(plain.sample_entries(3, 13, 99), query, point)
 }
@@ -51,7 +62,7 @@ test "its replies are the textbook's for ranges that start and end around blocks
     (0, 0, 0),
   )
 
-  query = Query { bounds: Bounds.new(1024, 1 << 57), size, kind, start, end }
+  query = Query { check_number: 7, bounds: Bounds.new(1024, 1 << 57), size, kind, start, end }
   expect_plain_replies(plain.sample_entries(8, 1024, 1 << 57), query, plain.sample_point(6, 10))
 }
 
@@ -64,7 +75,15 @@ test "its replies are the textbook's for generated queries" (
   size = max_entries - Int(picks[1]) % (max_entries + 1)
   end = size - Int(picks[2]) % (size + 1)
   start = Int(picks[3]) % (end + 1)
-  query = Query { bounds: Bounds.new(max_entries, 1 << 57), size, kind, start, end }
+  query = Query {
+    check_number: 7,
+    bounds: Bounds.new(max_entries, 1 << 57),
+    size,
+    kind,
+    start,
+    end,
+  }
+
   expect_plain_replies(
     plain.sample_entries(seed, size, 1 << 57),
     query,
@@ -73,7 +92,15 @@ test "its replies are the textbook's for generated queries" (
 }
 
 test "entries that the client can't have seen are refused" {
-  query = Query { bounds: Bounds.new(8, 10), size: 4, kind: :sum, start: 1, end: 3 }
+  query = Query {
+    check_number: 7,
+    bounds: Bounds.new(8, 10),
+    size: 4,
+    kind: :sum,
+    start: 1,
+    end: 3,
+  }
+
   expect Prover.new([1, 2, 3], query) fails :too_few_entries
   expect Prover.new([1, 2, each(11, Int.min_value()), 4], query) fails :amount_out_of_bounds(2)
 }

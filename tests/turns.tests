@@ -1,5 +1,5 @@
 // Messages that come twice, late or to the wrong check. Every one goes through its bytes.
-import sumcheck { Bounds, Check, Client, Element, Outcome, Prover, Reply }
+import sumcheck { Bounds, Challenge, Check, Client, OutOfTurn, Outcome, Prover, Reply }
 import ./wire { sent }
 
 const ledger: List<Int> = [1250, -300, 9900, 475]
@@ -11,7 +11,7 @@ fn new_office() -> Client {
   client
 }
 
-fn challenge_to(edit check: Check, reply: Reply) -> Element {
+fn challenge_to(edit check: Check, reply: Reply) -> Challenge {
   :challenge(challenge) = check.receive(sent(reply)) else panic("the reply earns a challenge")
   challenge
 }
@@ -29,7 +29,7 @@ test "an honest server is accepted though its first reply comes twice" {
   var client = new_office()
   var check = client.ask(:sum, 1, 4), prover = Prover.new(ledger, sent(check.query))
   challenge = challenge_to(edit check, prover.reply)
-  _ = check.receive(sent(prover.reply))
+  expect check.receive(sent(prover.reply)) == :out_of_turn
   prover.halve(sent(challenge))
   expect finish(edit check, edit prover) == :accepted(10_075)
 }
@@ -39,7 +39,7 @@ test "an honest server is accepted though its first challenge comes twice" {
   var check = client.ask(:sum, 1, 4), prover = Prover.new(ledger, sent(check.query))
   challenge = challenge_to(edit check, prover.reply)
   prover.halve(sent(challenge))
-  prover.halve(sent(challenge)) catch _ {}
+  expect prover.halve(sent(challenge)) fails OutOfTurn {}
   expect finish(edit check, edit prover) == :accepted(10_075)
 }
 
@@ -49,6 +49,6 @@ test "an honest server is accepted though the previous check's last reply comes 
   expect finish(edit previous, edit previous_prover) == :accepted(10_075)
 
   var check = client.ask(:sum, 1, 4), prover = Prover.new(ledger, sent(check.query))
-  _ = check.receive(sent(previous_prover.reply))
+  expect check.receive(sent(previous_prover.reply)) == :out_of_turn
   expect finish(edit check, edit prover) == :accepted(10_075)
 }

@@ -117,11 +117,14 @@ test "the total can't change after round 1" {
   expect verdict == rejected(bad_round, :total_changed)
 }
 
-test "a reply that's repeated is judged as the next round's" {
+test "a reply that's repeated is out of turn" {
   var check = check_of_ledger(each(Kind.all), 2, 9)
   reply = PlainServer.new(ledger, check.query).reply()
   expect check.receive(reply) is :challenge(_)
-  expect check.receive(reply) == rejected(2, :wrong_sum)
+  expect check.receive(reply) == :out_of_turn
+
+  // It's only judged as the next round's if the server says that it is.
+  expect check.receive(Reply { ..reply, round: 2 }) == rejected(2, :wrong_sum)
 }
 
 test "a rejected server gets no second try" {

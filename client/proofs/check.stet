@@ -34,7 +34,8 @@ proof fn honest_reply_passes(check: Check, reply: Reply) {
 }
 
 proof fn false_claim_stays_false(check: Check, reply: Reply) {
-  claim if check.is_passed_by(reply)
+  claim if check.is_due(reply)
+      and check.is_passed_by(reply)
       and not check.is_true(reply.total)
       and not check.is_lucky(reply) {
     check.round < check.point().size and not check.is_right_at(check.secret(), reply)
