@@ -14,6 +14,24 @@ test "messages come back from their bytes" (query: Query, reply: Reply, challeng
   expect bytes.try_decode<Challenge>(bytes.encode(challenge)) == challenge
 }
 
+test "no message's bytes can be read as another kind's" (
+  query: Query,
+  reply: Reply,
+  challenge: Challenge,
+) {
+  for message in [bytes.encode(reply), bytes.encode(challenge)] {
+    expect bytes.try_decode<Query>(message) is none
+  }
+
+  for message in [bytes.encode(query), bytes.encode(challenge)] {
+    expect bytes.try_decode<Reply>(message) is none
+  }
+
+  for message in [bytes.encode(query), bytes.encode(reply)] {
+    expect bytes.try_decode<Challenge>(message) is none
+  }
+}
+
 data LooseBounds { max_entries: Int, max_amount: Int }
 
 data LooseQuery {

@@ -1,22 +1,16 @@
 // The package's client and server together, as a user would run them.
-import bytes
-import sumcheck {
-  Bounds, Challenge, Check, Client, InvalidBounds, Kind, Outcome, Prover, Query, Reply,
-}
+import sumcheck { Bounds, Challenge, Check, Client, InvalidBounds, Kind, Outcome, Prover }
 import ../algebra/plain
 import ./plain_server { plain_total }
+import ./wire { sent }
 
 // Every message goes through its bytes.
 fn verdict_on(edit check: Check, entries: [Int]) -> Outcome {
-  query = bytes.try_decode<Query>(bytes.encode(check.query)) else panic("a query reads back")
-  var prover = Prover.new(entries, query)
+  var prover = Prover.new(entries, sent(check.query))
   loop {
-    reply = bytes.try_decode<Reply>(bytes.encode(prover.reply)) else panic("a reply reads back")
-    outcome = check.receive(reply)
-    :challenge(sent) = outcome else return outcome
-    prover.halve(
-      bytes.try_decode<Challenge>(bytes.encode(sent)) else panic("a challenge reads back")
-    )
+    outcome = check.receive(sent(prover.reply))
+    :challenge(challenge) = outcome else return outcome
+    prover.halve(sent(challenge))
   }
 }
 
@@ -103,18 +97,18 @@ test "a server that's lost partway catches up from the query and the challenges 
   var client = Client.new(Bounds.new(1024, 99), 1)
   client.add(entries)
   kind = each(Kind.all)
-  var check = client.ask(kind, 5, 900), sent = List<Challenge>()
+  var check = client.ask(kind, 5, 900), so_far = List<Challenge>()
   loop {
     // Each reply comes from a new server.
     var prover = Prover.new(entries, check.query)
-    for challenge in sent { prover.halve(challenge) }
+    for challenge in so_far { prover.halve(challenge) }
     outcome = check.receive(prover.reply)
     :challenge(challenge) = outcome else {
       expect outcome == :accepted(plain_total(kind, entries[5..900]))
       return
     }
 
-    sent.push(challenge)
+    so_far.push(challenge)
   }
 }
 
