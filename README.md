@@ -68,16 +68,19 @@ These times are for a billion entries, on four cores of a Xeon. To repeat them, 
 Add entries in batches of a few thousand or more. One at a time, each costs hundreds of times as much.
 
 ## What's proved
-proved.stet states the first three, of the real client and server.
+proved.stet states the first four, of the real client and server.
 
 - **An honest answer is always accepted, with the exact total.** That holds for any bounds, batches, range and secret point, as long as the server's table starts with the client's entries. The check ends, and neither side fails or panics.
+- **Messages that are repeated, late, out of order or another check's never get that server rejected,** and nor does starting it over from the query. Once the client has sent its challenges again, and the rest arrive in turn, the exact total is accepted. The law follows one check, among any messages that have other numbers.
 - **A false total is only accepted by luck.** Whatever a server replies, an accepted total is the exact one, unless some reply wasn't the honest polynomial and yet agreed with it at a coordinate that hadn't been revealed. How unlikely that is isn't proved.
 - **No secret point is used twice.** Whatever a client is told to do, each of its points goes to at most one check, and never comes back. No call on a check can take it back to an earlier round or change its query.
+- A client's checks are numbered from 1, in the order that they're asked, with no gap or repeat. Each reply from a prover and each challenge has its check's number and its round.
 - Each coordinate of each point is made from 16 random bytes of its own, so none is worked out from another.
 - Each checksum is the polynomial, at its point, of just the entries that were added, in their order.
-- The server's reply is the honest one in every round, whatever the challenges. It refuses a query exactly when it has too few entries or one in the range is beyond the bounds, and a challenge exactly when no round is left.
+- The server's reply is the honest one in every round, whatever the challenges. It refuses a query exactly when it has too few entries or one in the range is beyond the bounds, and a challenge exactly when it's out of turn or no round is left. It says which, and a refused challenge changes nothing.
 - A query is refused exactly when no fresh checksum remains or its range is invalid, and a batch exactly when it's outside the bounds. A refused call changes nothing.
-- A reply is rejected exactly when its total is out of bounds or has changed, when it doesn't add up to the previous claim, or when it's the last and doesn't match the checksum. The rejection names that round.
+- An open check calls a reply out of turn exactly when it has another number or round, and then nothing changes.
+- A reply that's in turn is rejected exactly when its total is out of bounds or has changed, when it doesn't add up to the previous claim, or when it's the last and doesn't match the checksum. The rejection names that round.
 - The reason that a rejection or a refusal gives is true, and an entry that it names is the first in the batch or the range that's beyond the bounds. That's about the reason's case, and not its wording.
 - A coordinate of the point is revealed only after its round's reply has passed, a total is accepted only in the last round, and a verdict is final.
 - A check has the fewest rounds that cover a full table, and at least one.

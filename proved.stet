@@ -1,6 +1,9 @@
 // Laws about several calls. This file is only here for its proofs, and users can't import it.
 import bytes
-import ./sumcheck { Bounds, Challenge, Check, Client, Kind, Outcome, Prover, Query, Reply }
+import ./protocol/honest
+import ./sumcheck {
+  Bounds, Challenge, Check, Client, Kind, OutOfTurn, Outcome, Prover, Query, Reply,
+}
 
 // Whatever two numbers a user declares, they're either the bounds or refused, and never a crash.
 pub fn any_bounds_are_answered(max_entries: Int, max_amount: Int) -> Bounds {
@@ -15,9 +18,11 @@ pub fn any_bounds_are_answered(max_entries: Int, max_amount: Int) -> Bounds {
 pub type Call = add(List<Int>) | ask(Kind, Int, Int)
 
 // Whatever a client is told to do, each point that it began with is either still fresh or in just
-// one check.
+// one check. The checks are numbered in the order that they're asked, with no gap or repeat.
 pub fn no_point_is_used_twice(edit client: Client, calls: [Call]) -> List<Check> {
   claim (old client).points() == client.points() + result.map(check => check.point())
+  claim client.checks_asked == old client.checks_asked + result.size
+  claim every i in 0..result.size { result[i].query.check_number == client.checks_asked - i }
 
   var newest_first = List<Check>()
   for call in calls {
@@ -63,16 +68,123 @@ pub fn honest_answer_is_accepted(
 
   var check = client.ask(kind, start, end)
   var prover = Prover.new(server_entries, check.query)
+  finish(edit check, edit prover)
+}
+
+// Delivers the remaining messages once each, and in order.
+fn finish(edit check: Check, edit prover: Prover) -> Outcome {
+  proved require are_in_step(check, prover)
+  claim never panics
+  claim terminates
+  claim succeeds and result == :accepted(old prover.reply.total)
+
   loop {
-    invariant check.is_open() and prover.is_at(check.query, check.entries(), check.challenges())
-    invariant check.may_give(prover.reply.total) and check.is_true(prover.reply.total)
-    invariant check.point().size == check.query.bounds.rounds()
+    invariant are_in_step(check, prover) and prover.reply.total == old prover.reply.total
     decreases check.point().size - check.round
 
     outcome = check.receive(prover.reply)
     :challenge(challenge) = outcome else return outcome
     prover.halve(challenge)
   }
+}
+
+// Says whether the server has had just the challenges so far, and has a true claim to defend.
+spec fn are_in_step(check: Check, prover: Prover) -> Bool {
+  check.is_open()
+    and check.point().size == check.query.bounds.rounds()
+    and prover.is_at(check.query, check.entries(), check.challenges())
+    and check.may_give(prover.reply.total)
+    and check.is_true(prover.reply.total)
+}
+
+// What a network may deliver next. That's the query, which starts the server over, any reply or
+// challenge that has been sent so far, or anything at all that has another check's number.
+pub type Delivery =
+  | query
+  | reply(Size)
+  | challenge(Size)
+  | other_reply(Reply)
+  | other_challenge(Challenge)
+
+// Whatever is delivered, that server is never rejected. If the check is still open afterwards, it's
+// accepted once the client has sent its challenges again and the rest arrive in turn.
+pub fn honest_answer_survives_any_deliveries(
+  edit client: Client,
+  server_entries: [Int],
+  kind: Kind,
+  start: Int,
+  end: Int,
+  deliveries: [Delivery],
+) -> Outcome {
+  proved require server_entries.starts_with(client.entries)
+  proved require 0 <= start <= end <= client.size, client.fresh_checksums() > 0
+  claim never panics
+  claim terminates
+  claim succeeds
+    and result is :accepted(total)
+    and is_exact(total, kind, server_entries[start..end])
+
+  var check = client.ask(kind, start, end)
+  var prover = Prover.new(server_entries, check.query)
+  var replies = List<Reply>(), challenges = List<Challenge>()
+  spec true_total = prover.reply.total
+  for delivery in deliveries {
+    invariant check.is_open() and check.may_give(true_total) and check.is_true(true_total)
+    invariant has_given(check, challenges) and is_following(prover, check)
+    invariant every reply in replies { was_honest(reply, check) }
+
+    replies.push(prover.reply)
+    var to_check: Reply? = none, to_prover: Challenge? = none
+    match delivery {
+      :query => prover = Prover.new(server_entries, check.query)
+      :reply(at) => to_check = replies.get(at)
+      :challenge(at) => to_prover = challenges.get(at)
+      :other_reply(other) => if other.check_number != check.query.check_number { to_check = other }
+      :other_challenge(other) => if other.check_number != check.query.check_number {
+        to_prover = other
+      }
+    }
+
+    if to_prover is some(challenge) {
+      prover.halve(challenge) catch OutOfTurn(_) {}
+    }
+
+    if to_check is some(reply) {
+      match check.receive(reply) {
+        :challenge(challenge) => challenges.push(challenge)
+        :out_of_turn => {}
+        verdict => return verdict
+      }
+    }
+  }
+
+  for resent, challenge in challenges {
+    invariant is_following(prover, check) and prover.reply.round > resent
+
+    prover.halve(challenge) catch OutOfTurn(_) {}
+  }
+
+  finish(edit check, edit prover)
+}
+
+spec fn has_given(check: Check, challenges: [Challenge]) -> Bool {
+  challenges.size == check.round - 1 and every i in 0..challenges.size {
+    challenges[i].check_number == check.query.check_number
+      and challenges[i].round == i + 1
+      and challenges[i].coordinate == check.point()[i]
+  }
+}
+
+// Says whether the server has had the first few of the check's challenges, and no others.
+spec fn is_following(prover: Prover, check: Check) -> Bool {
+  1 <= prover.reply.round <= check.round
+    and prover.is_at(check.query, check.entries(), check.point()[..prover.reply.round - 1])
+}
+
+// Says whether it's the honest reply for one of the check's rounds so far.
+spec fn was_honest(reply: Reply, check: Check) -> Bool {
+  1 <= reply.round <= check.round
+    and honest.is_reply(reply, check.query, check.entries(), check.point()[..reply.round - 1])
 }
 
 // Whatever a server replies, a total that's accepted is the exact one, unless a reply was lucky: it
