@@ -68,11 +68,12 @@ These times are for a billion entries, on four cores of a Xeon. To repeat them, 
 Add entries in batches of a few thousand or more. One at a time, each costs hundreds of times as much.
 
 ## What's proved
-proved.stet states the first four, of the real client and server.
+proved.stet states the first five, of the real client and server.
 
 - **An honest answer is always accepted, with the exact total.** That holds for any bounds, batches, range and secret point, as long as the server's table starts with the client's entries. The check ends, and neither side fails or panics.
 - **Messages that are repeated, late, out of order or another check's never get that server rejected,** and nor does starting it over from the query. Once the client has sent its challenges again, and the rest arrive in turn, the exact total is accepted. The law follows one check, among any messages that have other numbers.
-- **A false total is only accepted by luck.** Whatever a server replies, an accepted total is the exact one, unless some reply wasn't the honest polynomial and yet agreed with it at a coordinate that hadn't been revealed. How unlikely that is isn't proved.
+- **A false total is only accepted by luck.** Whatever a server replies, an accepted total is the exact one, unless some reply that was in turn wasn't the honest polynomial and yet agreed with it at a coordinate that hadn't been revealed. How unlikely that is isn't proved.
+- **A server gets one try at each round.** Whatever it sends, at most one reply is judged for each round, and that round's challenge isn't revealed until then.
 - **No secret point is used twice.** Whatever a client is told to do, each of its points goes to at most one check, and never comes back. No call on a check can take it back to an earlier round or change its query.
 - A client's checks are numbered from 1, in the order that they're asked, with no gap or repeat. Each reply from a prover and each challenge has its check's number and its round.
 - Each coordinate of each point is made from 16 random bytes of its own, so none is worked out from another.
@@ -100,5 +101,5 @@ The compiler refuses a program that copies a client or a check, or reads a secre
 - **The optimized build,** with real threads and vector instructions, on 30 million entries. Other tests compare the server with a textbook one, and try several kinds of liar.
 
 ## What's neither
-- **A liar's chance is below 2^-119 for each query.** That's the protocol's usual argument: two different cubics modulo a prime agree at three values at most, and there are at most 56 rounds. It needs the points to stay secret.
+- **A liar's chance is below 2^-119 for each query.** That's the protocol's usual argument: two different cubics modulo a prime agree at three values at most, and there are at most 56 rounds, with one try at each. It needs the points to stay secret.
 - Nothing checks that the client's timing hides its points (NOTES.md has the question).

@@ -2,7 +2,7 @@
 import bytes
 import ./protocol/honest
 import ./sumcheck {
-  Bounds, Challenge, Check, Client, Kind, OutOfTurn, Outcome, Prover, Query, Reply,
+  Bounds, Challenge, Check, Client, Element, Kind, OutOfTurn, Outcome, Prover, Query, Reply,
 }
 
 // Whatever two numbers a user declares, they're either the bounds or refused, and never a crash.
@@ -216,6 +216,34 @@ pub fn false_total_needs_luck(
   }
 
   proof_only(true)
+}
+
+// The replies that a check judged, and the coordinates that it revealed, in order.
+pub data Transcript { judged: List<Reply> = [], revealed: List<Element> = [] }
+
+// Whatever a server sends before the verdict, just one reply is judged for each round, in order.
+// A coordinate isn't revealed until its round's reply has been judged.
+pub fn each_round_gets_one_try(edit check: Check, replies: [Reply]) -> Transcript {
+  proved require check.is_new()
+  claim result.revealed.size <= result.judged.size <= check.point().size
+  claim check.point().starts_with(result.revealed)
+  claim every i in 0..result.judged.size {
+    result.judged[i].check_number == check.query.check_number and result.judged[i].round == i + 1
+  }
+
+  var transcript = Transcript {}
+  for reply in replies {
+    invariant check.is_open() and transcript.revealed == check.challenges()
+    invariant transcript.judged.size == check.round - 1
+
+    outcome = check.receive(reply)
+    if outcome is :out_of_turn { continue }
+    transcript.judged.push(reply)
+    :challenge(challenge) = outcome else break
+    transcript.revealed.push(challenge.coordinate)
+  }
+
+  transcript
 }
 
 // The laws above pass messages directly. Sending their bytes instead changes nothing.

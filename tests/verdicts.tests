@@ -127,6 +127,25 @@ test "a reply that's repeated is out of turn" {
   expect check.receive(Reply { ..reply, round: 2 }) == rejected(2, :wrong_sum)
 }
 
+// An honest reply that's out of turn would pass if it were judged, and a damaged one would fail.
+test "a server can't try a reply out by sending it out of turn" (labels: List<(i8, i8)>) {
+  var check = check_of_ledger(:sum, 2, 9), server = PlainServer.new(ledger, check.query)
+  for round in 1..=rounds {
+    honest = server.reply()
+    for (check_number, other_round) in labels {
+      if check_number == 1 and other_round == round { continue }
+      for total in [honest.total, honest.total + 1, i128.max_value()] {
+        trial = Reply { ..honest, check_number, round: other_round, total }
+        expect check.receive(trial) == :out_of_turn and check.round == round
+      }
+    }
+
+    if check.receive(honest) is :challenge(challenge) { server.halve(challenge) }
+  }
+
+  expect check.receive(server.reply()) == :accepted(plain_total(:sum, ledger[2..9]))
+}
+
 test "a rejected server gets no second try" {
   var check = check_of_ledger(:sum, 2, 9)
   verdict = verdict_on(edit check, ledger, (_, edit reply) => { reply.total += 1 })
