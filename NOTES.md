@@ -17,7 +17,7 @@
 
 ## Other rules
 - A range may be empty, and its total is 0.
-- `ask` spends its checksum at once, even if the check is then abandoned. A check outlasts a lost connection, if the server is sent the challenges so far as well as the query.
+- `ask` spends its checksum at once, even if the check is then abandoned.
 - A query that has an invalid range is refused for that, even if no checksum remains either.
 - A client's checks may overlap with each other and with new entries. Each is about the table as it was when it was asked.
 - A check covers the whole table, so a server with a wrong entry is rejected even if that entry is outside the range. There are two exceptions, and in both the accepted total is right: an empty range's 0 is accepted whatever the server holds, and so is a sum of squares from a server that has flipped the sign of every entry.

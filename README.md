@@ -51,6 +51,12 @@ Messages may be repeated, late, out of order or mixed up among one client's chec
 - **An open check** judges only a reply that has its number and the round that's due, which is `check.round`. It returns `:out_of_turn` for any other, whatever that holds, and goes on waiting. That's no verdict on the server. Once there's a verdict, every reply gets it again, even another check's, so a total answers `check.query` and not the reply that was passed in.
 - **A prover** takes only a challenge that has its query's number and the round of its current reply. It fails with `OutOfTurn` for any other, and nothing changes, so catch that and carry on. A challenge that's in turn in the last round fails with `NoRoundsLeft`.
 
+The package has no timers, so it's for you to notice when an answer doesn't come.
+
+- **If the client gets no reply,** it sends the query again, and then all of that check's challenges so far, in order. Keep them, since a check gives each out only once. A server that still has its prover ignores those that it has had, and a new one catches up. Do that after a wait, and not for each `:out_of_turn`, or the repeats will multiply. Don't `ask` again, which spends another checksum. If you give up, there's no verdict, and the checksum stays spent.
+- **The server** answers every query and challenge with `prover.reply`, even one that's repeated or out of turn, since its last reply may have been lost. A repeated query needs no new prover.
+- **If the server gets no challenge,** it can send `prover.reply` again, which does no harm, but it's the client that has to resend a lost challenge. No challenge follows the last reply or a rejected one, so the server drops its prover after a wait. If the client wasn't done, it can start another as above.
+
 **Keeping different clients' messages apart is your job.** Every client has a check 1, including one that replaces another after a restart. If their messages are mixed up, an honest server can be rejected.
 
 ## Size and speed
