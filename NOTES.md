@@ -1,9 +1,6 @@
 # Notes
 ## Open questions
-- **Should a client survive a restart?** SPEC.md doesn't ask for it, and a saved client that was restored twice, or from a backup, would reuse checksums whose points are known. That breaks rule 4, and a package can't prevent it. So a client can't be saved or copied, and after a restart the entries have to stream past a new one.
-- **Can an entry change once it has streamed past?** We assume not, as in a ledger, where a correction is a new entry. The client has no records, so it couldn't tell whether a changed entry was still within the bounds.
-- **Does the server have to take new entries during a check?** A prover borrows the table, so that list can't grow until the client has finished, and new entries have to wait elsewhere. The alternative is to pass the table to each `halve`, and trust the caller that it's the same one.
-- **Should the compiler check that the client's timing hides its points?** Nothing does. That would mean marking them `secret`, and every program that imports the package would have to grant it `may reveal`.
+None.
 
 ## Rules that must always hold
 1. An honest server's answer is always accepted.
@@ -23,3 +20,9 @@
 - A check covers the whole table, so a server with a wrong entry is rejected even if that entry is outside the range. There are two exceptions, and in both the accepted total is right: an empty range's 0 is accepted whatever the server holds, and so is a sum of squares from a server that has flipped the sign of every entry.
 - Rounds are numbered from 1, and there's always at least one. A lie that's kept consistent is reported in the last round, wherever it began.
 - The server refuses a query if it has fewer entries than the client saw, or if an entry in the range is beyond the query's bounds.
+
+### Limits that the owner has settled
+- For now, a client doesn't survive a restart, and the entries have to stream past a new one. It can't be saved or copied, since one that was restored twice, or from a backup, would reuse checksums whose points are known, against rule 4.
+- An entry never changes once it has streamed past. A correction is a new entry.
+- The server's table stays borrowed during a check, so new entries wait elsewhere until its provers are dropped.
+- The compiler doesn't check that the client's timing hides its points. That would mean marking them `secret`, and importers shouldn't have to grant anything more than `Random`.

@@ -37,7 +37,7 @@ That prints `the total is 10075`. The package has no networking: send the `Query
 |-|-|
 | `Bounds.new(max_entries, max_amount)` | Declares a table whose entries are from -max_amount to max_amount. It fails unless max_entries is from 1 to 2^56 and max_entries × max_amount² is below 2^126, which allows a trillion entries of $90 billion each, in cents. |
 | `Client.new(bounds, checksums)` | Makes a client that's good for that many queries. The count is a `Size`, so a negative one panics, as it would for a list. |
-| `client.add(batch)` | Folds in the next entries, or refuses the whole batch if it's outside the bounds. |
+| `client.add(batch)` | Folds in the next entries, or refuses the whole batch if it's outside the bounds. An entry can't be changed afterwards, so a correction is a new entry. |
 | `client.ask(kind, start, end)` | Spends a checksum on the `:sum` or `:sum_of_squares` of entries `start` to `end - 1`, counting from 0. `client.fresh_checksums()` says how many remain. |
 | `check.receive(reply)` | Returns the next challenge, the verdict or `:out_of_turn`. A total is an i128. |
 | `Prover.new(entries, query)` | Works out the total and the first `reply`. It ignores entries that came after the query. It borrows the list, which can't grow until the prover is done. |
@@ -108,4 +108,4 @@ The compiler refuses a program that copies a client or a check, or reads a secre
 
 ## What's neither
 - **A liar's chance is below 2^-119 for each query.** That's the protocol's usual argument: two different cubics modulo a prime agree at three values at most, and there are at most 56 rounds, with one try at each. It needs the points to stay secret.
-- Nothing checks that the client's timing hides its points (NOTES.md has the question).
+- Nothing checks that the client's timing hides its points (NOTES.md says why).
