@@ -127,6 +127,4 @@ pub proof fn right_reply_adds_up(
 pub proof fn enough_cells(query: Query, first: Int, run: [Int], challenges: [Element], count: Int) {
   require count >= 0, count >= run.size or count * pow2(challenges.size) >= run.size
   claim sum_of_cells(query, first, run, challenges, count) == share(query, first, run, challenges)
-
-  prove run.size * pow2(challenges.size) >= run.size
 }
