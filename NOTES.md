@@ -11,6 +11,8 @@ None.
 6. My machine keeps only a few numbers, however many entries stream past.
 7. An honest server is never rejected because my checks' messages were repeated, late, out of order or mixed up with each other. Once each has arrived in its turn, I get the exact total.
 8. A server gets one try at each round. Nothing that it sends out of turn earns it another, or shows it a challenge early.
+9. However often my machine stops, and at whatever moment, no checksum of a client that's kept on disk goes to two checks, and no check number is given out twice.
+10. A client that opens has exactly the entries of one whole save, no older than the last that succeeded. An honest server is then accepted with the exact total, and a false total is rejected, as if the machine had never stopped.
 
 ## Other rules
 - A range may be empty, and its total is 0.
@@ -21,8 +23,17 @@ None.
 - Rounds are numbered from 1, and there's always at least one. A lie that's kept consistent is reported in the last round, wherever it began.
 - The server refuses a query if it has fewer entries than the client saw, or if an entry in the range is beyond the query's bounds.
 
+### A client that's kept on disk
+- Setting up is refused if the folder holds a client, even a damaged one, which is left as it is.
+- Opening is refused if no client is there, it's damaged, it's in use or the disk failed, and says which. It never repairs anything, or falls back on an older save or a new client.
+- A folder's client is open in one place at a time, and is free again once it's dropped or its program dies.
+- Adding doesn't touch the disk. A save does, and so does a query, before I get its check. One that's refused for its range, or for want of a checksum, writes nothing.
+- If the disk fails, the running client is unchanged, and the folder has the old state or the new one, whole. So a restart just then may cost that query's checksum and number, which is the one exception to rule 5.
+- An open check doesn't survive a restart, and its checksum stays spent.
+- The folder holds no entries and doesn't grow, and only its owner can read the files. The package touches nothing outside it.
+
 ### Limits that the owner has settled
-- For now, a client doesn't survive a restart, and the entries have to stream past a new one. It can't be saved or copied, since one that was restored twice, or from a backup, would reuse checksums whose points are known, against rule 4.
+- A client's folder must never be copied, restored from a backup or shown to the server. Nothing can tell a copy from the real one, and it would reuse checksums whose points are known, against rule 4. A client with no folder can't be saved or copied.
 - An entry never changes once it has streamed past. A correction is a new entry.
 - The server's table stays borrowed during a check, so new entries wait elsewhere until its provers are dropped.
 - The compiler doesn't check that the client's timing hides its points. That would mean marking them `secret`, and importers shouldn't have to grant anything more than `Random`.
