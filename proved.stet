@@ -40,12 +40,19 @@ spec fn is_exact(total: i128, kind: Kind, range: [Int]) -> Bool {
   total == if kind is :sum { range.sum() } else { range.sum(entry => entry * entry) }
 }
 
-// A new client's table is its batches, in order. The laws below start from any client's table.
+// A new client's table is its batches, in order. The laws below start from any client, and
+// the entries that it has seen.
 pub fn batches_make_the_table(bounds: Bounds, checksums: Size, batches: [List<Int>]) -> Client {
-  claim if succeeds { result.entries == batches.flat_map(batch => batch) }
+  claim if succeeds { result.has_seen(batches.flat_map(batch => batch)) }
 
-  var client = Client.new(bounds, checksums)
-  for batch in batches { client.add(batch) }
+  var client = Client.new(bounds, checksums), entries = List<Int>()
+  for at, batch in batches {
+    invariant entries == batches[..at].flat_map(each => each) and client.has_seen(entries)
+
+    client.add(batch)
+    entries.extend(batch)
+  }
+
   client
 }
 
@@ -53,12 +60,13 @@ pub fn batches_make_the_table(bounds: Bounds, checksums: Size, batches: [List<In
 // the secret point is.
 pub fn honest_answer_is_accepted(
   edit client: Client,
+  entries: [Int],
   server_entries: [Int],
   kind: Kind,
   start: Int,
   end: Int,
 ) -> Outcome {
-  proved require server_entries.starts_with(client.entries)
+  proved require client.has_seen(entries), server_entries.starts_with(entries)
   proved require 0 <= start <= end <= client.size, client.fresh_checksums() > 0
   claim never panics
   claim terminates
@@ -68,18 +76,18 @@ pub fn honest_answer_is_accepted(
 
   var check = client.ask(kind, start, end)
   var prover = Prover.new(server_entries, check.query)
-  finish(edit check, edit prover)
+  finish(edit check, edit prover, entries)
 }
 
 // Delivers the remaining messages once each, and in order.
-fn finish(edit check: Check, edit prover: Prover) -> Outcome {
-  proved require are_in_step(check, prover)
+fn finish(edit check: Check, edit prover: Prover, entries: [Int]) -> Outcome {
+  proved require are_in_step(check, prover, entries)
   claim never panics
   claim terminates
   claim succeeds and result == :accepted(old prover.reply.total)
 
   loop {
-    invariant are_in_step(check, prover) and prover.reply.total == old prover.reply.total
+    invariant are_in_step(check, prover, entries) and prover.reply.total == old prover.reply.total
     decreases check.point().size - check.round
 
     outcome = check.receive(prover.reply)
@@ -89,12 +97,13 @@ fn finish(edit check: Check, edit prover: Prover) -> Outcome {
 }
 
 // Says whether the server has had just the challenges so far, and has a true claim to defend.
-spec fn are_in_step(check: Check, prover: Prover) -> Bool {
+spec fn are_in_step(check: Check, prover: Prover, entries: [Int]) -> Bool {
   check.is_open()
+    and check.is_about(entries)
     and check.point().size == check.query.bounds.rounds()
-    and prover.is_at(check.query, check.entries(), check.challenges())
+    and prover.is_at(check.query, entries, check.challenges())
     and check.may_give(prover.reply.total)
-    and check.is_true(prover.reply.total)
+    and check.is_true(entries, prover.reply.total)
 }
 
 // What a network may deliver next. That's the query, which starts the server over, any reply or
@@ -110,13 +119,14 @@ pub type Delivery =
 // accepted once the client has sent its challenges again and the rest arrive in turn.
 pub fn honest_answer_survives_any_deliveries(
   edit client: Client,
+  entries: [Int],
   server_entries: [Int],
   kind: Kind,
   start: Int,
   end: Int,
   deliveries: [Delivery],
 ) -> Outcome {
-  proved require server_entries.starts_with(client.entries)
+  proved require client.has_seen(entries), server_entries.starts_with(entries)
   proved require 0 <= start <= end <= client.size, client.fresh_checksums() > 0
   claim never panics
   claim terminates
@@ -129,9 +139,10 @@ pub fn honest_answer_survives_any_deliveries(
   var replies = List<Reply>(), challenges = List<Challenge>()
   spec true_total = prover.reply.total
   for delivery in deliveries {
-    invariant check.is_open() and check.may_give(true_total) and check.is_true(true_total)
-    invariant has_given(check, challenges) and is_following(prover, check)
-    invariant every reply in replies { was_honest(reply, check) }
+    invariant check.is_open() and check.is_about(entries)
+    invariant check.may_give(true_total) and check.is_true(entries, true_total)
+    invariant has_given(check, challenges) and is_following(prover, check, entries)
+    invariant every reply in replies { was_honest(reply, check, entries) }
 
     replies.push(prover.reply)
     var to_check: Reply? = none, to_prover: Challenge? = none
@@ -159,12 +170,12 @@ pub fn honest_answer_survives_any_deliveries(
   }
 
   for resent, challenge in challenges {
-    invariant is_following(prover, check) and prover.reply.round > resent
+    invariant is_following(prover, check, entries) and prover.reply.round > resent
 
     prover.halve(challenge) catch OutOfTurn(_) {}
   }
 
-  finish(edit check, edit prover)
+  finish(edit check, edit prover, entries)
 }
 
 spec fn has_given(check: Check, challenges: [Challenge]) -> Bool {
@@ -176,38 +187,40 @@ spec fn has_given(check: Check, challenges: [Challenge]) -> Bool {
 }
 
 // Says whether the server has had the first few of the check's challenges, and no others.
-spec fn is_following(prover: Prover, check: Check) -> Bool {
+spec fn is_following(prover: Prover, check: Check, entries: [Int]) -> Bool {
   1 <= prover.reply.round <= check.round
-    and prover.is_at(check.query, check.entries(), check.point()[..prover.reply.round - 1])
+    and prover.is_at(check.query, entries, check.point()[..prover.reply.round - 1])
 }
 
 // Says whether it's the honest reply for one of the check's rounds so far.
-spec fn was_honest(reply: Reply, check: Check) -> Bool {
+spec fn was_honest(reply: Reply, check: Check, entries: [Int]) -> Bool {
   1 <= reply.round <= check.round
-    and honest.is_reply(reply, check.query, check.entries(), check.point()[..reply.round - 1])
+    and honest.is_reply(reply, check.query, entries, check.point()[..reply.round - 1])
 }
 
 // Whatever a server replies, a total that's accepted is the exact one, unless a reply was lucky: it
 // wasn't the honest one, and yet agreed with it at a coordinate that hadn't been revealed.
 pub fn false_total_needs_luck(
   edit client: Client,
+  entries: [Int],
   kind: Kind,
   start: Int,
   end: Int,
   replies: [Reply],
 ) -> ProofOnly<Bool> {
+  proved require client.has_seen(entries)
   claim if succeeds { result }
 
   var check = client.ask(kind, start, end)
-  spec range = client.entries[start..end]
+  spec range = entries[start..end]
   spec var was_lucky = false
   for reply in replies {
-    invariant check.is_open()
+    invariant check.is_open() and check.is_about(entries)
     invariant was_lucky or every total: i128 {
-      if check.may_give(total) and check.is_true(total) { is_exact(total, kind, range) }
+      if check.may_give(total) and check.is_true(entries, total) { is_exact(total, kind, range) }
     }
 
-    spec was_lucky = was_lucky or check.is_lucky(reply)
+    spec was_lucky = was_lucky or check.is_lucky(entries, reply)
     match check.receive(reply) {
       :challenge(_) | :out_of_turn => {}
       :accepted(total) => return proof_only(was_lucky or is_exact(total, kind, range))

@@ -43,13 +43,9 @@ pub unique type Client {
   // Checks are numbered from 1, so this is also the latest one's number.
   pub readonly checks_asked: Size,
   fresh: List<Checksum>,
-  // The entries so far. Only proofs have this list, so it takes no memory.
-  pub readonly entries: ProofOnly<List<Int>>,
 }
-  claim @size <= @bounds.max_entries and @size == @entries.size
+  claim @size <= @bounds.max_entries
   claim @checks_asked + @fresh.size <= 1 << 56
-  claim every entry in @entries { -@bounds.max_amount <= entry <= @bounds.max_amount }
-  claim every checksum in @fresh { checksum.entries == @entries }
   claim every checksum in @fresh { checksum.point().size == @bounds.rounds() }
 
   // Points only ever leave, so one that has gone to a check can't come back.
@@ -84,7 +80,7 @@ pub QueryRefused is Shown {
 // Each query uses up one checksum, and none can be added once entries have gone by.
 pub fn Client.new(bounds: Bounds, checksums: Size) -> Client uses Random {
   claim result.bounds == bounds and result.size == 0 and result.fresh_checksums() == checksums
-  claim result.checks_asked == 0
+  claim result.checks_asked == 0 and result.has_seen([])
 
   // Each point is drawn by itself, so one that's been revealed says nothing about another.
   claim random_point.calls.size == checksums
@@ -97,7 +93,6 @@ pub fn Client.new(bounds: Bounds, checksums: Size) -> Client uses Random {
     size: 0,
     checks_asked: 0,
     fresh: List.filled_by(checksums, _ => Checksum.draw(bounds.rounds())),
-    entries: proof_only([]),
   }
 }
 
@@ -113,10 +108,9 @@ pub fn Client.add(edit self, batch: [Int]) fails BatchRefused {
     == (old @size + batch.size <= @bounds.max_entries
       and every entry in batch { -@bounds.max_amount <= entry <= @bounds.max_amount })
 
-  claim if succeeds {
-    @size == old @size + batch.size and @entries == old @entries + batch
-  } else {
-    identical(self, old self)
+  claim if succeeds { @size == old @size + batch.size } else { identical(self, old self) }
+  claim every entries: [Int] {
+    if succeeds and (old self).has_seen(entries) { @has_seen(entries + batch) }
   }
 
   claim (fails :too_many_entries) == (old @size + batch.size > @bounds.max_entries)
@@ -132,7 +126,6 @@ pub fn Client.add(edit self, batch: [Int]) fails BatchRefused {
 
   for edit checksum in @fresh { checksum.add(@size, batch) }
   @size += batch.size
-  @entries = proof_only(@entries + batch)
 }
 
 // Begins to check a total of the entries from `start` up to but not including `end`. The checksum
@@ -150,10 +143,12 @@ pub fn Client.ask(edit self, kind: Kind, start: Int, end: Int) -> Check fails Qu
       and result.query
         == Query { check_number: @checks_asked, bounds: @bounds, size: @size, kind, start, end }
       and result.is_new()
-      and result.entries() == @entries
   }
 
-  claim @bounds == old @bounds and @size == old @size and @entries == old @entries
+  claim @bounds == old @bounds and @size == old @size
+  claim every entries: [Int] {
+    if succeeds and (old self).has_seen(entries) { @has_seen(entries) and result.is_about(entries) }
+  }
 
   if not (0 <= start <= end <= @size) { fail :invalid_range }
   checksum = @fresh.pop() else fail :no_fresh_checksum
@@ -164,3 +159,11 @@ pub fn Client.ask(edit self, kind: Kind, start: Int, end: Int) -> Check fails Qu
 
 // The secret points of the checksums that remain.
 pub spec fn Client.points(self) -> [List<Element>] { @fresh.map(checksum => checksum.point()) }
+
+// Says whether it's just as it would be if these entries had streamed past. The laws hold for any
+// table that this is true of, however the client came by its checksums.
+pub spec fn Client.has_seen(self, entries: [Int]) -> Bool {
+  entries.size == @size
+    and every entry in entries { -@bounds.max_amount <= entry <= @bounds.max_amount }
+    and every checksum in @fresh { checksum.is_of(entries) }
+}

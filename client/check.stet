@@ -25,7 +25,7 @@ pub unique type Check {
   verdict: Outcome?,
 }
   claim 1 <= @round <= @checksum.point().size and (@round == 1) == (@claimed is none)
-  claim can_check(@query, @checksum)
+  claim @query.size <= 1 << @checksum.point().size
 
   // Nothing can start a check over, change its question or take back its verdict, since the server
   // would then answer with coordinates that it has seen.
@@ -57,7 +57,7 @@ pub Rejection is Shown {
 }
 
 pub fn begin(query: Query, take checksum: Checksum) -> Check {
-  proved require checksum.point().size >= 1 and can_check(query, checksum)
+  proved require checksum.point().size >= 1 and query.size <= 1 << checksum.point().size
 
   Check { query, round: 1, checksum, claimed: none, verdict: none }
 }
@@ -98,23 +98,31 @@ pub fn Check.receive(edit self, reply: Reply) -> Outcome {
   }
 
   // An honest reply passes, and leaves the server with a true claim to defend.
-  claim if is_open
-      and (old self).may_give(reply.total)
-      and (old self).is_true(reply.total)
-      and (old self).is_honest(reply) {
-    result is not :rejected(_) and @is_true(reply.total)
+  claim every entries: [Int] {
+    if is_open
+        and (old self).is_about(entries)
+        and (old self).may_give(reply.total)
+        and (old self).is_true(entries, reply.total)
+        and (old self).is_honest(entries, reply) {
+      result is not :rejected(_) and @is_true(entries, reply.total)
+    }
+  } by {
+    honest_reply_passes(old self, entries, reply)
   }
 
   // Without luck, a false claim is never accepted, and only leads to another one.
-  claim if is_open and not (old self).is_true(reply.total) and not (old self).is_lucky(reply) {
-    result is not :accepted(_) and not @is_true(reply.total)
+  claim every entries: [Int] {
+    if is_open
+        and (old self).is_about(entries)
+        and not (old self).is_true(entries, reply.total)
+        and not (old self).is_lucky(entries, reply) {
+      result is not :accepted(_) and not @is_true(entries, reply.total)
+    }
+  } by {
+    false_claim_stays_false(old self, entries, reply)
   }
 
-  proof {
-    honest_reply_passes(self, reply)
-    false_claim_stays_false(self, reply)
-    prove @point()[..@round] == @challenges() + [@secret()]
-  }
+  prove @point()[..@round] == @challenges() + [@secret()]
 
   if @verdict is some(verdict) { return verdict }
   if reply.check_number != @query.check_number or reply.round != @round { return :out_of_turn }
@@ -151,7 +159,11 @@ fn Check.fault_in(self, reply: Reply) -> Reason? {
 
 // Returns the one term that's left of the sum when every variable has been fixed.
 fn Check.last_term(self) -> Element {
-  claim result.stands_for(honest.remainder(@query, @entries(), @point()))
+  claim every entries: [Int] {
+    if @is_about(entries) {
+      result.stands_for(honest.remainder(@query, entries, @point()))
+    }
+  }
 
   var window = Window.new(@query.start, @query.end)
   for done, challenge in @checksum.point() {
@@ -179,7 +191,6 @@ fn Check.last_term(self) -> Element {
 // The claims are written in terms of these definitions, which are never compiled.
 
 pub spec fn Check.point(self) -> List<Element> { @checksum.point() }
-pub spec fn Check.entries(self) -> [Int] { @checksum.entries }
 pub spec fn Check.is_new(self) -> Bool { @round == 1 and @claimed is none and @verdict is none }
 
 pub spec fn Check.is_open(self) -> Bool { @verdict is none }
@@ -188,8 +199,9 @@ pub spec fn Check.is_open(self) -> Bool { @verdict is none }
 pub spec fn Check.challenges(self) -> [Element] { @point()[..@round - 1] }
 spec fn Check.secret(self) -> Element { @point()[@round - 1] }
 
-spec fn can_check(query: Query, checksum: Checksum) -> Bool {
-  honest.is_about(query, checksum.entries) and query.size <= 1 << checksum.point().size
+// Says whether its query and its checksum are both about this table.
+pub spec fn Check.is_about(self, entries: [Int]) -> Bool {
+  honest.is_about(@query, entries) and @checksum.is_of(entries)
 }
 
 // Says whether the reply is for this check, and for the round that it's waiting for.
@@ -197,16 +209,18 @@ pub spec fn Check.is_due(self, reply: Reply) -> Bool {
   reply.check_number == @query.check_number and reply.round == @round
 }
 
-pub spec fn Check.is_honest(self, reply: Reply) -> Bool {
-  honest.is_reply(reply, @query, @entries(), @challenges())
+pub spec fn Check.is_honest(self, entries: [Int], reply: Reply) -> Bool {
+  honest.is_reply(reply, @query, entries, @challenges())
 }
 
 // Says whether what the server has to defend in this round is true. At first, that's its total.
-pub spec fn Check.is_true(self, total: i128) -> Bool {
+pub spec fn Check.is_true(self, entries: [Int], total: i128) -> Bool {
+  require entries.size == @query.size
+
   if @claimed is some(claimed) {
-    claimed.remainder.stands_for(honest.remainder(@query, @entries(), @challenges()))
+    claimed.remainder.stands_for(honest.remainder(@query, entries, @challenges()))
   } else {
-    total == honest.total(@query, @entries())
+    total == honest.total(@query, entries)
   }
 }
 
@@ -217,14 +231,14 @@ pub spec fn Check.may_give(self, total: i128) -> Bool {
 
 // A lucky reply isn't the honest one, and yet agrees with it at a coordinate that's still secret.
 // Only one that's due counts, or a server could try its luck as often as it liked.
-pub spec fn Check.is_lucky(self, reply: Reply) -> Bool {
+pub spec fn Check.is_lucky(self, entries: [Int], reply: Reply) -> Bool {
   @is_due(reply)
-    and @is_right_at(@secret(), reply)
-    and not (@is_right_at(field.zero, reply) and @is_right_at(field.one, reply))
+    and @is_right_at(entries, @secret(), reply)
+    and not (@is_right_at(entries, field.zero, reply) and @is_right_at(entries, field.one, reply))
 }
 
-spec fn Check.is_right_at(self, x: Element, reply: Reply) -> Bool {
-  honest.is_right_at(x, reply.polynomial, @query, @entries(), @challenges())
+spec fn Check.is_right_at(self, entries: [Int], x: Element, reply: Reply) -> Bool {
+  honest.is_right_at(x, reply.polynomial, @query, entries, @challenges())
 }
 
 // Says whether this would be a true reason to give for rejecting the reply.

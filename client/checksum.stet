@@ -8,26 +8,21 @@ import ../algebra/multilinear
 sealed Hidden
 
 // It's unique, so that no copy can outlive the check that reveals its point.
-pub unique type Checksum {
-  hidden_point: Hidden<List<Element>>,
-  hidden_value: Hidden<Element>,
-  // All that has been folded in. Only proofs have this list, so it takes no memory.
-  pub readonly entries: ProofOnly<List<Int>>,
-}
-  claim @value().stands_for(exact.cell(@entries, @point(), 0))
+pub unique type Checksum { hidden_point: Hidden<List<Element>>, hidden_value: Hidden<Element> }
 
 pub fn Checksum.point(self) -> [Element] { reveal @hidden_point }
 pub fn Checksum.value(self) -> Element { reveal @hidden_value }
 
+// Says whether its value is this table's polynomial at its point.
+pub spec fn Checksum.is_of(self, entries: [Int]) -> Bool {
+  @value().stands_for(exact.cell(entries, @point(), 0))
+}
+
 // Returns the checksum of an empty table, at a new random point.
 pub fn Checksum.draw(rounds: Size) -> Checksum {
-  claim result.point().size == rounds and result.entries.size == 0
+  claim result.point().size == rounds and result.is_of([])
 
-  Checksum {
-    hidden_point: Hidden(random_point(rounds)),
-    hidden_value: Hidden(field.zero),
-    entries: proof_only([]),
-  }
+  Checksum { hidden_point: Hidden(random_point(rounds)), hidden_value: Hidden(field.zero) }
 }
 
 pub fn random_point(rounds: Size) -> List<Element> {
@@ -53,20 +48,25 @@ fn random_element() -> Element {
 
 // Folds in the table's next entries, which it has from `start` on.
 pub fn Checksum.add(edit self, start: Size, batch: [Int]) {
-  proved require start == @entries.size
-  claim @point() == (old self).point() and @entries == old @entries + batch
+  claim @point() == (old self).point()
+  claim every entries: [Int] {
+    if entries.size == start and (old self).is_of(entries) { @is_of(entries + batch) }
+  }
 
   added = multilinear.evaluate(@point(), start, batch)
-  proof {
-    exact.cells_add(@entries + batch, 0, @entries, 0, batch, -start, @point())
+  prove every entries: [Int] {
+    if entries.size == start and @is_of(entries) {
+      @value().plus(added).stands_for(exact.cell(entries + batch, @point(), 0))
+    }
+  } by {
+    exact.cells_add(entries + batch, 0, entries, 0, batch, -start, @point())
     field.plus_stands(
       @value(),
-      exact.cell(@entries, @point(), 0),
+      exact.cell(entries, @point(), 0),
       added,
       exact.cell(batch, @point(), -start),
     )
   }
 
   @hidden_value = Hidden(@value().plus(added))
-  @entries = proof_only(@entries + batch)
 }

@@ -1,55 +1,65 @@
 part of check
 
 proof fn one_cell_remains(check: Check, window: Window) {
-  (query, value) = (check.query, check.checksum.value())
+  (query, point, value) = (check.query, check.point(), check.checksum.value())
   term = window.weight(0).times(value)
 
-  require window.is_for(query.start, query.end, check.point())
+  require window.is_for(query.start, query.end, point)
 
-  claim (if query.kind is :sum { term } else { term.times(value) }).stands_for(
-    honest.remainder(query, check.entries(), check.point())
-  )
-
-  (entries, point) = (check.entries(), check.point())
-  (weight, cell) =
-    (exact.range_weight(query.start, query.end, point, 0), exact.cell(entries, point, 0))
-  pow2_is_shift(point.size)
-  honest.enough_cells(query, 0, entries, point, 1)
-  prove honest.remainder(query, entries, point) == weight * honest.term(query.kind, cell)
-  weight_stands(window, query.start, query.end, point, 0)
-  field.times_stands(window.weight(0), weight, value, cell)
+  claim every entries: [Int] {
+    if check.is_about(entries) {
+      (if query.kind is :sum { term } else { term.times(value) }).stands_for(
+        honest.remainder(query, entries, point)
+      )
+    }
+  } by {
+    (weight, cell) =
+      (exact.range_weight(query.start, query.end, point, 0), exact.cell(entries, point, 0))
+    pow2_is_shift(point.size)
+    honest.enough_cells(query, 0, entries, point, 1)
+    prove honest.remainder(query, entries, point) == weight * honest.term(query.kind, cell)
+    weight_stands(window, query.start, query.end, point, 0)
+    field.times_stands(window.weight(0), weight, value, cell)
+  }
 }
 
-proof fn honest_reply_passes(check: Check, reply: Reply) {
-  claim if check.may_give(reply.total) and check.is_true(reply.total) and check.is_honest(reply) {
-    check.is_passed_by(reply) and check.is_right_at(check.secret(), reply)
+proof fn honest_reply_passes(check: Check, entries: [Int], reply: Reply) {
+  require check.is_about(entries)
+  claim if check.may_give(reply.total)
+      and check.is_true(entries, reply.total)
+      and check.is_honest(entries, reply) {
+    check.is_passed_by(reply) and check.is_right_at(entries, check.secret(), reply)
   } by {
-    (query, entries) = (check.query, check.entries())
+    query = check.query
     honest.true_total_is_allowed(query, entries[query.start..query.end], reply.total)
     honest.right_reply_adds_up(reply.polynomial, query, entries, check.challenges())
-    first_sum_is_the_total(check, reply)
+    first_sum_is_the_total(check, entries, reply)
     last_round_uses_the_point(check)
-    prove check.is_right_at(check.secret(), reply)
+    prove check.is_right_at(entries, check.secret(), reply)
   }
 }
 
-proof fn false_claim_stays_false(check: Check, reply: Reply) {
+proof fn false_claim_stays_false(check: Check, entries: [Int], reply: Reply) {
+  require check.is_about(entries)
   claim if check.is_due(reply)
       and check.is_passed_by(reply)
-      and not check.is_true(reply.total)
-      and not check.is_lucky(reply) {
-    check.round < check.point().size and not check.is_right_at(check.secret(), reply)
+      and not check.is_true(entries, reply.total)
+      and not check.is_lucky(entries, reply) {
+    check.round < check.point().size and not check.is_right_at(entries, check.secret(), reply)
   } by {
-    if check.is_right_at(check.secret(), reply) {
-      honest.right_reply_adds_up(reply.polynomial, check.query, check.entries(), check.challenges())
+    if check.is_right_at(entries, check.secret(), reply) {
+      honest.right_reply_adds_up(reply.polynomial, check.query, entries, check.challenges())
     }
 
-    first_sum_is_the_total(check, reply)
+    first_sum_is_the_total(check, entries, reply)
   }
 }
 
-proof fn first_sum_is_the_total(check: Check, reply: Reply) {
-  (query, entries, sum) = (check.query, check.entries(), reply.polynomial.sum_over_bit())
+proof fn first_sum_is_the_total(check: Check, entries: [Int], reply: Reply) {
+  (query, sum) = (check.query, reply.polynomial.sum_over_bit())
+
+  require check.is_about(entries)
+
   claim if check.round == 1 {
     sum.stands_for(honest.remainder(query, entries, check.challenges()))
       == (sum.signed() == honest.total(query, entries))
