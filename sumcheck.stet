@@ -6,6 +6,7 @@ import ./algebra/cubic
 import ./algebra/field
 import ./client/check
 import ./client/checksum { Checksum, random_point }
+import ./client/snapshot { Snapshot }
 import ./protocol/bounds
 import ./protocol/messages
 import ./server/prover
@@ -155,6 +156,25 @@ pub fn Client.ask(edit self, kind: Kind, start: Int, end: Int) -> Check fails Qu
   @checks_asked += 1
   query = Query { check_number: @checks_asked, bounds: @bounds, size: @size, kind, start, end }
   check.begin(query, checksum)
+}
+
+// This and `restore` are `internal`, since together they'd copy a client.
+internal fn Client.snapshot(self) -> Snapshot {
+  Snapshot {
+    bounds: @bounds,
+    size: u64(@size).le_bytes(),
+    checks_asked: @checks_asked,
+    fresh: @fresh.map(checksum => checksum.saved()),
+  }
+}
+
+internal fn Client.restore(saved: Snapshot) -> Client {
+  Client {
+    bounds: saved.bounds,
+    size: Size(saved.size.load_le64(0)),
+    checks_asked: saved.checks_asked,
+    fresh: saved.fresh.map(checksum => Checksum.restore(checksum)),
+  }
 }
 
 // The secret points of the checksums that remain.

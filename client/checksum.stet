@@ -3,6 +3,7 @@ import u128 { U128 }
 import ../algebra/exact
 import ../algebra/field { Element }
 import ../algebra/multilinear
+import ./snapshot { SavedChecksum }
 
 // `trace` prints private fields, but not what's sealed.
 sealed Hidden
@@ -23,6 +24,12 @@ pub fn Checksum.draw(rounds: Size) -> Checksum {
   claim result.point().size == rounds and result.is_of([])
 
   Checksum { hidden_point: Hidden(random_point(rounds)), hidden_value: Hidden(field.zero) }
+}
+
+pub fn Checksum.saved(self) -> SavedChecksum { SavedChecksum.new(@point(), @value()) }
+
+pub fn Checksum.restore(saved: SavedChecksum) -> Checksum {
+  Checksum { hidden_point: Hidden(copy saved.point), hidden_value: Hidden(saved.value()) }
 }
 
 pub fn random_point(rounds: Size) -> List<Element> {

@@ -35,3 +35,4 @@ refuse private-field 'Console.print("{check.checksum.point()[0].low}")'
 refuse proof-only-function 'Console.print("{check.point()[0].low}")'
 refuse not-printable 'Console.print("{client}")'
 refuse private-field 'check.round = 1'
+refuse not-public 'Console.print("{client.snapshot().checks_asked}")'

@@ -1,0 +1,51 @@
+// All that a client has to remember, and the bytes of the file that holds it.
+//
+// The file has its own size in 8 bytes, then the snapshot, and then a CRC-64 of all that.
+import bytes { Bytes }
+import crc
+import u128 { U128 }
+import ../algebra/field { Element }
+import ../protocol/bounds { Bounds }
+
+// It holds the secret points, and can be copied, so no caller of the package may ever get one.
+pub data Snapshot { bounds: Bounds, size: Word, checks_asked: Size, fresh: List<SavedChecksum> }
+  where size.load_le64(0) <= bounds.max_entries
+    and checks_asked + fresh.size <= 1 << 56
+    and fresh.all(checksum => checksum.point.size == bounds.rounds())
+
+pub Snapshot is Bytes
+
+pub data SavedChecksum { point: List<Element>, high: Word, low: Word }
+
+// A number that changes as entries stream past. As a u64, it would take more room as it grew.
+pub type Word = [u8; 8]
+
+pub fn SavedChecksum.new(point: [Element], value: Element) -> SavedChecksum {
+  claim result.point == point and result.value() == value
+
+  SavedChecksum { point, high: value.high.le_bytes(), low: value.low.le_bytes() }
+}
+
+pub fn SavedChecksum.value(self) -> Element {
+  field.reduce(U128 { high: @high.load_le64(0), low: @low.load_le64(0) })
+}
+
+pub fn encode(snapshot: Snapshot) -> List<u8> {
+  body = bytes.encode(snapshot)
+  var file = List<u8>()
+  file.put_le64(u64(body.size + 16))
+  file.extend(body)
+  file.put_le64(crc.crc64(0, file))
+  file
+}
+
+// Returns none if the file is damaged.
+pub fn decode(file: [u8]) -> Snapshot? {
+  if file.size < 16 or not begins_file_of(file, file.size) { return none }
+  end = file.size - 8
+  if file.load_le64(end) != crc.crc64(0, file[..end]) { return none }
+  bytes.try_decode<Snapshot>(file[8..end])
+}
+
+// Says whether a file that begins with these bytes should have this size.
+pub fn begins_file_of(start: [u8], size: Size) -> Bool { start.le64(0) == u64(size) }
