@@ -35,8 +35,8 @@ pub type NoRoundsLeft = prover.NoRoundsLeft
 
 // The small machine's side: it watches the entries go by, and keeps only checksums of them.
 //
-// It's unique and can't be saved, since a copy would have the same secret points, and could use
-// one that the original had revealed.
+// It's unique and a caller can't save it, since a copy would have the same secret points, and could
+// use one that the original had revealed. disk.stet has a client that survives a restart.
 pub unique type Client {
   pub readonly bounds: Bounds,
   // The number of entries so far.

@@ -1,0 +1,134 @@
+// A client that's kept in a folder, so that it survives a restart.
+
+pub module
+
+import grants { Writable }
+import io
+import system { Disk }
+import ./client/snapshot { Snapshot }
+import ./sumcheck { BatchRefused, Bounds, Client }
+
+const client_file = "client"
+
+// It stays empty. The lock can't be on the client's file, since each save replaces that.
+const lock_file = "lock"
+
+// The client is private, or a caller could ask it a query that's never saved.
+pub unique type DiskClient {
+  client: Client,
+  folder: Writable,
+  // The system releases the lock when this is closed, even by the program's death.
+  lock: io.File,
+}
+
+pub type SetUpRefused = already_set_up | in_use | disk_failed(io.Error)
+
+pub SetUpRefused is Shown {
+  fn text(self) -> Text {
+    match self {
+      :already_set_up => "the folder already holds a client"
+      :in_use => "the folder is in use"
+      :disk_failed(error) => "the disk failed: {error}"
+    }
+  }
+}
+
+pub type OpenRefused = no_client | damaged | in_use | disk_failed(io.Error)
+
+pub OpenRefused is Shown {
+  fn text(self) -> Text {
+    match self {
+      :no_client => "the folder holds no client"
+      :damaged => "the folder's client is damaged"
+      :in_use => "the folder's client is in use"
+      :disk_failed(error) => "the disk failed: {error}"
+    }
+  }
+}
+
+pub type SaveRefused = disk_failed(io.Error)
+
+pub SaveRefused is Shown {
+  fn text(self) -> Text {
+    :disk_failed(error) = self
+    "the disk failed: {error}"
+  }
+}
+
+// Makes a new client in an existing folder, and returns once it's on disk. If the disk fails, the
+// client may be there all the same, and can then be opened.
+pub fn DiskClient.set_up(take folder: Writable, bounds: Bounds, checksums: Size) -> DiskClient
+    fails SetUpRefused uses files, Random {
+  {
+    if folder.readable.exists(client_file) { fail SetUpRefused.already_set_up }
+    lock = try_lock(edit folder) else fail SetUpRefused.in_use
+    client = Client.new(bounds, checksums)
+
+    // Another program may have set one up before we had the lock.
+    folder.save_new(
+      client_file,
+      snapshot.encode(client.snapshot()),
+    ) catch io.Error { reason: :exists, .. } {
+      fail SetUpRefused.already_set_up
+    }
+
+    DiskClient { client, folder, lock }
+  } catch io.Error(error) {
+    fail SetUpRefused.disk_failed(error)
+  }
+}
+
+// Returns the folder's client as it was last saved. Nobody else can open it until it's dropped.
+pub fn DiskClient.open(take folder: Writable) -> DiskClient fails OpenRefused uses files {
+  {
+    // This comes first so that no lock file is left in a folder that isn't a client's.
+    if not folder.readable.exists(client_file) { fail OpenRefused.no_client }
+    lock = try_lock(edit folder) else fail OpenRefused.in_use
+    saved = read_snapshot(edit folder) else fail OpenRefused.damaged
+    DiskClient { client: Client.restore(saved), folder, lock }
+  } catch io.Error(error) {
+    fail OpenRefused.disk_failed(error)
+  }
+}
+
+pub fn DiskClient.bounds(self) -> Bounds { @client.bounds }
+
+// Returns the number of entries so far, which after a restart is where to go on streaming from.
+pub fn DiskClient.size(self) -> Size { @client.size }
+
+pub fn DiskClient.checks_asked(self) -> Size { @client.checks_asked }
+pub fn DiskClient.fresh_checksums(self) -> Size { @client.fresh_checksums() }
+
+// Works like `Client.add`. The entries are lost in a restart unless a save or a query follows.
+pub fn DiskClient.add(edit self, batch: [Int]) fails BatchRefused uses nothing {
+  @client.add(batch)
+}
+
+// Once this returns, the entries so far survive a power cut.
+pub fn DiskClient.save(self) fails SaveRefused uses files {
+  write_snapshot(@folder, @client.snapshot())
+}
+
+// Returns none at once if the folder is locked already, even by this program.
+fn try_lock(edit folder: Writable) -> io.File? {
+  file = folder.open(lock_file, :open_or_create, none)
+  match Disk.lock(file.handle, 0, 1, :exclusive) {
+    :done => file
+    :failed(:busy) => none
+    :failed(reason) => fail file.error(reason)
+  }
+}
+
+// Returns none if the file is damaged.
+fn read_snapshot(edit folder: Writable) -> Snapshot? {
+  file = folder.open(client_file, :read, none)
+
+  // A file that has been lengthened may not fit in memory.
+  if not snapshot.begins_file_of(try file.read_exact(0, 8), file.size()) { return none }
+  snapshot.decode(file.read_all())
+}
+
+// Replaces the file in one step, and returns once both its bytes and its name are synced.
+fn write_snapshot(folder: Writable, saved: Snapshot) fails SaveRefused {
+  folder.save(client_file, snapshot.encode(saved)) catch error { fail :disk_failed(error) }
+}
