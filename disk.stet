@@ -6,7 +6,7 @@ import grants { Writable }
 import io
 import system { Disk }
 import ./client/snapshot { Snapshot }
-import ./sumcheck { BatchRefused, Bounds, Client }
+import ./sumcheck { BatchRefused, Bounds, Check, Client, Kind, QueryRefused }
 
 const client_file = "client"
 
@@ -107,6 +107,13 @@ pub fn DiskClient.add(edit self, batch: [Int]) fails BatchRefused uses nothing {
 // Once this returns, the entries so far survive a power cut.
 pub fn DiskClient.save(self) fails SaveRefused uses files {
   write_snapshot(@folder, @client.snapshot())
+}
+
+// Works like `Client.ask`, and saves the client before it returns the check. If the disk fails, the
+// query costs nothing unless a restart comes before the next save.
+pub fn DiskClient.ask(edit self, kind: Kind, start: Int, end: Int) -> Check
+    fails QueryRefused | SaveRefused uses files {
+  @client.save_then_ask(kind, start, end, saved => write_snapshot(@folder, saved))
 }
 
 // Returns none at once if the folder is locked already, even by this program.

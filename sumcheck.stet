@@ -151,11 +151,30 @@ pub fn Client.ask(edit self, kind: Kind, start: Int, end: Int) -> Check fails Qu
     if succeeds and (old self).has_seen(entries) { @has_seen(entries) and result.is_about(entries) }
   }
 
-  if not (0 <= start <= end <= @size) { fail :invalid_range }
-  checksum = @fresh.pop() else fail :no_fresh_checksum
+  if @refusal(start, end) is some(reason) { fail reason }
+  checksum = @fresh.pop() else panic("a checksum remains")
   @checks_asked += 1
   query = Query { check_number: @checks_asked, bounds: @bounds, size: @size, kind, start, end }
   check.begin(query, checksum)
+}
+
+fn Client.refusal(self, start: Int, end: Int) -> QueryRefused? {
+  if not (0 <= start <= end <= @size) { return :invalid_range }
+  if @fresh.is_empty() { :no_fresh_checksum } else { none }
+}
+
+// Works like `ask`, but first saves the client as that will leave it. So a check never exists until
+// its checksum and its number are spent on disk, and a save that fails has nothing to undo.
+internal fn Client.save_then_ask<E>(
+  edit self,
+  kind: Kind,
+  start: Int,
+  end: Int,
+  save: fn(Snapshot) fails E,
+) -> Check fails QueryRefused | E {
+  if @refusal(start, end) is some(reason) { fail reason }
+  save(@snapshot().after_query())
+  @ask(kind, start, end)
 }
 
 // This and `restore` are `internal`, since together they'd copy a client.

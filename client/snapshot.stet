@@ -30,6 +30,13 @@ pub fn SavedChecksum.value(self) -> Element {
   field.reduce(U128 { high: @high.load_le64(0), low: @low.load_le64(0) })
 }
 
+// Returns what's left once a query has taken the last checksum and the next number.
+pub fn Snapshot.after_query(self) -> Snapshot {
+  require not @fresh.is_empty()
+
+  Snapshot { ..self, checks_asked: @checks_asked + 1, fresh: @fresh[..@fresh.size - 1] }
+}
+
 pub fn encode(snapshot: Snapshot) -> List<u8> {
   body = bytes.encode(snapshot)
   var file = List<u8>()

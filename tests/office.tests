@@ -1,6 +1,6 @@
 // The office of the tests that keep a client on a fake disk.
 import grants { fake_folder }
-import sumcheck { Bounds }
+import sumcheck { Bounds, Check, Outcome, Prover }
 import sumcheck/disk { DiskClient }
 
 pub const ledger: List<Int> = [1250, -300, 9900, 475]
@@ -16,4 +16,21 @@ pub fn leave_saved(entries: [Int]) {
   var client = set_up()
   client.add(entries)
   client.save()
+}
+
+// Runs a check to its verdict, with a server that has these entries.
+pub fn verdict_on(take check: Check, entries: [Int]) -> Outcome {
+  var prover = Prover.new(entries, check.query)
+  loop {
+    outcome = check.receive(prover.reply)
+    :challenge(challenge) = outcome else return outcome
+    prover.halve(challenge)
+  }
+}
+
+// Asks for the sum from 1 up to 4, and expects an honest server to be accepted.
+pub fn expect_sum_is_check(number: Int, edit client: DiskClient) {
+  check = client.ask(:sum, 1, 4)
+  expect check.query.check_number == number
+  expect verdict_on(check, ledger) == :accepted(10_075)
 }
