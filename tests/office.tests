@@ -21,6 +21,10 @@ pub fn leave_saved(entries: [Int]) {
 // Runs a check to its verdict, with a server that has these entries.
 pub fn verdict_on(take check: Check, entries: [Int]) -> Outcome {
   var prover = Prover.new(entries, check.query)
+  finish(edit check, edit prover)
+}
+
+pub fn finish(edit check: Check, edit prover: Prover) -> Outcome {
   loop {
     outcome = check.receive(prover.reply)
     :challenge(challenge) = outcome else return outcome
