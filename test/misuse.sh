@@ -6,13 +6,17 @@ trap 'rm -r tmp/misuse' EXIT
 
 build() {
   cat > tmp/misuse/main.stet <<PROGRAM
+import grants
 import sumcheck { Bounds, Client }
+import sumcheck/disk { DiskClient }
 
 fn main() {
   var client = Client.new(Bounds.new(8, 100), 2)
   var check = client.ask(:sum, 0, 0)
+  var kept = DiskClient.open(grants.writable("office"))
+  kept.add([1])
   $1
-  Console.print("{client.size} {check.round}")
+  Console.print("{client.size} {check.round} {kept.size()}")
 }
 PROGRAM
   stet build tmp/misuse/main.stet --dev -o tmp/misuse/main > tmp/misuse/log 2>&1
@@ -36,3 +40,6 @@ refuse proof-only-function 'Console.print("{check.point()[0].low}")'
 refuse not-printable 'Console.print("{client}")'
 refuse private-field 'check.round = 1'
 refuse not-public 'Console.print("{client.snapshot().checks_asked}")'
+refuse unmet-trait 'var twin = copy kept; twin.add([1])'
+refuse private-field '_ = kept.client.ask(:sum, 0, 0)'
+refuse not-printable 'Console.print("{kept}")'

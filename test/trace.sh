@@ -5,9 +5,25 @@ mkdir -p tmp/trace
 trap 'rm -r tmp/trace' EXIT
 
 cat > tmp/trace/main.stet <<'PROGRAM'
+import grants
+import io
 import sumcheck { Bounds, Client, Kind, Prover, Reply }
+import sumcheck/disk { DiskClient }
+
+fn trace_disk_client() {
+  folder: Path = "tmp/trace/office"
+  io.make_folders(folder)
+  _ = DiskClient.set_up(grants.writable(folder), Bounds.new(512, 100), 5)
+  var kept = DiskClient.open(grants.writable(folder))
+  kept.add([7, 7, 7])
+  trace(kept.ask(:sum, 0, 3))
+  trace(kept)
+  io.remove_tree(folder)
+}
 
 fn main() {
+  trace_disk_client()
+
   var client = Client.new(Bounds.new(512, 100), 5)
   trace(client)
   for size in [3, 300] {
@@ -38,6 +54,7 @@ stet build tmp/trace/main.stet --dev -o tmp/trace/main
 
 tmp/trace/main 2> tmp/trace/first
 grep -q '^client = ' tmp/trace/first
+grep -q '^kept = ' tmp/trace/first
 if grep '^client = .*Element *{' tmp/trace/first; then
   echo "a trace of the client shows its secrets"
   exit 1
