@@ -1,5 +1,6 @@
 // Laws about several calls. This file is only here for its proofs, and users can't import it.
 import bytes
+import ./client/snapshot
 import ./protocol/honest
 import ./sumcheck {
   Bounds, Challenge, Check, Client, Element, Kind, OutOfTurn, Outcome, Prover, Query, Reply,
@@ -264,4 +265,17 @@ pub proof fn messages_come_back(query: Query, reply: Reply, challenge: Challenge
   claim bytes.try_decode<Query>(bytes.encode(query)) == query
   claim bytes.try_decode<Reply>(bytes.encode(reply)) == reply
   claim bytes.try_decode<Challenge>(bytes.encode(challenge)) == challenge
+}
+
+// A client comes back from its file just as it was, so the laws above hold of it as they did
+// before.
+pub fn client_comes_back(client: Client, entries: [Int]) -> Client? {
+  proved require client.has_seen(entries)
+  claim result is some(opened)
+    and opened.has_seen(entries)
+    and opened.bounds == client.bounds
+    and opened.checks_asked == client.checks_asked
+    and opened.points() == client.points()
+
+  Client.restore(try snapshot.decode(snapshot.encode(client.snapshot())))
 }

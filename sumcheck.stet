@@ -179,6 +179,8 @@ internal fn Client.save_then_ask<E>(
 
 // This and `restore` are `internal`, since together they'd copy a client.
 internal fn Client.snapshot(self) -> Snapshot {
+  claim @is_saved_as(result)
+
   Snapshot {
     bounds: @bounds,
     size: u64(@size).le_bytes(),
@@ -188,6 +190,9 @@ internal fn Client.snapshot(self) -> Snapshot {
 }
 
 internal fn Client.restore(saved: Snapshot) -> Client {
+  claim never panics
+  claim result.is_saved_as(saved)
+
   Client {
     bounds: saved.bounds,
     size: Size(saved.size.load_le64(0)),
@@ -205,4 +210,12 @@ pub spec fn Client.has_seen(self, entries: [Int]) -> Bool {
   entries.size == @size
     and every entry in entries { -@bounds.max_amount <= entry <= @bounds.max_amount }
     and every checksum in @fresh { checksum.is_of(entries) }
+}
+
+internal spec fn Client.is_saved_as(self, saved: Snapshot) -> Bool {
+  @bounds == saved.bounds
+    and @size == saved.size.load_le64(0)
+    and @checks_asked == saved.checks_asked
+    and @fresh.size == saved.fresh.size
+    and every i in 0..@fresh.size { @fresh[i].is_saved_as(saved.fresh[i]) }
 }

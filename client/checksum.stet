@@ -26,9 +26,19 @@ pub fn Checksum.draw(rounds: Size) -> Checksum {
   Checksum { hidden_point: Hidden(random_point(rounds)), hidden_value: Hidden(field.zero) }
 }
 
-pub fn Checksum.saved(self) -> SavedChecksum { SavedChecksum.new(@point(), @value()) }
+pub spec fn Checksum.is_saved_as(self, saved: SavedChecksum) -> Bool {
+  @point() == saved.point and @value() == saved.value()
+}
+
+pub fn Checksum.saved(self) -> SavedChecksum {
+  claim @is_saved_as(result)
+
+  SavedChecksum.new(@point(), @value())
+}
 
 pub fn Checksum.restore(saved: SavedChecksum) -> Checksum {
+  claim result.is_saved_as(saved)
+
   Checksum { hidden_point: Hidden(copy saved.point), hidden_value: Hidden(saved.value()) }
 }
 

@@ -38,6 +38,8 @@ pub fn Snapshot.after_query(self) -> Snapshot {
 }
 
 pub fn encode(snapshot: Snapshot) -> List<u8> {
+  claim holds(result, snapshot)
+
   body = bytes.encode(snapshot)
   var file = List<u8>()
   file.put_le64(u64(body.size + 16))
@@ -48,6 +50,12 @@ pub fn encode(snapshot: Snapshot) -> List<u8> {
 
 // Returns none if the file is damaged.
 pub fn decode(file: [u8]) -> Snapshot? {
+  claim never panics
+  claim if not is_intact(file) { result is none }
+  claim every snapshot: Snapshot {
+    if holds(file, snapshot) { result == snapshot }
+  }
+
   if file.size < 16 or not begins_file_of(file, file.size) { return none }
   end = file.size - 8
   if file.load_le64(end) != crc.crc64(0, file[..end]) { return none }
@@ -56,3 +64,32 @@ pub fn decode(file: [u8]) -> Snapshot? {
 
 // Says whether a file that begins with these bytes should have this size.
 pub fn begins_file_of(start: [u8], size: Size) -> Bool { start.le64(0) == u64(size) }
+
+pub spec fn holds(file: [u8], snapshot: Snapshot) -> Bool {
+  is_intact(file) and bytes.spells(file[8..file.size - 8], snapshot)
+}
+
+pub spec fn is_intact(file: [u8]) -> Bool {
+  file.size >= 16
+    and file.load_le64(0) == file.size
+    and file.load_le64(file.size - 8) == crc.crc64_of(0, file[..file.size - 8])
+}
+
+pub proof fn another_size_is_noticed(file: [u8], size: Int, added: [u8]) {
+  require is_intact(file), 0 <= size < file.size, added.size > 0
+  claim not is_intact(file[..size]) and not is_intact(file + added)
+}
+
+pub proof fn changed_byte_is_noticed(file: [u8], at: Int, byte: u8) {
+  require is_intact(file), 0 <= at < file.size, byte != file[at]
+  claim not is_intact(file.with_item_at(at, byte))
+
+  (changed, end) = (file.with_item_at(at, byte), file.size - 8)
+  loads_same(file, end, changed, end)
+  if at < end {
+    crc.crc64_shows_change(0, file[..end], at, byte)
+    prove changed[..end] == file[..end].with_item_at(at, byte)
+  } else {
+    prove changed[..end] == file[..end]
+  }
+}
