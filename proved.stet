@@ -1,6 +1,6 @@
 // Laws about several calls. This file is only here for its proofs, and users can't import it.
 import bytes
-import ./client/snapshot
+import ./client/snapshot { Snapshot }
 import ./protocol/honest
 import ./sumcheck {
   Bounds, Challenge, Check, Client, Element, Kind, OutOfTurn, Outcome, Prover, Query, Reply,
@@ -278,4 +278,105 @@ pub fn client_comes_back(client: Client, entries: [Int]) -> Client? {
     and opened.points() == client.points()
 
   Client.restore(try snapshot.decode(snapshot.encode(client.snapshot())))
+}
+
+// The Bool says whether the call's write succeeds. A restart picks one of the saves that the folder
+// may hold. A stop in the middle of a write is a write that fails, and then a restart.
+pub type Event = add(List<Int>) | save(Bool) | ask(Kind, Int, Int, Bool) | restart(Size)
+
+data WriteFailed {}
+
+// This is what's assumed of the disk: it may hold the last save that succeeded, or any that has
+// failed since. That stays so after a restart, since a kill may be followed by a power cut.
+fn write(edit may_hold: List<Snapshot>, saved: Snapshot, works: Bool) fails WriteFailed {
+  if works { may_hold.clear() }
+  may_hold.push(saved)
+  if not works { fail WriteFailed {} }
+}
+
+// However often the machine stops and its writes fail, the checks that a client gives out have
+// rising numbers, and each has the one point that belongs to its number.
+pub fn no_restart_repeats_a_check(first: Client, events: [Event]) -> List<Check> {
+  claim every i in 1..result.size {
+    result[i - 1].query.check_number < result[i].query.check_number
+  }
+
+  claim every check in result { has_its_own_point(check, first) }
+
+  var may_hold: List<Snapshot> = [first.snapshot()]
+  var client = Client.restore(may_hold[0]), checks = List<Check>()
+  spec var latest = first.checks_asked
+  for event in events {
+    invariant every check in checks {
+      check.query.check_number <= latest and has_its_own_point(check, first)
+    }
+
+    invariant every i in 1..checks.size {
+      checks[i - 1].query.check_number < checks[i].query.check_number
+    }
+
+    invariant first.checks_asked <= latest <= client.checks_asked
+      and is_rest_of(first, client.checks_asked, client.points())
+    invariant every saved in may_hold {
+      latest <= saved.checks_asked
+        and is_rest_of(first, saved.checks_asked, saved.fresh.map(checksum => checksum.point))
+    }
+
+    match event {
+      :add(batch) => client.add(batch) catch _ { continue }
+      :save(works) => write(edit may_hold, client.snapshot(), works) catch _ { continue }
+      :ask(kind, start, end, works) => {
+        check = client.save_then_ask(
+          kind,
+          start,
+          end,
+          saved => write(edit may_hold, saved, works),
+        ) catch _ {
+          continue
+        }
+
+        spec latest = check.query.check_number
+        checks.push(check)
+      }
+      :restart(pick) => if may_hold.get(pick) is some(saved) { client = Client.restore(saved) }
+    }
+  }
+
+  checks
+}
+
+// Points are used from the last one back, so no two numbers have the same position.
+spec fn has_its_own_point(check: Check, first: Client) -> Bool {
+  at = first.points().size - (check.query.check_number - first.checks_asked)
+  0 <= at < first.points().size and check.point() == first.points()[at]
+}
+
+// Says whether these are the points that the first client has left after this many checks.
+spec fn is_rest_of(first: Client, checks_asked: Int, points: [List<Element>]) -> Bool {
+  first.points().starts_with(points)
+    and checks_asked + points.size == first.checks_asked + first.points().size
+}
+
+// What a query writes has all of the entries so far, even if the write is then said to have failed.
+pub fn query_saves_the_entries(
+  edit client: Client,
+  entries: [Int],
+  kind: Kind,
+  start: Int,
+  end: Int,
+  works: Bool,
+) -> Client {
+  proved require client.has_seen(entries),
+    0 <= start <= end <= client.size,
+    client.fresh_checksums() > 0
+  claim never panics
+  claim result.has_seen(entries) and result.bounds == client.bounds
+  claim result.checks_asked == old client.checks_asked + 1
+
+  var may_hold = List<Snapshot>()
+  {
+    _ = client.save_then_ask(kind, start, end, saved => write(edit may_hold, saved, works))
+  } catch _ {}
+
+  Client.restore(may_hold[0])
 }
