@@ -59,16 +59,29 @@ pub SaveRefused is Shown {
 // client may be there all the same, and can then be opened.
 pub fn DiskClient.set_up(take folder: Writable, bounds: Bounds, checksums: Size) -> DiskClient
     fails SetUpRefused uses files, Random {
+  claim never uses files except [files.read, try_lock, Writable.save_new]
+  claim before Writable.save_new { try_lock returned some(_) }
+  claim if succeeds {
+    result.bounds() == bounds
+      and result.fresh_checksums() == checksums
+      and result.checks_asked() == 0
+      and result.client.has_seen([])
+  }
+
+  claim if succeeds {
+    last Writable.save_new(_, name, file) returned _
+      and name == client_file
+      and is_file_of(file, result.client)
+  }
+
   {
     if folder.readable.exists(client_file) { fail SetUpRefused.already_set_up }
     lock = try_lock(edit folder) else fail SetUpRefused.in_use
     client = Client.new(bounds, checksums)
 
     // Another program may have set one up before we had the lock.
-    folder.save_new(
-      client_file,
-      snapshot.encode(client.snapshot()),
-    ) catch io.Error { reason: :exists, .. } {
+    file = snapshot.encode(client.snapshot())
+    folder.save_new(client_file, file) catch io.Error { reason: :exists, .. } {
       fail SetUpRefused.already_set_up
     }
 
@@ -80,6 +93,13 @@ pub fn DiskClient.set_up(take folder: Writable, bounds: Bounds, checksums: Size)
 
 // Returns the folder's client as it was last saved. Nobody else can open it until it's dropped.
 pub fn DiskClient.open(take folder: Writable) -> DiskClient fails OpenRefused uses files {
+  claim never panics
+  claim never uses files except [files.read, try_lock, read_snapshot]
+  claim before read_snapshot { try_lock returned some(_) }
+  claim if succeeds {
+    last read_snapshot returned some(saved) and result.client.is_saved_as(saved)
+  }
+
   {
     // This comes first so that no lock file is left in a folder that isn't a client's.
     if not folder.readable.exists(client_file) { fail OpenRefused.no_client }
@@ -106,6 +126,9 @@ pub fn DiskClient.add(edit self, batch: [Int]) fails BatchRefused uses nothing {
 
 // Once this returns, the entries so far survive a power cut.
 pub fn DiskClient.save(self) fails SaveRefused uses files {
+  claim if succeeds { @was_saved() }
+  claim before write_snapshot(_, saved) { @client.is_saved_as(saved) }
+
   write_snapshot(@folder, @client.snapshot())
 }
 
@@ -113,6 +136,21 @@ pub fn DiskClient.save(self) fails SaveRefused uses files {
 // query costs nothing unless a restart comes before the next save.
 pub fn DiskClient.ask(edit self, kind: Kind, start: Int, end: Int) -> Check
     fails QueryRefused | SaveRefused uses files {
+  spec is_allowed = 0 <= start <= end <= (old self).size() and (old self).fresh_checksums() > 0
+
+  claim never uses files except [write_snapshot]
+  claim (fails QueryRefused) == not is_allowed
+  claim write_snapshot.calls.size == Int(is_allowed)
+  claim if fails { identical(self, old self) }
+  claim if fails :disk_failed(_) { write_snapshot failed _ }
+
+  // By the time that anyone has the check, the folder has neither its point nor its number to give.
+  claim if succeeds { @was_saved() }
+  claim if succeeds {
+    (old @client).points() == @client.points() + [result.point()]
+      and result.query.check_number == @checks_asked() == (old self).checks_asked() + 1
+  }
+
   @client.save_then_ask(kind, start, end, saved => write_snapshot(@folder, saved))
 }
 
@@ -128,6 +166,16 @@ fn try_lock(edit folder: Writable) -> io.File? {
 
 // Returns none if the file is damaged.
 fn read_snapshot(edit folder: Writable) -> Snapshot? {
+  claim if succeeds and result is not none {
+    last io.File.read_all returned file and snapshot.is_intact(file)
+  }
+
+  claim every io.File.read_all returned file {
+    every saved: Snapshot {
+      if snapshot.holds(file, saved) { succeeds and result == saved }
+    }
+  }
+
   file = folder.open(client_file, :read, none)
 
   // A file that has been lengthened may not fit in memory.
@@ -137,5 +185,20 @@ fn read_snapshot(edit folder: Writable) -> Snapshot? {
 
 // Replaces the file in one step, and returns once both its bytes and its name are synced.
 fn write_snapshot(folder: Writable, saved: Snapshot) fails SaveRefused {
+  claim if succeeds {
+    last Writable.save(_, name, file) returned _
+      and name == client_file
+      and snapshot.holds(file, saved)
+  }
+
   folder.save(client_file, snapshot.encode(saved)) catch error { fail :disk_failed(error) }
+}
+
+spec fn is_file_of(file: [u8], client: Client) -> Bool {
+  any saved: Snapshot { snapshot.holds(file, saved) and client.is_saved_as(saved) }
+}
+
+// Says whether the latest write succeeded, and was of the client as it is now.
+spec fn DiskClient.was_saved(self) -> Bool {
+  last write_snapshot(_, saved) returned _ and @client.is_saved_as(saved)
 }
