@@ -29,6 +29,8 @@ None.
 - A folder's client is open in one place at a time, and is free again once it's dropped or its program dies.
 - Adding doesn't touch the disk. A save does, and so does a query, before I get its check. One that's refused for its range, or for want of a checksum, writes nothing.
 - If the disk fails, the running client is unchanged, and the folder has the old state or the new one, whole. So a restart just then may cost that query's checksum and number, which is the one exception to rule 5.
+- A set-up that's refused because the disk failed may still have left its client, which can then be opened.
+- Opening a folder that doesn't exist is refused as having no client, and setting one up there as a failure of the disk.
 - An open check doesn't survive a restart, and its checksum stays spent.
 - The folder holds no entries and doesn't grow, and only its owner can read the files. The package touches nothing outside it.
 

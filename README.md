@@ -43,7 +43,65 @@ That prints `the total is 10075`. The package has no networking: send the `Query
 | `Prover.new(entries, query)` | Works out the total and the first `reply`. It ignores entries that came after the query. It borrows the list, which can't grow until the prover is done. |
 | `prover.halve(challenge)` | Works out the next `reply`, or fails with `OutOfTurn` or `NoRoundsLeft`. |
 
-**Choose the number of checksums for the table's whole life.** More can't be made without seeing the entries again. A client can't be copied or saved, so it lasts only as long as its process (NOTES.md says why).
+**Choose the number of checksums for the table's whole life.** More can't be made without seeing the entries again. A `Client` can't be copied or saved, so it lasts only as long as its process. A `DiskClient` outlasts it.
+
+## Keeping a client on disk
+A `DiskClient` is kept in a folder, and survives a restart or a power cut. A program that uses one needs `may use Random, files` below the package's entry, and `stet needs --fix` adds the folder to its limits.
+
+```stet
+import grants
+import io
+import tax/sumcheck { Bounds, OutOfTurn, Prover }
+import tax/sumcheck/disk { DiskClient }
+
+const entries: List<Int> = [1250, -300, 9900, 475]
+
+fn stream_entries() {
+  io.make_private_folders("office")
+  bounds = Bounds.new(1_000_000, 1_000_000_000)
+  var client = DiskClient.set_up(grants.writable("office"), bounds, 8)
+  client.add(entries)
+  client.save()
+  Console.print("saved {client.size()} entries")
+}
+
+fn check_total() {
+  var client = DiskClient.open(grants.writable("office"))
+  var check = client.ask(:sum, 1, 4)
+  var prover = Prover.new(entries, check.query)  // This runs on the server.
+  loop {
+    match check.receive(prover.reply) {
+      :challenge(challenge) => prover.halve(challenge) catch OutOfTurn(_) {}
+      :out_of_turn => {}
+      :accepted(total) => return Console.print("check {check.query.check_number}: {total}")
+      :rejected(rejection) => fail rejection
+    }
+  }
+}
+
+fn main() {
+  if Env.args().has("stream") { stream_entries() } else { check_total() }
+}
+```
+
+`stet run src/main.stet -- stream` prints `saved 4 entries`. Later, `stet run src/main.stet` prints `check 1: 10075`, and the run after that prints `check 2: 10075`.
+
+**Never copy the folder, never restore it from a backup, and keep it from the server.** Leave it out of backups, snapshots and synced folders. It holds the secret points, and a server that knows a point can get a false total accepted. Each check reveals its point as it goes, and a copy or an older version of the folder would use that point again, with the same check number. Nothing can tell such a folder from the real one. If yours is lost or damaged, set up a new client in another folder, and stream the entries again.
+
+| Call | What it does |
+|-|-|
+| `DiskClient.set_up(folder, bounds, checksums)` | Makes a client in an existing folder, and returns once it's on disk. It fails with `:already_set_up`, even if that client is damaged, with `:in_use` if another set-up is under way, or with `:disk_failed`. |
+| `DiskClient.open(folder)` | Returns the client as it was last saved, or fails with `:no_client`, `:damaged`, `:in_use` or `:disk_failed`. It never repairs anything or falls back on an older save. |
+| `client.add(batch)` | Works as above, as fast, and doesn't touch the disk. |
+| `client.save()` | Saves the entries so far, or fails with `:disk_failed`. Dropping a client doesn't save it. |
+| `client.ask(kind, start, end)` | Works as above, and saves before it returns the check, or fails with `:disk_failed`. A query that's refused for its range, or for want of a checksum, writes nothing. |
+| `client.size()` | Returns the number of entries. After a restart, stream the rest again from there. There are also `bounds()`, `fresh_checksums()` and `checks_asked()`. |
+
+- **If the disk fails,** the running client is unchanged, and the call can be tried again. The folder has the old state or the new one, whole, so a restart just then may cost that query's checksum and number. In the same way, a set-up that failed may have left its client, which can be opened. `:disk_failed` holds the `io.Error`.
+- **An open check doesn't survive a restart.** Its checksum stays spent, and its late messages are out of turn for the checks that follow.
+- **One at a time.** A folder is in use until its client is dropped or its program dies. It has the file `client`, and an empty one named `lock`, which is there for good. Don't remove that, or move the folder, while the client is open. A write that's cut off may leave a hidden file, which the next one removes.
+- **Only their owner can read the files,** unless you give `grants.writable` a `new_files` that says otherwise, so don't.
+- **Use a local disk** with a journal and file permissions, which FAT and exFAT lack, and a native build. On Node, a lock doesn't keep other programs out.
 
 ## On a network
 Messages may be repeated, late, out of order or mixed up among one client's checks. A client numbers its checks from 1, in the order that they're asked, and a refused query takes no number. The `Query`, each `Reply` and each `Challenge` have that `check_number`. A reply also has its `round`, and a challenge has the round of the reply that it answers.
@@ -57,7 +115,7 @@ The package has no timers, so it's for you to notice when an answer doesn't come
 - **The server** answers every query and challenge with `prover.reply`, even one that's repeated or out of turn, since its last reply may have been lost. A repeated query needs no new prover.
 - **If the server gets no challenge,** it can send `prover.reply` again, which does no harm, but it's the client that has to resend a lost challenge. No challenge follows the last reply or a rejected one, so the server drops its prover after a wait. If the client wasn't done, it can start another as above.
 
-**Keeping different clients' messages apart is your job.** Every client has a check 1, including one that replaces another after a restart. If their messages are mixed up, an honest server can be rejected.
+**Keeping different clients' messages apart is your job.** Every client has a check 1, including a new one that replaces another. A `DiskClient` that's opened again goes on with its numbering. If their messages are mixed up, an honest server can be rejected.
 
 ## Size and speed
 A check has log2(max_entries) rounds, rounded up, and each reply is its check's number, its round, a total and four 16-byte numbers. A checksum is one such number for each round, and one more: 496 bytes for a billion entries.
@@ -70,6 +128,8 @@ These times are for a billion entries, on four cores of a Xeon. To repeat them, 
 | The server proves their sum | 1.2 s |
 | The server proves their sum of squares | 6.9 s, and 8 more bytes for each entry in the range |
 | The server proves either for a hundredth of them | 0.5 s |
+
+A `DiskClient`'s file has about 570 bytes for each fresh checksum at a billion entries, and each save or query writes all of it. It doesn't grow.
 
 Add entries in batches of a few thousand or more. One at a time, each costs hundreds of times as much.
 
@@ -96,16 +156,26 @@ proved.stet states the first five, of the real client and server.
 - The arithmetic modulo the prime is right, and loses no carry. That includes the vector code.
 - No input can make `Bounds.new`, `client.add`, `client.ask`, `check.receive`, `Prover.new` or `prover.halve` panic. That leaves out running out of memory, or of stack in `add`, which recurses once for each round and always ends.
 
+For a client that's kept on disk, the proofs take the disk's part for granted: that it holds the last save that succeeded or a later one that failed, whole, and that the lock keeps others out. That part is only tested.
+
+- **No checksum goes to two checks, and no number is given out twice,** however adds, saves, queries, failed writes and restarts follow each other.
+- **A client comes back from its file's bytes** with the same bounds, entries, points and numbering, so the laws above hold of it. What a query writes has all of the entries so far.
+- A set-up, a save or a query only succeeds if the client, as the call leaves it, has been saved. A query that's refused for its range or for want of a checksum writes nothing, and one that fails leaves the running client unchanged.
+- A client is only set up or read once the lock is taken, and only opened from a file that has the right size and CRC. A file that's cut short, lengthened or has one byte changed never does.
+- No file can make `DiskClient.open` panic, short of running out of memory.
+
 The claims rest on definitions in plain integers, in algebra/exact.stet and protocol/honest.stet, which share no arithmetic with the code. Read those to judge them, along with the end of client/check.stet, which says what counts as luck and as a fault. The lemmas are in each folder's proofs/.
 
-The compiler refuses a program that copies a client or a check, or reads a secret point (test/misuse.sh). After changing a proof, run slow/importer.sh, which sees that a program that adds the package still proves.
+The compiler refuses a program that copies a client or a check, reads a secret point, or gets around a `DiskClient`'s save (test/misuse.sh). After changing a proof, run slow/importer.sh, which sees that both examples here still run and prove in a program that adds the package.
 
 ## What's only tested
 - **The system's bytes are random.** Tests see that coordinates differ, and that each of their 127 bits is set about half of the time. Beyond that, they're trusted.
 - **`trace` shows no secret** of a client or a check, at any stage (test/trace.sh).
 - **Bytes that hold an impossible query or element are refused.** Each is checked as it's read.
+- **The disk and the lock.** On a fake disk, the power is cut and a call fails at each step of a write, programs crash or start at once, and each refusal has its reason. On a real one, programs share a folder and are killed, and the files are private and don't grow (test/restart.sh). No test cuts real power.
 - **The optimized build,** with real threads and vector instructions, on 30 million entries. Other tests compare the server with a textbook one, and try several kinds of liar.
 
 ## What's neither
 - **A liar's chance is below 2^-119 for each query.** That's the protocol's usual argument: two different cubics modulo a prime agree at three values at most, and there are at most 56 rounds, with one try at each. It needs the points to stay secret.
+- Damage to several bytes of a file is missed about once in 2^64 times. The CRC is no defense against someone who can write to the folder.
 - Nothing checks that the client's timing hides its points (NOTES.md says why).

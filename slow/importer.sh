@@ -8,9 +8,23 @@ trap 'rm -r "$folder"' EXIT
 stet new "$folder/office" tool empty
 cd "$folder/office"
 stet add "$package" tax/sumcheck
-echo '  may use Random' >> package.stet
 
-# The program is the README's example.
-sed -n '/^```stet/,/^```$/p' "$package/README.md" | grep -v '```' > src/main.stet
+# Makes the README's first or second example the program.
+use_example() {
+  awk -v n="$1" '/^```$/ { on = 0 } on { print } /^```stet/ { on = (++seen == n) }' \
+    "$package/README.md" > src/main.stet
+}
+
+# A client with no folder needs no other grant.
+echo '  may use Random' >> package.stet
+use_example 1
 test "$(stet run src/main.stet)" = 'the total is 10075'
+stet prove --fresh
+
+sed 's/may use Random/may use Random, files/' package.stet > edited && mv edited package.stet
+use_example 2
+stet needs --fix
+test "$(stet run src/main.stet -- stream)" = 'saved 4 entries'
+test "$(stet run src/main.stet)" = 'check 1: 10075'
+test "$(stet run src/main.stet)" = 'check 2: 10075'
 stet prove --fresh
