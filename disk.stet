@@ -6,7 +6,7 @@ import grants { Writable }
 import io
 import system { Disk }
 import ./client/snapshot { Snapshot }
-import ./sumcheck { BatchRefused, Bounds, Check, Client, Kind, QueryRefused }
+import ./sumcheck { BatchRefused, Bounds, Check, Client, Kind, Query, QueryRefused }
 
 const client_file = "client"
 
@@ -121,6 +121,12 @@ pub fn DiskClient.fresh_checksums(self) -> Size { @client.fresh_checksums() }
 
 // Works like `Client.add`. The entries are lost in a restart unless a save or a query follows.
 pub fn DiskClient.add(edit self, batch: [Int]) fails BatchRefused uses nothing {
+  claim never allocates
+  claim if fails { identical(self, old self) }
+  claim every entries: [Int] {
+    if succeeds and (old @client).has_seen(entries) { @client.has_seen(entries + batch) }
+  }
+
   @client.add(batch)
 }
 
@@ -149,6 +155,25 @@ pub fn DiskClient.ask(edit self, kind: Kind, start: Int, end: Int) -> Check
   claim if succeeds {
     (old @client).points() == @client.points() + [result.point()]
       and result.query.check_number == @checks_asked() == (old self).checks_asked() + 1
+  }
+
+  // It's the check that a client with no folder would have given, so the same laws hold of it.
+  claim if succeeds {
+    result.is_new()
+      and result.query == Query {
+        check_number: @checks_asked(),
+        bounds: @bounds(),
+        size: @size(),
+        kind,
+        start,
+        end,
+      }
+  }
+
+  claim every entries: [Int] {
+    if succeeds and (old @client).has_seen(entries) {
+      @client.has_seen(entries) and result.is_about(entries)
+    }
   }
 
   @client.save_then_ask(kind, start, end, saved => write_snapshot(@folder, saved))
