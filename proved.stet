@@ -311,10 +311,6 @@ pub fn no_restart_repeats_a_check(first: Client, events: [Event]) -> List<Check>
       check.query.check_number <= latest and has_its_own_point(check, first)
     }
 
-    invariant every i in 1..checks.size {
-      checks[i - 1].query.check_number < checks[i].query.check_number
-    }
-
     invariant first.checks_asked <= latest <= client.checks_asked
       and is_rest_of(first, client.checks_asked, client.points())
     invariant every saved in may_hold {

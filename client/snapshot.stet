@@ -84,12 +84,6 @@ pub proof fn changed_byte_is_noticed(file: [u8], at: Int, byte: u8) {
   require is_intact(file), 0 <= at < file.size, byte != file[at]
   claim not is_intact(file.with_item_at(at, byte))
 
-  (changed, end) = (file.with_item_at(at, byte), file.size - 8)
-  loads_same(file, end, changed, end)
-  if at < end {
-    crc.crc64_shows_change(0, file[..end], at, byte)
-    prove changed[..end] == file[..end].with_item_at(at, byte)
-  } else {
-    prove changed[..end] == file[..end]
-  }
+  end = file.size - 8
+  if at < end { crc.crc64_shows_change(0, file[..end], at, byte) }
 }
