@@ -62,6 +62,8 @@ expect() {
 
 cd tmp/restart
 umask 000
+expect "$(./main check)" "the folder holds no client"
+./main stream 2>&1 | grep -q 'the disk failed'
 mkdir office
 expect "$(./main check)" "the folder holds no client"
 

@@ -1,4 +1,5 @@
 // The queries of a client that's kept on disk, before and after a restart.
+import codec
 import sumcheck { Prover, Rejection }
 import system { FakeDisk }
 import tasks
@@ -111,4 +112,19 @@ test "a task that's out of time gets no check that isn't saved" {
   })
 
   expect_sum_is_check(1, edit client)
+}
+
+// An office can't make its file again, and saved/ doesn't record the size and the CRC around it.
+test "a file that the first release wrote still opens" {
+  hex = concat([
+    "820000000000000084f53b07685e97fcfa01a103d0253f742084482b0af21448e50e4ca302d02520",
+    "841f09024f288fd6a59f1f26c11990ee1349741f2a663a6c899847ae1fa18b258517ddc4201f18b8",
+    "7f20ee37ec091f44154c5845942a6f485a693ed15820cb1e8235324b460819102748020000000000",
+    "0000487ccdfbbcd86f21",
+  ])
+  Fs.write_file("client", codec.from_hex(hex) else panic("it's hex"))
+  var client = open()
+  expect counts(client) == (2, 1)
+  client.add(ledger[2..])
+  expect_sum_is_check(2, edit client)
 }
