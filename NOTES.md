@@ -1,6 +1,9 @@
 # Notes
 ## Open questions
-None.
+The ticket asks to cancel any check that has no verdict. Two kinds are refused instead, since giving their checksums back would break a rule below.
+
+1. **Is it all right that a check can't be cancelled once it has given out a challenge?** A challenge is a coordinate of the secret point, and a server that knows even one can get a false total accepted in the next check that uses it (rules 3 and 4). It can't be helped: a server that goes down after its first reply has passed still costs a checksum, unless it comes back and finishes.
+2. **Is it all right that a check can't be cancelled once entries have been added after it?** Its checksum has missed them, so it would get an honest server rejected (rule 1). The client could go on folding entries into the checksums that it has given out, but it can't see when a check is dropped or ends. So adding would cost as much for a spent checksum as for a fresh one, even for those who never cancel, and the ticket says that nothing gets slower. Today an office cancels first, adds, and asks again, which costs no checksum. If slower adding is the better price, this refusal can go.
 
 ## Rules that must always hold
 1. An honest server's answer is always accepted.
@@ -11,28 +14,36 @@ None.
 6. My machine keeps only a few numbers, however many entries stream past.
 7. An honest server is never rejected because my checks' messages were repeated, late, out of order or mixed up with each other. Once each has arrived in its turn, I get the exact total.
 8. A server gets one try at each round. Nothing that it sends out of turn earns it another, or shows it a challenge early.
-9. However often my machine stops, and at whatever moment, no checksum of a client that's kept on disk goes to two checks, and no check number is given out twice.
+9. However often my machine stops, and at whatever moment, no checksum of a client that's kept on disk goes to two checks, not counting those that were cancelled, and no check number is given out twice.
 10. A client that opens has exactly the entries of one whole save, no older than the last that succeeded. An honest server is then accepted with the exact total, and a false total is rejected, as if the machine had never stopped.
+11. A cancelled check gives back one checksum, once, so my client never has more than it began with. That checksum serves any later query as well as any other.
+12. No check number is given out twice, whatever is cancelled.
 
 ## Other rules
 - A range may be empty, and its total is 0.
-- `ask` spends its checksum at once, even if the check is then abandoned.
+- `ask` spends its checksum at once, and only cancelling the check brings it back. Dropping the check doesn't.
 - A query that has an invalid range is refused for that, even if no checksum remains either.
 - A client's checks may overlap with each other and with new entries. Each is about the table as it was when it was asked.
 - A check covers the whole table, so a server with a wrong entry is rejected even if that entry is outside the range. There are two exceptions, and in both the accepted total is right: an empty range's 0 is accepted whatever the server holds, and so is a sum of squares from a server that has flipped the sign of every entry.
 - Rounds are numbered from 1, and there's always at least one. A lie that's kept consistent is reported in the last round, wherever it began.
 - The server refuses a query if it has fewer entries than the client saw, or if an entry in the range is beyond the query's bounds.
 
+### Cancelling
+- Only the client that asked can cancel a check, and one that has been opened again counts as another. Checks can be cancelled in any order, and the rest carry on.
+- A cancelled check calls every reply out of turn, and its number stays used.
+- A refusal changes neither the client nor the check. It gives the first of these reasons that applies: the check is another client's, it has a verdict, it's cancelled already, it has given out a challenge, entries have been added since it was asked, or none of the client's 2^56 check numbers would be left for the checksum.
+- A reply that was out of turn doesn't stop a check from being cancelled, and nor does a batch that was empty or refused.
+
 ### A client that's kept on disk
 - Setting up is refused if the folder holds a client, even a damaged one, which is left as it is.
 - Opening is refused if no client is there, it's damaged, it's in use or the disk failed, and says which. It never repairs anything, or falls back on an older save or a new client.
 - A folder's client is open in one place at a time, and is free again once it's dropped or its program dies.
-- Adding doesn't touch the disk. A save does, and so does a query, before I get its check. One that's refused for its range, or for want of a checksum, writes nothing.
+- Adding and cancelling don't touch the disk, so a restart before the next save or query loses the entries or the checksum. A save does touch it, and so does a query, before I get its check. One that's refused for its range, or for want of a checksum, writes nothing.
 - If the disk fails, the running client is unchanged, and the folder has the old state or the new one, whole. So a restart just then may cost that query's checksum and number, which is the one exception to rule 5.
 - A set-up that's refused because the disk failed may still have left its client, which can then be opened.
 - Opening a folder that doesn't exist is refused as having no client, and setting one up there as a failure of the disk.
 - An open check doesn't survive a restart, and its checksum stays spent.
-- The folder holds no entries and doesn't grow, and only its owner can read the files. The package touches nothing outside it.
+- The folder holds no entries and doesn't grow, apart from a few bytes as the check numbers get longer, and only its owner can read the files. The package touches nothing outside it.
 
 ### Limits that the owner has settled
 - A client's folder must never be copied, restored from a backup or shown to the server. Nothing can tell a copy from the real one, and it would reuse checksums whose points are known, against rule 4. A client with no folder can't be saved or copied.
