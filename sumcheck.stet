@@ -4,8 +4,9 @@ pub module
 
 import ./algebra/cubic
 import ./algebra/field
-import ./client/check
+import ./client/check { begin, cancel_refusal, give_back }
 import ./client/checksum { Checksum, random_point }
+import ./client/owner { Owner }
 import ./client/snapshot { Snapshot }
 import ./protocol/bounds
 import ./protocol/messages
@@ -27,6 +28,7 @@ pub type Check = check.Check
 pub type Outcome = check.Outcome
 pub type Rejection = check.Rejection
 pub type Reason = check.Reason
+pub type CancelRefused = check.CancelRefused
 
 pub type Prover = prover.Prover
 pub type CannotProve = prover.CannotProve
@@ -44,13 +46,14 @@ pub unique type Client {
   // Checks are numbered from 1, so this is also the latest one's number.
   pub readonly checks_asked: Size,
   fresh: List<Checksum>,
+  owner: Owner,
 }
   claim @size <= @bounds.max_entries
   claim @checks_asked + @fresh.size <= 1 << 56
   claim every checksum in @fresh { checksum.point().size == @bounds.rounds() }
 
-  // Points only ever leave, so one that has gone to a check can't come back.
-  claim every pub method { (old self).points().starts_with(@points()) }
+  // A point that has gone to a check can only come back by cancelling that.
+  claim every pub method except [cancel] { (old self).points().starts_with(@points()) }
 
   // A number is never given out again, or one check's messages could pass for another's.
   claim every pub method { @checks_asked >= old @checks_asked }
@@ -89,12 +92,9 @@ pub fn Client.new(bounds: Bounds, checksums: Size) -> Client uses Random {
     random_point.calls[i].result is some(drawn) and result.points()[i] == drawn
   }
 
-  Client {
-    bounds,
-    size: 0,
-    checks_asked: 0,
-    fresh: List.filled_by(checksums, _ => Checksum.draw(bounds.rounds())),
-  }
+  fresh = List.filled_by(checksums, _ => Checksum.draw(bounds.rounds()))
+  owner = Owner.new(0, fresh)
+  Client { bounds, size: 0, checks_asked: 0, fresh, owner }
 }
 
 // Returns the number of queries that can still be made.
@@ -130,7 +130,7 @@ pub fn Client.add(edit self, batch: [Int]) fails BatchRefused {
 }
 
 // Begins to check a total of the entries from `start` up to but not including `end`. The checksum
-// moves into the Check, so it's gone whatever becomes of that. The client can go on adding entries,
+// moves into the Check, so it's gone unless that's cancelled. The client can go on adding entries,
 // and begin other checks.
 pub fn Client.ask(edit self, kind: Kind, start: Int, end: Int) -> Check fails QueryRefused {
   claim never panics
@@ -155,7 +155,18 @@ pub fn Client.ask(edit self, kind: Kind, start: Int, end: Int) -> Check fails Qu
   checksum = @fresh.pop() else panic("a checksum remains")
   @checks_asked += 1
   query = Query { check_number: @checks_asked, bounds: @bounds, size: @size, kind, start, end }
-  check.begin(query, checksum)
+  begin(query, @owner, checksum)
+}
+
+// Gives up a check that this client asked, and makes its checksum fresh again. Its number stays
+// used. That has to come before the check's first challenge, and before any more entries.
+pub fn Client.cancel(edit self, edit check: Check) fails CancelRefused {
+  if cancel_refusal(check, @owner, @bounds) is some(reason) { fail reason }
+
+  // A checksum that has missed an entry would get an honest server rejected.
+  if check.query.size != @size { fail :entries_added }
+  if @checks_asked + @fresh.size == 1 << 56 { fail :no_numbers_left }
+  @fresh.push(give_back(edit check))
 }
 
 fn Client.refusal(self, start: Int, end: Int) -> QueryRefused? {
@@ -193,11 +204,14 @@ internal fn Client.restore(saved: Snapshot) -> Client {
   claim never panics
   claim result.is_saved_as(saved)
 
+  fresh = saved.fresh.map(checksum => Checksum.restore(checksum))
+  owner = Owner.new(saved.checks_asked, fresh)
   Client {
     bounds: saved.bounds,
     size: Size(saved.size.load_le64(0)),
     checks_asked: saved.checks_asked,
-    fresh: saved.fresh.map(checksum => Checksum.restore(checksum)),
+    fresh,
+    owner,
   }
 }
 

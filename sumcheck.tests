@@ -87,3 +87,15 @@ test "an invalid range is refused for that, even if no checksum remains" {
   var client = Client.new(Bounds.new(8, 100), 0)
   expect client.ask(:sum, 0, 1) fails :invalid_range
 }
+
+test "a checksum only comes back if a check number is left for it" {
+  var client = Client.new(Bounds.new(8, 100), 1)
+  client.checks_asked = (1 << 56) - 2
+  var check = client.ask(:sum, 0, 0)
+  client.cancel(edit check)
+
+  check = client.ask(:sum, 0, 0)
+  expect check.query.check_number == 1 << 56
+  expect client.cancel(edit check) fails :no_numbers_left
+  expect client.fresh_checksums() == 0
+}

@@ -8,9 +8,11 @@ part proofs/check
 import ../algebra/exact
 import ../algebra/field { Element, Factor }
 import ../algebra/window { Window, halving_extends_the_point, weight_stands }
+import ../protocol/bounds { Bounds }
 import ../protocol/honest
 import ../protocol/messages { Challenge, Query, Reply }
 import ./checksum { Checksum }
+import ./owner { Owner }
 
 // It's unique, since a copy would let a server answer a round again after seeing its challenge.
 pub unique type Check {
@@ -18,14 +20,19 @@ pub unique type Check {
   pub readonly query: Query,
   // The round whose reply is due, from 1. Once there's a verdict, it's the round that decided it.
   pub readonly round: Int,
-  checksum: Checksum,
+  owner: Owner,
+  // It's none once the check is cancelled.
+  checksum: Checksum?,
   // The total that the server claimed in round 1, and what its next reply has to add up to.
   claimed: Claimed?,
   // It's `:accepted` or `:rejected`, once the check has ended.
   verdict: Outcome?,
 }
-  claim 1 <= @round <= @checksum.point().size and (@round == 1) == (@claimed is none)
-  claim @query.size <= 1 << @checksum.point().size
+  claim 1 <= @round <= @query.bounds.rounds() and (@round == 1) == (@claimed is none)
+  claim if @checksum is some(checksum) { checksum.point().size == @query.bounds.rounds() }
+
+  // A check that has given its checksum back has never judged a reply or revealed a coordinate.
+  claim if @checksum is none { @round == 1 and @verdict is none }
 
   // Nothing can start a check over, change its question or take back its verdict, since the server
   // would then answer with coordinates that it has seen.
@@ -33,13 +40,14 @@ pub unique type Check {
     @round >= old @round and @query == old @query and identical(@checksum, old @checksum)
   }
   claim every pub method {
-    if old @verdict is not none { identical(self, old self) }
+    if not (old self).is_open() { identical(self, old self) }
   }
 
 data Claimed { total: i128, remainder: Element }
 
 // A challenge goes to the server, which replies again. `out_of_turn` says nothing against the
-// server: the reply was for another check or round, and wasn't judged. The other two end the check.
+// server: the reply was for another check or round, or a cancelled check, and wasn't judged. The
+// other two end the check.
 pub type Outcome = challenge(Challenge) | out_of_turn | accepted(i128) | rejected(Rejection)
 
 // A server that keeps its lie consistent is only caught by the checksum, in the last round.
@@ -56,16 +64,46 @@ pub Rejection is Shown {
   fn text(self) -> Text { "round {@round} failed: {@reason.explanation}" }
 }
 
-pub fn begin(query: Query, take checksum: Checksum) -> Check {
-  proved require checksum.point().size >= 1 and query.size <= 1 << checksum.point().size
+pub table CancelRefused | explanation: Str {
+  another_client        | "the check is another client's"
+  has_verdict           | "the check has a verdict"
+  already_cancelled     | "the check is cancelled already"
+  point_revealed        | "the check has given out a challenge, which is part of its secret point"
+  entries_added         | "the check's checksum lacks the entries that were added after it"
+  no_numbers_left       | "no check number would be left for the checksum"
+}
 
-  Check { query, round: 1, checksum, claimed: none, verdict: none }
+pub CancelRefused is Shown {
+  fn text(self) -> Text { @explanation }
+}
+
+pub fn begin(query: Query, owner: Owner, take checksum: Checksum) -> Check {
+  proved require checksum.point().size == query.bounds.rounds()
+
+  Check { query, round: 1, owner, checksum, claimed: none, verdict: none }
+}
+
+// Says why the check can't give its checksum back to a client that has this owner and these bounds.
+pub fn cancel_refusal(check: Check, owner: Owner, bounds: Bounds) -> CancelRefused? {
+  if not check.owner.is_same_as(owner) or check.query.bounds != bounds { return :another_client }
+  if check.verdict is not none { return :has_verdict }
+  if check.checksum is none { return :already_cancelled }
+
+  // A server that knows even one coordinate can get a false total accepted at that point.
+  if check.round > 1 { :point_revealed } else { none }
+}
+
+// Ends the check. This isn't a method, or the package's callers could take the checksum too.
+pub fn give_back(edit check: Check) -> Checksum {
+  proved require check.is_new()
+
+  check.checksum.take() else panic("a new check has its checksum")
 }
 
 // Judges the server's reply for this round, and goes on waiting if it's given any other. After a
 // verdict, it only repeats that verdict, so a server never gets a second try.
 pub fn Check.receive(edit self, reply: Reply) -> Outcome {
-  spec is_open = old @verdict is none
+  spec is_open = (old self).is_open()
   spec is_due = (old self).is_due(reply)
   spec is_last = old @round == (old self).point().size
 
@@ -73,6 +111,7 @@ pub fn Check.receive(edit self, reply: Reply) -> Outcome {
   claim never allocates
   claim @query == old @query and identical(@checksum, old @checksum)
   claim if old @verdict is some(verdict) { result == verdict and identical(self, old self) }
+  claim if (old self).is_cancelled() { result is :out_of_turn and identical(self, old self) }
   claim if is_open {
     (result is :out_of_turn) == not is_due
       and (result is :rejected(_)) == (is_due and not (old self).is_passed_by(reply))
@@ -122,21 +161,25 @@ pub fn Check.receive(edit self, reply: Reply) -> Outcome {
     false_claim_stays_false(old self, entries, reply)
   }
 
+  if @verdict is some(verdict) { return verdict }
+  if @checksum is none { return :out_of_turn }
+
   prove @point()[..@round] == @challenges() + [@secret()]
 
-  if @verdict is some(verdict) { return verdict }
   if reply.check_number != @query.check_number or reply.round != @round { return :out_of_turn }
   if @fault_in(reply) is some(reason) {
     return @end(:rejected(Rejection { round: @round, reason }))
   }
 
-  if @round == @checksum.point().size { return @end(:accepted(reply.total)) }
+  if @round == @held().point().size { return @end(:accepted(reply.total)) }
 
-  coordinate = @checksum.point()[@round - 1]
+  coordinate = @held().point()[@round - 1]
   @claimed = Claimed { total: reply.total, remainder: reply.polynomial.at(coordinate) }
   @round += 1
   :challenge(Challenge { check_number: reply.check_number, round: reply.round, coordinate })
 }
+
+fn Check.held(self) -> read Checksum { @checksum else panic("the check isn't cancelled") }
 
 fn Check.end(edit self, verdict: Outcome) -> Outcome {
   @verdict = verdict
@@ -149,8 +192,8 @@ fn Check.fault_in(self, reply: Reply) -> Reason? {
   if reply.total != claimed.total { return :total_changed }
   if reply.polynomial.sum_over_bit() != claimed.remainder { return :wrong_sum }
 
-  is_last = @round == @checksum.point().size
-  if is_last and reply.polynomial.at(@checksum.point()[@round - 1]) != @last_term() {
+  is_last = @round == @held().point().size
+  if is_last and reply.polynomial.at(@held().point()[@round - 1]) != @last_term() {
     return :checksum_mismatch
   }
 
@@ -166,7 +209,7 @@ fn Check.last_term(self) -> Element {
   }
 
   var window = Window.new(@query.start, @query.end)
-  for done, challenge in @checksum.point() {
+  for done, challenge in @held().point() {
     // The window has been halved at the coordinates so far.
     invariant window.is_for(@query.start, @query.end, @point()[..done])
 
@@ -181,19 +224,22 @@ fn Check.last_term(self) -> Element {
   }
 
   proof one_cell_remains(self, window)
-  term = window.weight(0).times(@checksum.value())
+  term = window.weight(0).times(@held().value())
   match @query.kind {
     :sum => term
-    :sum_of_squares => term.times(@checksum.value())
+    :sum_of_squares => term.times(@held().value())
   }
 }
 
 // The claims are written in terms of these definitions, which are never compiled.
 
-pub spec fn Check.point(self) -> List<Element> { @checksum.point() }
-pub spec fn Check.is_new(self) -> Bool { @round == 1 and @claimed is none and @verdict is none }
+pub spec fn Check.point(self) -> List<Element> {
+  if @checksum is some(checksum) { checksum.point() } else { [] }
+}
 
-pub spec fn Check.is_open(self) -> Bool { @verdict is none }
+pub spec fn Check.is_new(self) -> Bool { @round == 1 and @claimed is none and @is_open() }
+pub spec fn Check.is_open(self) -> Bool { @verdict is none and not @is_cancelled() }
+pub spec fn Check.is_cancelled(self) -> Bool { @checksum is none }
 
 // The coordinates that have been revealed, and the one that will test this round's reply.
 pub spec fn Check.challenges(self) -> [Element] { @point()[..@round - 1] }
@@ -201,7 +247,7 @@ spec fn Check.secret(self) -> Element { @point()[@round - 1] }
 
 // Says whether its query and its checksum are both about this table.
 pub spec fn Check.is_about(self, entries: [Int]) -> Bool {
-  honest.is_about(@query, entries) and @checksum.is_of(entries)
+  honest.is_about(@query, entries) and @checksum is some(checksum) and checksum.is_of(entries)
 }
 
 // Says whether the reply is for this check, and for the round that it's waiting for.

@@ -1,7 +1,7 @@
 part of check
 
 proof fn one_cell_remains(check: Check, window: Window) {
-  (query, point, value) = (check.query, check.point(), check.checksum.value())
+  (query, point, value) = (check.query, check.point(), check.held().value())
   term = window.weight(0).times(value)
 
   require window.is_for(query.start, query.end, point)

@@ -1,0 +1,154 @@
+// Cancelling a check on a client that has no folder.
+import sumcheck { Bounds, CancelRefused, Client, Prover, Rejection, Reply }
+import ./office { finish, ledger, verdict_on }
+
+fn client_of(entries: [Int], checksums: Size = 4) -> Client {
+  var client = Client.new(Bounds.new(8, 10_000), checksums)
+  client.add(entries)
+  client
+}
+
+test "case 1: a cancelled check gives its checksum back, and its number stays used" {
+  var client = client_of(ledger)
+  var first = client.ask(:sum, 0, 4)
+  expect first.query.check_number == 1 and client.fresh_checksums() == 3
+  client.cancel(edit first)
+  expect client.fresh_checksums() == 4
+
+  second = client.ask(:sum, 1, 4)
+  expect second.query.check_number == 2 and client.fresh_checksums() == 3
+  expect verdict_on(second, ledger) == :accepted(10_075)
+}
+
+test "case 2: the only checksum can come back again and again" {
+  var client = client_of(ledger, 1)
+  var check = client.ask(:sum, 0, 4)
+  expect client.ask(:sum, 0, 4) fails :no_fresh_checksum
+  client.cancel(edit check)
+  for _ in 0..100 {
+    check = client.ask(:sum, 0, 4)
+    client.cancel(edit check)
+  }
+
+  check = client.ask(:sum_of_squares, 0, 2)
+  expect check.query.check_number == 102
+  expect verdict_on(check, ledger) == :accepted(1_652_500)
+  expect client.ask(:sum, 0, 4) fails :no_fresh_checksum
+}
+
+test "case 3: a cancelled check's late reply is out of turn, and a liar is still caught" {
+  var client = client_of(ledger)
+  var first = client.ask(:sum, 1, 4)
+  held_up = Prover.new(ledger, first.query).reply
+  client.cancel(edit first)
+
+  var second = client.ask(:sum, 1, 4)
+  expect second.query.check_number == 2
+  expect second.receive(held_up) == :out_of_turn
+  expect verdict_on(second, [1250, -300, 9899, 475])
+    == :rejected(Rejection { round: 3, reason: :checksum_mismatch })
+}
+
+test "case 4: the other checks carry on" {
+  var client = client_of(ledger)
+  var first = client.ask(:sum, 0, 2)
+  (second, third) = (client.ask(:sum, 1, 4), client.ask(:sum, 2, 4))
+  expect client.fresh_checksums() == 1
+  client.cancel(edit first)
+  expect client.fresh_checksums() == 2
+  expect verdict_on(second, ledger) == :accepted(10_075)
+  expect verdict_on(third, ledger) == :accepted(10_375)
+
+  (fourth, fifth) = (client.ask(:sum, 0, 2), client.ask(:sum, 0, 4))
+  expect fourth.query.check_number == 4 and fifth.query.check_number == 5
+  expect verdict_on(fourth, ledger) == :accepted(950)
+  expect verdict_on(fifth, ledger) == :accepted(11_325)
+  expect client.fresh_checksums() == 0
+}
+
+test "case 5: a check that has a verdict can't be cancelled, and keeps it" {
+  var client = client_of(ledger)
+  var accepted = client.ask(:sum, 1, 4), prover = Prover.new(ledger, accepted.query)
+  expect finish(edit accepted, edit prover) == :accepted(10_075)
+
+  var rejected = client.ask(:sum, 1, 4)
+  honest = Prover.new(ledger, rejected.query).reply
+  rejection = Rejection { round: 1, reason: :total_out_of_bounds }
+  expect rejected.receive(Reply { ..honest, total: 30_001 }) == :rejected(rejection)
+
+  expect client.cancel(edit accepted) fails :has_verdict
+  expect client.cancel(edit rejected) fails :has_verdict
+  expect accepted.receive(prover.reply) == :accepted(10_075)
+  expect rejected.receive(honest) == :rejected(rejection)
+  expect client.fresh_checksums() == 2
+}
+
+test "case 6: another client's check is refused, even if their entries are the same" {
+  (entries, total) = each(([1, 2, 3, 4], 9), ([1250, -300, 9900, 475], 10_075))
+  var first = client_of(ledger), second = client_of(entries)
+  var first_check = first.ask(:sum, 1, 4)
+  second_check = second.ask(:sum, 1, 4)
+  expect second.cancel(edit first_check) fails :another_client
+  expect first.fresh_checksums() == 3 and second.fresh_checksums() == 3
+  expect verdict_on(first_check, ledger) == :accepted(10_075)
+  expect verdict_on(second_check, entries) == :accepted(total)
+}
+
+test "a client that was made with no checksums can't get another's" {
+  var asker = client_of(ledger), empty = client_of(ledger, 0)
+  var check = asker.ask(:sum, 1, 4)
+  expect empty.cancel(edit check) fails :another_client
+}
+
+test "a cancelled check judges no reply, and can't be cancelled again" {
+  var client = client_of(ledger)
+  var check = client.ask(:sum, 1, 4)
+  honest = Prover.new(ledger, check.query).reply
+  client.cancel(edit check)
+  expect check.receive(honest) == :out_of_turn
+  expect check.receive(Reply { ..honest, total: 30_001 }) == :out_of_turn
+  expect client.cancel(edit check) fails :already_cancelled
+  expect client.fresh_checksums() == 4
+}
+
+test "a check that has given out a challenge can't be cancelled, and carries on" {
+  var client = client_of(ledger)
+  var check = client.ask(:sum, 1, 4), prover = Prover.new(ledger, check.query)
+  for _ in 1..=2 {
+    :challenge(challenge) = check.receive(prover.reply) else panic("it's honest")
+    expect client.cancel(edit check) fails :point_revealed
+    prover.halve(challenge)
+  }
+
+  expect check.receive(prover.reply) == :accepted(10_075)
+  expect client.fresh_checksums() == 3
+}
+
+test "a check that has missed entries can't be cancelled, and carries on" {
+  var client = client_of(ledger[..2])
+  var check = client.ask(:sum, 0, 2)
+  client.add(ledger[2..])
+  expect client.cancel(edit check) fails :entries_added
+  expect client.fresh_checksums() == 3
+  expect verdict_on(check, ledger) == :accepted(950)
+  expect verdict_on(client.ask(:sum, 1, 4), ledger) == :accepted(10_075)
+}
+
+test "a checksum that has come back takes in later entries" {
+  var client = client_of(ledger[..2], 1)
+  var check = client.ask(:sum, 0, 2)
+  client.cancel(edit check)
+  client.add(ledger[2..])
+  expect verdict_on(client.ask(:sum, 1, 4), ledger) == :accepted(10_075)
+}
+
+test "a reply that's out of turn, or a batch that adds nothing, doesn't stop a cancel" {
+  var client = client_of(ledger)
+  var check = client.ask(:sum, 1, 4)
+  expect check.receive(Reply { ..Prover.new(ledger, check.query).reply, round: 2 }) == :out_of_turn
+  client.add([])
+  expect client.add([10_001]) fails :amount_out_of_bounds(0)
+  expect client.cancel(edit check) succeeds
+}
+
+expect "{CancelRefused.another_client}" == "the check is another client's"
