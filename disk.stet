@@ -6,7 +6,7 @@ import grants { Writable }
 import io
 import system { Disk }
 import ./client/snapshot { Snapshot }
-import ./sumcheck { BatchRefused, Bounds, Check, Client, Kind, Query, QueryRefused }
+import ./sumcheck { BatchRefused, Bounds, CancelRefused, Check, Client, Kind, Query, QueryRefused }
 
 const client_file = "client"
 
@@ -177,6 +177,11 @@ pub fn DiskClient.ask(edit self, kind: Kind, start: Int, end: Int) -> Check
   }
 
   @client.save_then_ask(kind, start, end, saved => write_snapshot(@folder, saved))
+}
+
+// Works like `Client.cancel`. The checksum is lost in a restart unless a save or a query follows.
+pub fn DiskClient.cancel(edit self, edit check: Check) fails CancelRefused uses nothing {
+  @client.cancel(edit check)
 }
 
 // Returns none at once if the folder is locked already, even by this program.
