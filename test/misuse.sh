@@ -39,6 +39,7 @@ refuse private-field 'Console.print("{check.checksum.point()[0].low}")'
 refuse proof-only-function 'Console.print("{check.point()[0].low}")'
 refuse not-printable 'Console.print("{client}")'
 refuse private-field 'check.round = 1'
+refuse private-field 'check.owner = client.owner'
 refuse not-public 'Console.print("{client.snapshot().checks_asked}")'
 refuse unmet-trait 'var twin = copy kept; twin.add([1])'
 refuse private-field '_ = kept.client.ask(:sum, 0, 0)'

@@ -35,6 +35,15 @@ fn check_total() {
   Console.print("check {check.query.check_number}: {total}")
 }
 
+// Gives up every checksum's check, saves, and prints how many are fresh.
+fn give_up() {
+  var client = open()
+  var checks = List.filled_by(client.fresh_checksums(), _ => client.ask(:sum, 0, 1))
+  for edit check in checks { client.cancel(edit check) }
+  client.save()
+  Console.print("{client.fresh_checksums()}")
+}
+
 // Asks a query, adds an entry that's never saved, and waits to be killed.
 fn hold() {
   var client = open()
@@ -50,6 +59,7 @@ fn main() {
   match job {
     "stream" => stream()
     "hold" => hold()
+    "give-up" => give_up()
     else => check_total() catch e { Console.print("{e}") }
   }
 }
@@ -87,6 +97,10 @@ kill -9 "$holder"
 wait "$holder" || true
 holder=
 expect "$(./main check)" "check 3: 500000500000"
+
+# Checksums that have come back serve the next program, and their checks' numbers stay used.
+expect "$(./main give-up)" 497
+expect "$(./main check)" "check 501: 500000500000"
 
 # A file that's longer than any memory is refused like any other. This one takes no room on disk.
 truncate -s 1T office/client

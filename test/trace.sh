@@ -18,6 +18,10 @@ fn trace_disk_client() {
   kept.add([7, 7, 7])
   trace(kept.ask(:sum, 0, 3))
   trace(kept)
+  var given_up = kept.ask(:sum, 0, 3)
+  kept.cancel(edit given_up)
+  trace(given_up)
+  trace(kept)
   io.remove_tree(folder)
 }
 

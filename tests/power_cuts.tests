@@ -128,6 +128,24 @@ test "whatever fails, no checksum or number goes to two checks" {
   expect has_no_repeats(Server.numbers) and has_no_repeats(Server.first_challenges)
 }
 
+test "whatever fails, a checksum that has come back goes to just one more check" {
+  leave_saved(ledger)
+  simulate(() => sim.with_crashes(() => {
+    var client = open() catch :disk_failed(_) | :in_use { return }
+    var given_up = client.ask(:sum, 0, 4) catch :disk_failed(_) | :no_fresh_checksum { return }
+    client.cancel(edit given_up)
+    client.save() catch :disk_failed(_) {}
+    ask_server(edit client) catch :disk_failed(_) {}
+    expect not Server.numbers.has(given_up.query.check_number)
+  }))
+
+  Disk.restart(Sim.below(9))
+  var client = open()
+  while client.fresh_checksums() > 0 { ask_server(edit client) }
+  expect Server.numbers.size <= 4
+  expect has_no_repeats(Server.numbers) and has_no_repeats(Server.first_challenges)
+}
+
 test "of several programs that start at once, one sets up, and they take turns to ask" {
   made = simulate(only: [], () => tasks.map_index(3, _ => {
     is_maker = (set_up().size() == 0) catch :already_set_up | :in_use { false }
