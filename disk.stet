@@ -100,6 +100,8 @@ pub fn DiskClient.open(take folder: Writable) -> DiskClient fails OpenRefused us
     last read_snapshot returned some(saved) and result.client.is_saved_as(saved)
   }
 
+  claim if succeeds { result.client.owns_no_earlier_check() }
+
   {
     // This comes first so that no lock file is left in a folder that isn't a client's.
     if not folder.readable.exists(client_file) { fail OpenRefused.no_client }
@@ -160,6 +162,7 @@ pub fn DiskClient.ask(edit self, kind: Kind, start: Int, end: Int) -> Check
   // It's the check that a client with no folder would have given, so the same laws hold of it.
   claim if succeeds {
     result.is_new()
+      and @client.owns(result)
       and result.query == Query {
         check_number: @checks_asked(),
         bounds: @bounds(),
@@ -181,6 +184,25 @@ pub fn DiskClient.ask(edit self, kind: Kind, start: Int, end: Int) -> Check
 
 // Works like `Client.cancel`. The checksum is lost in a restart unless a save or a query follows.
 pub fn DiskClient.cancel(edit self, edit check: Check) fails CancelRefused uses nothing {
+  claim never panics
+  claim succeeds
+    == ((old @client).owns(old check)
+      and (old check).is_new()
+      and old check.query.size == (old self).size()
+      and (old self).checks_asked() + (old self).fresh_checksums() < 1 << 56)
+
+  claim if fails { identical(self, old self) and identical(check, old check) }
+  claim if succeeds {
+    @client.points() == (old @client).points() + [(old check).point()] and check.is_cancelled()
+  }
+
+  claim @checks_asked() == (old self).checks_asked()
+  claim every entries: [Int] {
+    if (old @client).has_seen(entries) and (old check).is_about(entries) {
+      @client.has_seen(entries)
+    }
+  }
+
   @client.cancel(edit check)
 }
 

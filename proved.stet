@@ -16,25 +16,66 @@ pub fn any_bounds_are_answered(max_entries: Int, max_amount: Int) -> Bounds {
   Bounds.new(max_entries, max_amount)
 }
 
-pub type Call = add(List<Int>) | ask(Kind, Int, Int)
+// A Size picks one of the checks so far.
+pub type Call = add(List<Int>) | ask(Kind, Int, Int) | receive(Size, Reply) | cancel(Size)
 
-// Whatever a client is told to do, each point that it began with is either still fresh or in just
-// one check. The checks are numbered in the order that they're asked, with no gap or repeat.
-pub fn no_point_is_used_twice(edit client: Client, calls: [Call]) -> List<Check> {
-  claim (old client).points() == client.points() + result.map(check => check.point())
-  claim client.checks_asked == old client.checks_asked + result.size
-  claim every i in 0..result.size { result[i].query.check_number == client.checks_asked - i }
-
-  var newest_first = List<Check>()
-  for call in calls {
+// Makes the call, which may be refused.
+fn make_call(edit client: Client, edit checks: List<Check>, call: Call) {
+  {
     match call {
-      :add(batch) => client.add(batch) catch _ { continue }
-      :ask(kind, start, end) =>
-        newest_first.insert(0, client.ask(kind, start, end) catch _ { continue })
+      :add(batch) => client.add(batch)
+      :ask(kind, start, end) => checks.push(client.ask(kind, start, end))
+      :receive(at, reply) => if at < checks.size { _ = checks[at].receive(reply) }
+      :cancel(at) => if at < checks.size { client.cancel(edit checks[at]) }
     }
+  } catch _ {}
+}
+
+// Whatever a client and its checks are told to do, each point that it began with is either still
+// fresh or in just one check that isn't cancelled. The checks are numbered in the order that
+// they're asked, with no gap or repeat.
+pub fn no_point_is_used_twice(edit client: Client, calls: [Call], point: [Element]) -> List<Check> {
+  claim copies(point, client.points()) + holders(point, result)
+    == copies(point, (old client).points())
+  claim client.fresh_checksums() + spent(result) == (old client).fresh_checksums()
+  claim client.checks_asked == old client.checks_asked + result.size
+  claim every i in 0..result.size {
+    result[i].query.check_number == old client.checks_asked + i + 1
   }
 
-  newest_first
+  var checks = List<Check>()
+  for call in calls { make_call(edit client, edit checks, call) }
+  checks
+}
+
+spec fn copies(point: [Element], points: [List<Element>]) -> Int {
+  points.count(each => each == point)
+}
+
+spec fn holders(point: [Element], checks: [Check]) -> Int {
+  checks.count(check => not check.is_cancelled() and check.point() == point)
+}
+
+spec fn spent(checks: [Check]) -> Int { checks.count(check => not check.is_cancelled()) }
+
+// Whatever is cancelled, and whenever, every fresh checksum is of the whole table, which this
+// returns. So the laws below hold for one that has come back as they do for any other.
+pub fn cancelling_keeps_the_table(edit client: Client, entries: [Int], calls: [Call]) -> List<Int> {
+  proved require client.has_seen(entries)
+  claim client.has_seen(result)
+
+  var checks = List<Check>(), table = copy entries
+  for call in calls {
+    invariant client.has_seen(table)
+    invariant every check in checks {
+      check.query.size < table.size or check.is_cancelled() or check.is_about(table)
+    }
+
+    make_call(edit client, edit checks, call)
+    if call is :add(batch) and client.size > table.size { table.extend(batch) }
+  }
+
+  table
 }
 
 spec fn is_exact(total: i128, kind: Kind, range: [Int]) -> Bool {
@@ -282,7 +323,13 @@ pub fn client_comes_back(client: Client, entries: [Int]) -> Client? {
 
 // The Bool says whether the call's write succeeds. A restart picks one of the saves that the folder
 // may hold. A stop in the middle of a write is a write that fails, and then a restart.
-pub type Event = add(List<Int>) | save(Bool) | ask(Kind, Int, Int, Bool) | restart(Size)
+pub type Event =
+  | add(List<Int>)
+  | save(Bool)
+  | ask(Kind, Int, Int, Bool)
+  | receive(Size, Reply)
+  | cancel(Size)
+  | restart(Size)
 
 data WriteFailed {}
 
@@ -295,27 +342,30 @@ fn write(edit may_hold: List<Snapshot>, saved: Snapshot, works: Bool) fails Writ
 }
 
 // However often the machine stops and its writes fail, the checks that a client gives out have
-// rising numbers, and each has the one point that belongs to its number.
-pub fn no_restart_repeats_a_check(first: Client, events: [Event]) -> List<Check> {
+// rising numbers. Each of its points is in at most one that isn't cancelled, and is then not fresh.
+pub fn no_restart_repeats_a_check(
+  edit client: Client,
+  events: [Event],
+  point: [Element],
+) -> List<Check> {
+  spec first = (old client).points()
+
   claim every i in 1..result.size {
     result[i - 1].query.check_number < result[i].query.check_number
   }
 
-  claim every check in result { has_its_own_point(check, first) }
+  claim every check in result { check.query.check_number > old client.checks_asked }
+  claim are_shared_out(first, client.points(), result, point)
 
-  var may_hold: List<Snapshot> = [first.snapshot()]
-  var client = Client.restore(may_hold[0]), checks = List<Check>()
-  spec var latest = first.checks_asked
+  var may_hold: List<Snapshot> = [client.snapshot()], checks = List<Check>()
+  spec var latest = client.checks_asked
   for event in events {
-    invariant every check in checks {
-      check.query.check_number <= latest and has_its_own_point(check, first)
-    }
-
-    invariant first.checks_asked <= latest <= client.checks_asked
-      and is_rest_of(first, client.checks_asked, client.points())
+    invariant every check in checks { old client.checks_asked < check.query.check_number <= latest }
+    invariant old client.checks_asked <= latest <= client.checks_asked
+    invariant are_shared_out(first, client.points(), checks, point)
     invariant every saved in may_hold {
       latest <= saved.checks_asked
-        and is_rest_of(first, saved.checks_asked, saved.fresh.map(checksum => checksum.point))
+        and are_shared_out(first, saved.fresh.map(checksum => checksum.point), checks, point)
     }
 
     match event {
@@ -334,6 +384,10 @@ pub fn no_restart_repeats_a_check(first: Client, events: [Event]) -> List<Check>
         spec latest = check.query.check_number
         checks.push(check)
       }
+      :receive(at, reply) => if at < checks.size { _ = checks[at].receive(reply) }
+      :cancel(at) => if at < checks.size {
+        client.cancel(edit checks[at]) catch _ { continue }
+      }
       :restart(pick) => if may_hold.get(pick) is some(saved) { client = Client.restore(saved) }
     }
   }
@@ -341,16 +395,16 @@ pub fn no_restart_repeats_a_check(first: Client, events: [Event]) -> List<Check>
   checks
 }
 
-// Points are used from the last one back, so no two numbers have the same position.
-spec fn has_its_own_point(check: Check, first: Client) -> Bool {
-  at = first.points().size - (check.query.check_number - first.checks_asked)
-  0 <= at < first.points().size and check.point() == first.points()[at]
-}
-
-// Says whether these are the points that the first client has left after this many checks.
-spec fn is_rest_of(first: Client, checks_asked: Int, points: [List<Element>]) -> Bool {
-  first.points().starts_with(points)
-    and checks_asked + points.size == first.checks_asked + first.points().size
+// Says whether the fresh points and the checks have no more between them than there were at first,
+// in all and of this point.
+spec fn are_shared_out(
+  first: [List<Element>],
+  fresh: [List<Element>],
+  checks: [Check],
+  point: [Element],
+) -> Bool {
+  fresh.size + spent(checks) <= first.size
+    and copies(point, fresh) + holders(point, checks) <= copies(point, first)
 }
 
 // What a query writes has all of the entries so far, even if the write is then said to have failed.

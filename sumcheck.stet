@@ -4,7 +4,7 @@ pub module
 
 import ./algebra/cubic
 import ./algebra/field
-import ./client/check { begin, cancel_refusal, give_back }
+import ./client/check { begin, cancel_refusal, give_back, is_owned_by }
 import ./client/checksum { Checksum, random_point }
 import ./client/owner { Owner }
 import ./client/snapshot { Snapshot }
@@ -49,7 +49,7 @@ pub unique type Client {
   owner: Owner,
 }
   claim @size <= @bounds.max_entries
-  claim @checks_asked + @fresh.size <= 1 << 56
+  claim @checks_asked + @fresh.size <= 1 << 56 and @owner.checks_before <= @checks_asked
   claim every checksum in @fresh { checksum.point().size == @bounds.rounds() }
 
   // A point that has gone to a check can only come back by cancelling that.
@@ -57,6 +57,9 @@ pub unique type Client {
 
   // A number is never given out again, or one check's messages could pass for another's.
   claim every pub method { @checks_asked >= old @checks_asked }
+
+  // A check stays its client's, whatever else the client does.
+  claim every pub method { identical(@owner, old @owner) }
 
 // `amount_out_of_bounds` has the entry's position in its batch.
 pub type BatchRefused = too_many_entries | amount_out_of_bounds(Int)
@@ -144,6 +147,7 @@ pub fn Client.ask(edit self, kind: Kind, start: Int, end: Int) -> Check fails Qu
       and result.query
         == Query { check_number: @checks_asked, bounds: @bounds, size: @size, kind, start, end }
       and result.is_new()
+      and @owns(result)
   }
 
   claim @bounds == old @bounds and @size == old @size
@@ -161,6 +165,33 @@ pub fn Client.ask(edit self, kind: Kind, start: Int, end: Int) -> Check fails Qu
 // Gives up a check that this client asked, and makes its checksum fresh again. Its number stays
 // used. That has to come before the check's first challenge, and before any more entries.
 pub fn Client.cancel(edit self, edit check: Check) fails CancelRefused {
+  spec is_own = (old self).owns(old check)
+  spec is_unused = is_own and (old check).is_open() and old check.round == 1
+  spec is_current = is_unused and old check.query.size == old @size
+
+  claim never panics
+  claim succeeds == (is_current and old @checks_asked + (old self).fresh_checksums() < 1 << 56)
+  claim if fails { identical(self, old self) and identical(check, old check) }
+  claim (fails :another_client) == not is_own
+  claim (fails :has_verdict)
+    == (is_own and not (old check).is_open() and not (old check).is_cancelled())
+  claim (fails :already_cancelled) == (is_own and (old check).is_cancelled())
+  claim (fails :point_revealed) == (is_own and (old check).is_open() and old check.round > 1)
+  claim (fails :entries_added) == (is_unused and not is_current)
+
+  // Just its own checksum comes back, and the server has seen nothing of that.
+  claim if succeeds {
+    @points() == (old self).points() + [(old check).point()]
+      and (old check).challenges().is_empty()
+      and check.is_cancelled()
+      and check.query == old check.query
+  }
+
+  claim @bounds == old @bounds and @size == old @size and @checks_asked == old @checks_asked
+  claim every entries: [Int] {
+    if (old self).has_seen(entries) and (old check).is_about(entries) { @has_seen(entries) }
+  }
+
   if cancel_refusal(check, @owner, @bounds) is some(reason) { fail reason }
 
   // A checksum that has missed an entry would get an honest server rejected.
@@ -202,7 +233,7 @@ internal fn Client.snapshot(self) -> Snapshot {
 
 internal fn Client.restore(saved: Snapshot) -> Client {
   claim never panics
-  claim result.is_saved_as(saved)
+  claim result.is_saved_as(saved) and result.owns_no_earlier_check()
 
   fresh = saved.fresh.map(checksum => Checksum.restore(checksum))
   owner = Owner.new(saved.checks_asked, fresh)
@@ -224,6 +255,17 @@ pub spec fn Client.has_seen(self, entries: [Int]) -> Bool {
   entries.size == @size
     and every entry in entries { -@bounds.max_amount <= entry <= @bounds.max_amount }
     and every checksum in @fresh { checksum.is_of(entries) }
+}
+
+// Says whether it takes the check for one that it has asked since it was made or opened.
+pub spec fn Client.owns(self, check: Check) -> Bool {
+  is_owned_by(check, @owner) and check.query.bounds == @bounds
+}
+
+internal spec fn Client.owns_no_earlier_check(self) -> Bool {
+  every check: Check {
+    if check.query.check_number <= @checks_asked { not @owns(check) }
+  }
 }
 
 internal spec fn Client.is_saved_as(self, saved: Snapshot) -> Bool {

@@ -29,6 +29,7 @@ pub unique type Check {
   verdict: Outcome?,
 }
   claim 1 <= @round <= @query.bounds.rounds() and (@round == 1) == (@claimed is none)
+  claim @owner.checks_before < @query.check_number
   claim if @checksum is some(checksum) { checksum.point().size == @query.bounds.rounds() }
 
   // A check that has given its checksum back has never judged a reply or revealed a coordinate.
@@ -37,7 +38,10 @@ pub unique type Check {
   // Nothing can start a check over, change its question or take back its verdict, since the server
   // would then answer with coordinates that it has seen.
   claim every pub method {
-    @round >= old @round and @query == old @query and identical(@checksum, old @checksum)
+    @round >= old @round
+      and @query == old @query
+      and identical(@checksum, old @checksum)
+      and identical(@owner, old @owner)
   }
   claim every pub method {
     if not (old self).is_open() { identical(self, old self) }
@@ -79,6 +83,7 @@ pub CancelRefused is Shown {
 
 pub fn begin(query: Query, owner: Owner, take checksum: Checksum) -> Check {
   proved require checksum.point().size == query.bounds.rounds()
+  proved require owner.checks_before < query.check_number
 
   Check { query, round: 1, owner, checksum, claimed: none, verdict: none }
 }
@@ -162,38 +167,40 @@ pub fn Check.receive(edit self, reply: Reply) -> Outcome {
   }
 
   if @verdict is some(verdict) { return verdict }
-  if @checksum is none { return :out_of_turn }
+  checksum = @checksum else return :out_of_turn
 
   prove @point()[..@round] == @challenges() + [@secret()]
 
   if reply.check_number != @query.check_number or reply.round != @round { return :out_of_turn }
-  if @fault_in(reply) is some(reason) {
+  if @fault_in(reply, checksum) is some(reason) {
     return @end(:rejected(Rejection { round: @round, reason }))
   }
 
-  if @round == @held().point().size { return @end(:accepted(reply.total)) }
+  if @round == checksum.point().size { return @end(:accepted(reply.total)) }
 
-  coordinate = @held().point()[@round - 1]
+  coordinate = checksum.point()[@round - 1]
   @claimed = Claimed { total: reply.total, remainder: reply.polynomial.at(coordinate) }
   @round += 1
   :challenge(Challenge { check_number: reply.check_number, round: reply.round, coordinate })
 }
 
-fn Check.held(self) -> read Checksum { @checksum else panic("the check isn't cancelled") }
-
 fn Check.end(edit self, verdict: Outcome) -> Outcome {
+  proved require @is_open()
+
   @verdict = verdict
   verdict
 }
 
-fn Check.fault_in(self, reply: Reply) -> Reason? {
+fn Check.fault_in(self, reply: Reply, checksum: Checksum) -> Reason? {
+  proved require checksum.point().size == @query.bounds.rounds()
+
   if not @query.allows(reply.total) { return :total_out_of_bounds }
   claimed = @claimed else Claimed { total: reply.total, remainder: field.of(reply.total) }
   if reply.total != claimed.total { return :total_changed }
   if reply.polynomial.sum_over_bit() != claimed.remainder { return :wrong_sum }
 
-  is_last = @round == @held().point().size
-  if is_last and reply.polynomial.at(@held().point()[@round - 1]) != @last_term() {
+  is_last = @round == checksum.point().size
+  if is_last and reply.polynomial.at(checksum.point()[@round - 1]) != last_term(@query, checksum) {
     return :checksum_mismatch
   }
 
@@ -201,33 +208,34 @@ fn Check.fault_in(self, reply: Reply) -> Reason? {
 }
 
 // Returns the one term that's left of the sum when every variable has been fixed.
-fn Check.last_term(self) -> Element {
+fn last_term(query: Query, checksum: Checksum) -> Element {
+  proved require checksum.point().size == query.bounds.rounds()
   claim every entries: [Int] {
-    if @is_about(entries) {
-      result.stands_for(honest.remainder(@query, entries, @point()))
+    if honest.is_about(query, entries) and checksum.is_of(entries) {
+      result.stands_for(honest.remainder(query, entries, checksum.point()))
     }
   }
 
-  var window = Window.new(@query.start, @query.end)
-  for done, challenge in @held().point() {
+  var window = Window.new(query.start, query.end)
+  for done, challenge in checksum.point() {
     // The window has been halved at the coordinates so far.
-    invariant window.is_for(@query.start, @query.end, @point()[..done])
+    invariant window.is_for(query.start, query.end, checksum.point()[..done])
 
     proof halving_extends_the_point(
       window,
-      @query.start,
-      @query.end,
-      @point()[..done],
+      query.start,
+      query.end,
+      checksum.point()[..done],
       Factor.new(challenge),
     )
     window = window.halved(Factor.new(challenge))
   }
 
-  proof one_cell_remains(self, window)
-  term = window.weight(0).times(@held().value())
-  match @query.kind {
+  proof one_cell_remains(query, checksum, window)
+  term = window.weight(0).times(checksum.value())
+  match query.kind {
     :sum => term
-    :sum_of_squares => term.times(@held().value())
+    :sum_of_squares => term.times(checksum.value())
   }
 }
 
@@ -240,6 +248,8 @@ pub spec fn Check.point(self) -> List<Element> {
 pub spec fn Check.is_new(self) -> Bool { @round == 1 and @claimed is none and @is_open() }
 pub spec fn Check.is_open(self) -> Bool { @verdict is none and not @is_cancelled() }
 pub spec fn Check.is_cancelled(self) -> Bool { @checksum is none }
+
+pub spec fn is_owned_by(check: Check, owner: Owner) -> Bool { identical(check.owner, owner) }
 
 // The coordinates that have been revealed, and the one that will test this round's reply.
 pub spec fn Check.challenges(self) -> [Element] { @point()[..@round - 1] }
@@ -299,7 +309,9 @@ spec fn Check.has_fault(self, reply: Reply, reason: Reason) -> Bool {
     } else {
       sum.signed() != reply.total
     }
-    :checksum_mismatch => @round == @point().size and reply.polynomial.at(@secret()) != @last_term()
+    :checksum_mismatch => @checksum is some(checksum)
+      and @round == @point().size
+      and reply.polynomial.at(@secret()) != last_term(@query, checksum)
   }
 }
 

@@ -1,13 +1,13 @@
 part of check
 
-proof fn one_cell_remains(check: Check, window: Window) {
-  (query, point, value) = (check.query, check.point(), check.held().value())
+proof fn one_cell_remains(query: Query, checksum: Checksum, window: Window) {
+  (point, value) = (checksum.point(), checksum.value())
   term = window.weight(0).times(value)
 
-  require window.is_for(query.start, query.end, point)
+  require window.is_for(query.start, query.end, point), point.size == query.bounds.rounds()
 
   claim every entries: [Int] {
-    if check.is_about(entries) {
+    if honest.is_about(query, entries) and checksum.is_of(entries) {
       (if query.kind is :sum { term } else { term.times(value) }).stands_for(
         honest.remainder(query, entries, point)
       )
