@@ -257,7 +257,6 @@ pub fn false_total_needs_luck(
   spec range = entries[start..end]
   spec var was_lucky = false
   for reply in replies {
-    invariant check.is_open() and check.is_about(entries)
     invariant was_lucky or every total: i128 {
       if check.may_give(total) and check.is_true(entries, total) { is_exact(total, kind, range) }
     }

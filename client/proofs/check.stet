@@ -66,6 +66,8 @@ proof fn first_sum_is_the_total(check: Check, entries: [Int], reply: Reply) {
   } by {
     honest.remainder_starts_as_total(query, entries)
     honest.total_is_exact(query, entries)
+
+    // The true total is too small to wrap around the prime.
     field.exact_number_comes_back(sum, honest.total(query, entries))
   }
 }
