@@ -40,6 +40,7 @@ That prints `the total is 10075`. The package has no networking: send the `Query
 | `client.add(batch)` | Folds in the next entries, or refuses the whole batch if it's outside the bounds. An entry can't be changed afterwards, so a correction is a new entry. |
 | `client.ask(kind, start, end)` | Spends a checksum on the `:sum` or `:sum_of_squares` of entries `start` to `end - 1`, counting from 0. `client.fresh_checksums()` says how many remain. |
 | `check.receive(reply)` | Returns the next challenge, the verdict or `:out_of_turn`. A total is an i128. |
+| `client.cancel(edit check)` | Gives up a check and makes its checksum fresh again, or fails with a `CancelRefused`. See "Giving up" below. |
 | `Prover.new(entries, query)` | Works out the total and the first `reply`. It ignores entries that came after the query. It borrows the list, which can't grow until the prover is done. |
 | `prover.halve(challenge)` | Works out the next `reply`, or fails with `OutOfTurn` or `NoRoundsLeft`. |
 
@@ -95,10 +96,11 @@ fn main() {
 | `client.add(batch)` | Works as above, as fast, and doesn't touch the disk. |
 | `client.save()` | Saves the entries so far, or fails with `:disk_failed`. Dropping a client doesn't save it. |
 | `client.ask(kind, start, end)` | Works as above, and saves before it returns the check, or fails with `:disk_failed`. A query that's refused for its range, or for want of a checksum, writes nothing. |
+| `client.cancel(edit check)` | Works as above, and doesn't touch the disk. The next save or query records it, and a restart before then loses that checksum. |
 | `client.size()` | Returns the number of entries. After a restart, stream the rest again from there. There are also `bounds()`, `fresh_checksums()` and `checks_asked()`. |
 
 - **If the disk fails,** the running client is unchanged, and the call can be tried again. The folder has the old state or the new one, whole, so a restart just then may cost that query's checksum and number. In the same way, a set-up that failed may have left its client, which can be opened. `:disk_failed` holds the `io.Error`.
-- **An open check doesn't survive a restart.** Its checksum stays spent, and its late messages are out of turn for the checks that follow.
+- **An open check doesn't survive a restart.** Its checksum stays spent, since a client that's opened again can't cancel it, and its late messages are out of turn for the checks that follow.
 - **One at a time.** A folder is in use until its client is dropped or its program dies. It has the file `client`, and an empty one named `lock`, which is there for good. Don't remove that, or move the folder, while the client is open. A write that's cut off may leave a hidden file, which the next one removes.
 - **Only their owner can read the files,** unless you give `grants.writable` a `new_files` that says otherwise, so don't.
 - **Use a local disk** with a journal and file permissions, which FAT and exFAT lack, and a native build. On Node, a lock doesn't keep other programs out.
@@ -111,11 +113,27 @@ Messages may be repeated, late, out of order or mixed up among one client's chec
 
 The package has no timers, so it's for you to notice when an answer doesn't come.
 
-- **If the client gets no reply,** it sends the query again, and then all of that check's challenges so far, in order. Keep them, since a check gives each out only once. A server that still has its prover ignores those that it has had, and a new one catches up. Do that after a wait, and not for each `:out_of_turn`, or the repeats will multiply. Don't `ask` again, which spends another checksum. If you give up, there's no verdict, and the checksum stays spent.
+- **If the client gets no reply,** it sends the query again, and then all of that check's challenges so far, in order. Keep them, since a check gives each out only once. A server that still has its prover ignores those that it has had, and a new one catches up. Do that after a wait, and not for each `:out_of_turn`, or the repeats will multiply. Don't `ask` again, which spends another checksum. If you give up, there's no verdict, and the checksum stays spent unless you cancel the check, as below.
 - **The server** answers every query and challenge with `prover.reply`, even one that's repeated or out of turn, since its last reply may have been lost. A repeated query needs no new prover.
 - **If the server gets no challenge,** it can send `prover.reply` again, which does no harm, but it's the client that has to resend a lost challenge. No challenge follows the last reply or a rejected one, so the server drops its prover after a wait. If the client wasn't done, it can start another as above.
 
 **Keeping different clients' messages apart is your job.** Every client has a check 1, including a new one that replaces another. A `DiskClient` that's opened again goes on with its numbering. If their messages are mixed up, an honest server can be rejected.
+
+## Giving up
+If you asked for the wrong range, or the server never answers, call `client.cancel(edit check)` on the client that asked. It then has one more fresh checksum, as good as any other. A check that's only dropped still costs its checksum.
+
+Open checks can be cancelled in any order, and the rest carry on. A cancelled check returns `:out_of_turn` for every reply, so stop waiting on it. Its number stays used, so its late messages are out of turn for the checks that follow. The server needn't be told.
+
+**Cancel before the check's first challenge, and before you add more entries.** If entries arrive while you're waiting for the first reply, you can cancel, add them and ask again, which costs no checksum. A refusal changes neither the client nor the check, and gives the first of these reasons that applies.
+
+| `CancelRefused` | Why |
+|-|-|
+| `:another_client` | This client didn't ask it. A `DiskClient` that's opened again counts as another. |
+| `:has_verdict` | It has been accepted or rejected. |
+| `:already_cancelled` | Its checksum has come back already. |
+| `:point_revealed` | `receive` has returned a challenge, which is part of the secret point. A server that knew it could get a false total accepted in the next check. The check is still open, and a server that comes back can finish it. |
+| `:entries_added` | Entries have been added since it was asked. Its checksum lacks them, and would get an honest server rejected in the next check. This check is still open too. |
+| `:no_numbers_left` | None of the client's 2^56 check numbers would be left for the checksum. |
 
 ## Size and speed
 A check has log2(max_entries) rounds, rounded up, and each reply is its check's number, its round, a total and four 16-byte numbers. A checksum is one such number for each round, and one more: 496 bytes for a billion entries.
@@ -129,19 +147,21 @@ These times are for a billion entries, on four cores of a Xeon. To repeat them, 
 | The server proves their sum of squares | 6.9 s, and 8 more bytes for each entry in the range |
 | The server proves either for a hundredth of them | 0.5 s |
 
-A `DiskClient`'s file has about 570 bytes for each fresh checksum at a billion entries, and each save or query writes all of it. It doesn't grow.
+A `DiskClient`'s file has about 570 bytes for each fresh checksum at a billion entries, and each save or query writes all of it. It never outgrows the first save, apart from a few bytes as the check numbers get longer.
 
 Add entries in batches of a few thousand or more. One at a time, each costs hundreds of times as much.
 
 ## What's proved
-proved.stet states the first five, of the real client and server.
+proved.stet states the first six, of the real client and server.
 
 - **An honest answer is always accepted, with the exact total.** That holds for any bounds, batches, range and secret point, as long as the server's table starts with the client's entries. The check ends, and neither side fails or panics.
 - **Messages that are repeated, late, out of order or another check's never get that server rejected,** and nor does starting it over from the query. Once the client has sent its challenges again, and the rest arrive in turn, the exact total is accepted. The law follows one check, among any messages that have other numbers.
 - **A false total is only accepted by luck.** Whatever a server replies, an accepted total is the exact one, unless some reply that was in turn wasn't the honest polynomial and yet agreed with it at a coordinate that hadn't been revealed. How unlikely that is isn't proved.
 - **A server gets one try at each round.** Whatever it sends, at most one reply is judged for each round, and that round's challenge isn't revealed until then.
-- **No secret point is used twice.** Whatever a client is told to do, each of its points goes to at most one check, and never comes back. No call on a check can take it back to an earlier round or change its query.
-- A client's checks are numbered from 1, in the order that they're asked, with no gap or repeat. Each reply from a prover and each challenge has its check's number and its round.
+- **No secret point is used twice.** Whatever a client is told to do, each of its points is either fresh or in just one check that isn't cancelled. Only cancelling brings one back, and never once a coordinate has been revealed. No call on a check can take it back to an earlier round or change its query.
+- **A cancelled check gives back one checksum, once,** so a client never has more than it began with. That checksum is of all the client's entries, so the laws above hold for it as for any other. These laws follow one client and its own checks. Telling another client's check apart is only tested.
+- Cancelling a client's own check is refused exactly for the reasons under "Giving up", and says which. A refusal changes neither the client nor the check, and a cancelled check judges no reply.
+- A client's checks are numbered from 1, in the order that they're asked, with no gap or repeat, whatever is cancelled. Each reply from a prover and each challenge has its check's number and its round.
 - Each coordinate of each point is made from 16 random bytes of its own, so none is worked out from another.
 - Each checksum is the polynomial, at its point, of just the entries that were added, in their order.
 - The server's reply is the honest one in every round, whatever the challenges. It refuses a query exactly when it has too few entries or one in the range is beyond the bounds, and a challenge exactly when it's out of turn or no round is left. It says which, and a refused challenge changes nothing.
@@ -151,14 +171,15 @@ proved.stet states the first five, of the real client and server.
 - The reason that a rejection or a refusal gives is true, and an entry that it names is the first in the batch or the range that's beyond the bounds. That's about the reason's case, and not its wording.
 - A coordinate of the point is revealed only after its round's reply has passed, a total is accepted only in the last round, and a verdict is final.
 - A check has the fewest rounds that cover a full table, and at least one.
-- The client never grows. A checksum has one coordinate for each round, and `client.add`, `client.ask` and `check.receive` allocate nothing.
+- The client never has more checksums than at first. A checksum has one coordinate for each round, and `client.add`, `client.ask` and `check.receive` allocate nothing.
 - Every query, reply and challenge comes back unchanged from its bytes.
 - The arithmetic modulo the prime is right, and loses no carry. That includes the vector code.
-- No input can make `Bounds.new`, `client.add`, `client.ask`, `check.receive`, `Prover.new` or `prover.halve` panic. That leaves out running out of memory, or of stack in `add`, which recurses once for each round and always ends.
+- No input can make `Bounds.new`, `client.add`, `client.ask`, `client.cancel`, `check.receive`, `Prover.new` or `prover.halve` panic. That leaves out running out of memory, or of stack in `add`, which recurses once for each round and always ends.
 
 For a client that's kept on disk, the proofs take the disk's part for granted: that it holds the last save that succeeded or a later one that failed, whole, and that the lock keeps others out. That part is only tested.
 
-- **No checksum goes to two checks, and no number is given out twice,** however adds, saves, queries, failed writes and restarts follow each other.
+- **No checksum goes to two checks, and no number is given out twice,** however adds, saves, queries, replies, cancels, failed writes and restarts follow each other. A cancelled check doesn't count for its checksum, and does for its number. The client never has more checksums than it began with.
+- Cancelling touches no file, and a client that's been opened can't cancel a check whose number was used before then.
 - **A client comes back from its file's bytes** with the same bounds, entries, points and numbering, so the laws above hold of it. What a query writes has all of the entries so far.
 - A set-up, a save or a query only succeeds if the client, as the call leaves it, has been saved. A query that's refused for its range or for want of a checksum writes nothing, and one that fails leaves the running client unchanged.
 - A client is only set up or read once the lock is taken, and only opened from a file that has the right size and CRC. A file that's cut short, lengthened or has one byte changed never does.
@@ -170,10 +191,11 @@ The compiler refuses a program that copies a client or a check, reads a secret p
 
 ## What's only tested
 - **The system's bytes are random.** Tests see that coordinates differ, and that each of their 127 bits is set about half of the time. Beyond that, they're trusted.
+- **Another client's check can't be cancelled.** Clients are told apart by one secret coordinate, which two would share about once in 2^127 times.
 - **`trace` shows no secret** of a client or a check, at any stage (test/trace.sh).
 - **Bytes that hold an impossible query or element are refused.** Each is checked as it's read.
 - **The disk and the lock.** On a fake disk, the power is cut and a call fails at each step of a write, programs crash or start at once, and each refusal has its reason. On a real one, programs share a folder and are killed, and the files are private and don't grow (test/restart.sh). No test cuts real power.
-- **The optimized build,** with real threads and vector instructions, on 30 million entries. Other tests compare the server with a textbook one, and try several kinds of liar.
+- **The optimized build,** with real threads and vector instructions, on 30 million entries. Other tests compare the server with a textbook one, and cancelling with a plain model, and try several kinds of liar.
 
 ## What's neither
 - **A liar's chance is below 2^-119 for each query.** That's the protocol's usual argument: two different cubics modulo a prime agree at three values at most, and there are at most 56 rounds, with one try at each. It needs the points to stay secret.
