@@ -152,14 +152,14 @@ A `DiskClient`'s file has about 570 bytes for each fresh checksum at a billion e
 Add entries in batches of a few thousand or more. One at a time, each costs hundreds of times as much.
 
 ## What's proved
-proved.stet states the first six, of the real client and server.
+This list is about the real server and a `Client`, which has no folder. The next one is about a `DiskClient`. proved.stet states the first six rules.
 
 - **An honest answer is always accepted, with the exact total.** That holds for any bounds, batches, range and secret point, as long as the server's table starts with the client's entries. The check ends, and neither side fails or panics.
-- **Messages that are repeated, late, out of order or another check's never get that server rejected,** and nor does starting it over from the query. Once the client has sent its challenges again, and the rest arrive in turn, the exact total is accepted. The law follows one check, among any messages that have other numbers.
-- **A false total is only accepted by luck.** Whatever a server replies, an accepted total is the exact one, unless some reply that was in turn wasn't the honest polynomial and yet agreed with it at a coordinate that hadn't been revealed. How unlikely that is isn't proved.
+- **Messages that are repeated, late, out of order or another check's never get that server rejected,** and nor does starting it over from the query. Once the client has sent its challenges again, and the rest arrive in turn, the exact total is accepted. That's for one client's checks: keeping different clients' messages apart is your job.
+- **A false total is only accepted by luck.** Whatever a server replies, an accepted total is the exact one, unless a reply was lucky: it wasn't the honest polynomial, and yet agreed with that at a coordinate that was still secret. How unlikely that is isn't proved.
 - **A server gets one try at each round.** Whatever it sends, at most one reply is judged for each round, and that round's challenge isn't revealed until then.
 - **No secret point is used twice.** Whatever a client is told to do, each of its points is either fresh or in just one check that isn't cancelled. Only cancelling brings one back, and never once a coordinate has been revealed. No call on a check can take it back to an earlier round or change its query.
-- **A cancelled check gives back one checksum, once,** so a client never has more than it began with. That checksum is of all the client's entries, so the laws above hold for it as for any other. These laws follow one client and its own checks. Telling another client's check apart is only tested.
+- **A cancelled check gives back one checksum, once,** so a client never has more than it began with. That checksum is of all the client's entries, so the rules above hold for it as for any other. Telling another client's check apart is only tested.
 - Cancelling a client's own check is refused exactly for the reasons under "Giving up", and says which. A refusal changes neither the client nor the check, and a cancelled check judges no reply.
 - A client's checks are numbered from 1, in the order that they're asked, with no gap or repeat, whatever is cancelled. Each reply from a prover and each challenge has its check's number and its round.
 - Each coordinate of each point is made from 16 random bytes of its own, so none is worked out from another.
@@ -171,19 +171,26 @@ proved.stet states the first six, of the real client and server.
 - The reason that a rejection or a refusal gives is true, and an entry that it names is the first in the batch or the range that's beyond the bounds. That's about the reason's case, and not its wording.
 - A coordinate of the point is revealed only after its round's reply has passed, a total is accepted only in the last round, and a verdict is final.
 - A check has the fewest rounds that cover a full table, and at least one.
-- The client never has more checksums than at first. A checksum has one coordinate for each round, and `client.add`, `client.ask` and `check.receive` allocate nothing.
+- A checksum has one coordinate for each round, and `client.add`, `client.ask` and `check.receive` allocate nothing.
 - Every query, reply and challenge comes back unchanged from its bytes.
 - The arithmetic modulo the prime is right, and loses no carry. That includes the vector code.
 - No input can make `Bounds.new`, `client.add`, `client.ask`, `client.cancel`, `check.receive`, `Prover.new` or `prover.halve` panic. That leaves out running out of memory, or of stack in `add`, which recurses once for each round and always ends.
 
-For a client that's kept on disk, the proofs take the disk's part for granted: that it holds the last save that succeeded or a later one that failed, whole, and that the lock keeps others out. That part is only tested.
+For a `DiskClient`, the proofs take three things for granted.
+
+1. The folder holds the last save that succeeded, or a later one that failed, whole. That's only tested.
+2. The lock is really taken, and keeps others out. That's only tested too.
+3. Each save goes to the folder that was opened. **That fails if the folder's path comes to lead somewhere else while the client is open,** as when a link is changed. A checksum can then be used twice, and another folder's client overwritten (REVIEWS.md).
+
+Given those, these are proved.
 
 - **No checksum goes to two checks, and no number is given out twice,** however adds, saves, queries, replies, cancels, failed writes and restarts follow each other. A cancelled check doesn't count for its checksum, and does for its number. The client never has more checksums than it began with.
-- Cancelling touches no file, and a client that's been opened can't cancel a check whose number was used before then.
-- **A client comes back from its file's bytes** with the same bounds, entries, points and numbering, so the laws above hold of it. What a query writes has all of the entries so far.
+- Its checksums are of just the entries that were added, and its checks are the ones that a `Client` would give. So the rules above about honest and false totals hold for it too. That it refuses a batch only when a `Client` would is only tested.
+- Cancelling touches no file, and is refused exactly when a `Client` would refuse it. Which reason it gives is only tested. A client that's opened again can't cancel a check from before then.
+- **A client comes back from its file's bytes** with the same bounds, entries, points and numbering. What a query writes has all of the entries so far. That `DiskClient.open` accepts every undamaged folder is only tested.
 - A set-up, a save or a query only succeeds if the client, as the call leaves it, has been saved. A query that's refused for its range or for want of a checksum writes nothing, and one that fails leaves the running client unchanged.
-- A client is only set up or read once the lock is taken, and only opened from a file that has the right size and CRC. A file that's cut short, lengthened or has one byte changed never does.
-- No file can make `DiskClient.open` panic, short of running out of memory.
+- A client is only set up or read once the lock is taken, and only opened from a file that has the right size and CRC. A file that's cut short, lengthened or has one byte changed never opens.
+- No file can make `DiskClient.open` panic, and no check can make its `cancel` panic, short of running out of memory. That its `set_up`, `add`, `save` and `ask` don't panic is only tested.
 
 The claims rest on definitions in plain integers, in algebra/exact.stet and protocol/honest.stet, which share no arithmetic with the code. Read those to judge them, along with the end of client/check.stet, which says what counts as luck and as a fault. The lemmas are in each folder's proofs/.
 
