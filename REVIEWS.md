@@ -35,3 +35,40 @@ All of it was through programs that add the package, on a real disk.
 - A folder from before cancelling opened, and its next check could be cancelled.
 - The benchmark was exact on 300 million entries. A million checksums at a billion entries (565 MB) opened and answered a query in about a second.
 - Nine more ways for a caller to copy or alter a client or a check, or read its points, didn't compile.
+
+## 2027-01-08, a second look, at faf654d
+The bug above is still there: `2027`'s client was overwritten, and `2026` gave out check 1 again with the same challenges. This review found one more, which is small. It found no new way to get a wrong total or to reuse a checksum.
+
+### Bug: a kill during two saves at once leaves a copy of the secret points in the folder for good
+**Input.** `save` only reads the client, so two tasks may call it together.
+
+1. Set up a client in `office` with `Bounds.new(8, 10000)` and 200 checksums, add 1250, -300, 9900 and 475, and save.
+2. Open it in a program that runs `tasks.all(() => client.save(), () => client.save())`, and `kill -9` that while both are syncing. `strace -f -e inject=fsync:delay_enter=3000000` holds them there.
+3. A hundred times, open the client, save, ask a query and drop it. Then run `ls -lA office`.
+
+**The right answer.** The folder has just `client` and `lock`. README.md says that a write that's cut off may leave a hidden file, "which the next one removes", and NOTES.md that the folder doesn't grow.
+
+**What it did.** `.client.c47ea73e7986f3de-2.saving~` was still there after those 200 writes, in three tries of three. It was byte for byte the client of step 1, with all 200 points, and twice the size of `client` by then. It's private, and the client went on working.
+
+It needs no strace. A program that saved from eight tasks was killed ten times, each followed by a run that saved and asked, and that left up to six such files, in a folder six times its proper size. With one save at a time, none stayed.
+
+### For the owner to decide
+Each was tried. README.md doesn't name the first two.
+
+1. **A power cut can take the whole client if its folder's own name was never synced,** as after a plain `mkdir`. On the fake disk, make the folder with `io.make_private_folders("office", durable: false)`, set up, add, save, and call `Disk.restart(0)`. Opening then fails with `:no_client`, though `set_up` "returns once it's on disk". On a real disk, set-up didn't sync the parent either. It isn't counted as a bug, since it was seen only on the fake disk, a real journal is likely to save the name too, and the way that README.md's example makes its folder is safe.
+2. **A message that's damaged on its way can get an honest server rejected.** One flipped bit in the first challenge still decoded, and the check failed in round 2, blamed the server and cost its checksum. "On a network" doesn't say that messages have to arrive intact.
+3. **Two clients' messages that cross do the same.** Both asked check 1 of one table, the first's prover got the second's challenge, and the first rejected it in round 2.
+4. **A check that has a verdict gives it for another check's reply.** Check 2, accepted as 950, answered `:accepted(950)` to check 3's reply, whose true total is 10375. A caller that pairs a total with the reply, and not with `check.query`, would record the wrong one.
+5. **A client that others can read opens with no warning, and stays readable.** `new_files: :default` made it mode 644. So did one `chmod`, which later saves kept.
+6. **A file that's edited and given a new CRC opens as usual.** One that was made to say 5 entries in place of 4 had its query refused by the honest server.
+
+README.md also warns that on Node the lock doesn't keep other programs out. That couldn't be tried, because its `DiskClient` example doesn't build with `--js` ("Only a native program has `unix`"). On WASI, opening fails with `:disk_failed`, for want of a lock.
+
+### What else was tried, and held
+All of it was through programs that add the package.
+
+- **Other builds.** 630 checks agreed with Python's integers in each of the plain, `--dev`, `--min`, `--no-avx512`, WASI and JavaScript builds, and on one core. They had the largest amounts that each bound allows, sizes around 256 and 65,536, uneven batches, a cancel before each query, and lying servers. JavaScript took 83 s to the native 0.3 s. An importer's `stet release` passed, and its program shared a folder with a `--dev` one.
+- **Hostile bytes.** In 200,000 checks, each with a query, a reply or a challenge garbled, nothing panicked and no false total was accepted.
+- **Tasks that are stopped.** A panic, or a CPU limit in the middle of a save, freed the lock and left a whole client. Of 1,000 queries under deadlines of up to 3 ms, just those that returned took a number. Provers that ran out of time or memory ended only their own task. 10,000 openings, half of them refused, leaked no file.
+- **Folders.** Odd names, including bytes that aren't UTF-8, all worked, and so did one client's folder inside another's. Files that resemble the package's own, such as `.client.bak`, were left alone. A killed set-up could be done again. A client with no checksums saved, opened and refused its queries.
+- **Size and speed.** A client's file of 2.5 GB opened and answered in 9 s. On 100 million entries, no range took much over a second, with max_entries at 2^27 or 2^56. Half a million checks were asked and cancelled in 0.1 s.
