@@ -46,12 +46,14 @@ pub OpenRefused is Shown {
   }
 }
 
-pub type SaveRefused = disk_failed(io.Error)
+pub type SaveRefused = folder_changed | disk_failed(io.Error)
 
 pub SaveRefused is Shown {
   fn text(self) -> Text {
-    :disk_failed(error) = self
-    "the disk failed: {error}"
+    match self {
+      :folder_changed => "the client's path no longer leads to its folder"
+      :disk_failed(error) => "the disk failed: {error}"
+    }
   }
 }
 

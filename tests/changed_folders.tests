@@ -1,0 +1,113 @@
+// An open client whose path comes to lead somewhere else, between its calls.
+import file_details
+import io
+import system { FakeDisk }
+import sumcheck/disk { DiskClient }
+import ./office { counts, expect_sum_is_check, ledger, verdict_on }
+import ./years { leave_a_in, leave_b_in, open_a_by_link, open_at, point_link_at }
+
+with Fs, Disk, FileInfo, FileControl = FakeDisk.new()
+
+// Expects a save and a query to be refused, and to change neither the disk nor the client.
+fn expect_refused(edit client: DiskClient) {
+  (files, changes) = (copy Fs.files, Disk.changes_tried)
+  before = (counts(client), client.checks_asked())
+  expect client.save() fails :folder_changed
+  expect client.ask(:sum, 1, 4) fails :folder_changed
+  expect Fs.files == files and Disk.changes_tried == changes
+  expect (counts(client), client.checks_asked()) == before
+}
+
+test "case 1: a link to another client's folder is refused, until it leads back" {
+  var client = open_a_by_link()
+  point_link_at("2027")
+  expect_refused(edit client)
+  other = open_at("2027")
+  expect_refused(edit client)
+  expect counts(client) == (4, 4)
+
+  point_link_at("2026")
+  expect_sum_is_check(1, edit client)
+  _ = (take client, take other)
+  expect counts(open_at("2026")) == (4, 3) and counts(open_at("2027")) == (2, 9)
+}
+
+test "case 2: an empty folder, a copy and nothing are refused, and a new name isn't" {
+  var client = open_a_by_link()
+  for folder in ["empty", "copy", "twin"] { io.make_folders("./{folder}") }
+  for name in ["client", "lock"] {
+    io.copy_file("2026/{name}", "copy/{name}")
+    file_details.make_hard_link("2026/{name}", "twin/{name}")
+  }
+
+  // The twin has the very same lock. The last three are a file, a name below one, and a loop.
+  targets: List<Path> = ["empty", "copy", "nothing", "twin", "copy/lock", "copy/lock/x", "link"]
+  for target in targets {
+    point_link_at(target)
+    expect_refused(edit client)
+    expect client.ask(:sum, 0, 5) fails :invalid_range
+  }
+
+  expect io.list_names("empty").is_empty()
+  io.rename("2026", "2026-old")
+  point_link_at("2026-old")
+  expect_sum_is_check(1, edit client)
+}
+
+test "case 3: a folder that's moved into the client's place is left alone" {
+  leave_a_in("2026")
+  leave_b_in("2027")
+  var client = open_at("2026")
+  io.rename("2026", "away")
+  expect_refused(edit client)
+  io.rename("2027", "2026")
+  expect_refused(edit client)
+  expect counts(open_at("2026")) == (2, 9)
+}
+
+test "case 3: so is a client that's set up there after the folder is deleted" {
+  leave_a_in("2026")
+  var client = open_at("2026")
+  io.remove_tree("2026")
+  leave_b_in("2026")
+  expect_refused(edit client)
+  expect counts(open_at("2026")) == (2, 9)
+}
+
+test "case 3: so is one that a link further up the path comes to lead to" {
+  leave_a_in("2026/office")
+  leave_b_in("2027/office")
+  point_link_at("2026")
+  var client = open_at("link/office")
+  point_link_at("2027")
+  expect_refused(edit client)
+  expect counts(open_at("link/office")) == (2, 9)
+
+  point_link_at("2027/office/lock")
+  expect_refused(edit client)
+}
+
+test "case 4: adding, cancelling and open checks carry on meanwhile" {
+  var client = open_a_by_link()
+  var first = client.ask(:sum, 1, 4), second = client.ask(:sum_of_squares, 0, 2)
+  point_link_at("2027")
+  client.cancel(edit second)
+  expect verdict_on(first, ledger) == :accepted(10_075)
+  client.add([25])
+  expect_refused(edit client)
+
+  point_link_at("2026")
+  third = client.ask(:sum, 0, 5)
+  expect third.query.check_number == 3
+  expect verdict_on(third, ledger + [25]) == :accepted(11_350)
+  _ = take client
+  client = open_at("2026")
+  expect counts(client) == (5, 2) and client.checks_asked() == 3
+}
+
+test "want of a checksum is still refused for that first" {
+  var client = open_a_by_link()
+  for number in 1..=4 { expect_sum_is_check(number, edit client) }
+  point_link_at("2027")
+  expect client.ask(:sum, 1, 4) fails :no_fresh_checksum
+}
