@@ -1,6 +1,7 @@
-// An open client whose path comes to lead somewhere else, between its calls.
+// An open client whose path comes to lead somewhere else, or whose lock is lost, between its calls.
 import file_details
 import io
+import sumcheck { Element, Prover }
 import system { FakeDisk }
 import sumcheck/disk { DiskClient }
 import ./office { counts, expect_sum_is_check, ledger, verdict_on }
@@ -110,4 +111,35 @@ test "want of a checksum is still refused for that first" {
   for number in 1..=4 { expect_sum_is_check(number, edit client) }
   point_link_at("2027")
   expect client.ask(:sum, 1, 4) fails :no_fresh_checksum
+}
+
+test "case 5: a client that has lost its lock is refused until it's opened again" {
+  leave_a_in("2026")
+  var first = open_at("2026")
+  io.remove("2026/lock")
+  expect_refused(edit first)
+
+  var second = open_at("2026")
+  revealed = challenges_of_sum(1, edit second)
+  expect_refused(edit first)
+  _ = take second
+  expect_refused(edit first)
+
+  _ = take first
+  first = open_at("2026")
+  expect counts(first) == (4, 3)
+  expect not challenges_of_sum(2, edit first).any(coordinate => revealed.has(coordinate))
+}
+
+// Asks for the sum, expects an honest server to be accepted, and returns what that was shown.
+fn challenges_of_sum(number: Int, edit client: DiskClient) -> List<Element> {
+  var check = client.ask(:sum, 1, 4), prover = Prover.new(ledger, check.query)
+  var coordinates = List<Element>()
+  while check.receive(prover.reply) is :challenge(challenge) {
+    coordinates.push(challenge.coordinate)
+    prover.halve(challenge)
+  }
+
+  expect check.query.check_number == number and check.receive(prover.reply) == :accepted(10_075)
+  coordinates
 }
