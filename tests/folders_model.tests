@@ -1,5 +1,5 @@
-// Programs that keep clients while links and folders change between their calls, against a plain
-// model that knows which folder is which.
+// Programs that keep clients while links, folders and locks change between their calls, against a
+// plain model that knows which folder is which.
 import io
 import sumcheck { Element, Prover }
 import system { FakeDisk }
@@ -21,12 +21,14 @@ type Step =
   | swap(Name, Name)
   | delete(Name)
   | set_up_anew(Name)
+  | delete_lock(Name)
+  | replace_lock(Name)
 
 // What a folder has recorded.
 data Folder { size: Int = 4, asked: Int = 0 }
 
 // An open client, and the position of its folder in `World.folders`.
-data Program { client: DiskClient, way: Way, folder: Int }
+data Program { client: DiskClient, way: Way, folder: Int, has_lock: Bool = true }
 
 data World {
   folders: List<Folder> = [],
@@ -45,7 +47,10 @@ fn World.follow(self, way: Way) -> Int? {
   }
 }
 
-fn World.may_write(self, at: Int) -> Bool { @follow(@programs[at].way) == @programs[at].folder }
+fn World.may_write(self, at: Int) -> Bool {
+  program = @programs[at]
+  program.has_lock and @follow(program.way) == program.folder
+}
 
 fn World.open(edit self, way: Way) {
   path: Path = if way is :name(name) { path_of(name) } else { "link" }
@@ -54,7 +59,7 @@ fn World.open(edit self, way: Way) {
     return
   }
 
-  if @programs.any(program => program.folder == folder) {
+  if @programs.any(program => program.folder == folder and program.has_lock) {
     expect open_at(path) fails :in_use
     return
   }
@@ -135,6 +140,13 @@ fn World.run(edit self, step: Step) {
       leave_a_in(path_of(name))
       @names[Int(name)] = @folders.size
       @folders.push(Folder {})
+    }
+    :delete_lock(name) | :replace_lock(name) => if @names[Int(name)] is some(folder) {
+      lock: Path = "{path_of(name)}/lock"
+      if step is :delete_lock(_) { io.remove(lock) } else { io.save(lock, "") }
+      for edit program in @programs {
+        if program.folder == folder { program.has_lock = false }
+      }
     }
   }
 }

@@ -1,9 +1,11 @@
-// A path that changes in the middle of a call, before each of the call's steps in turn.
+// A path or a lock that changes in the middle of a call, before each of the call's steps in turn.
 import file_details
 import grants
 import io
+import sim
 import sumcheck { Bounds }
 import system { At, FakeDisk, FileAccess, OpenFile, OpenMode, Overwrite }
+import tasks
 import sumcheck/disk { DiskClient, OpenRefused }
 import ./office { counts }
 import ./years { open_a_by_link, open_at, point_link_at }
@@ -134,4 +136,33 @@ test "a link that changes during a set-up gets no client that its folder lacks" 
   }
 
   expect homes == 1
+}
+
+// Returns the numbers of the checks that it gets, in two tries.
+fn ask_twice(edit client: DiskClient) -> List<Int> {
+  var numbers = List<Int>()
+  for _ in 0..2 {
+    check = client.ask(:sum, 1, 4) catch :folder_changed { continue }
+    numbers.push(check.query.check_number)
+  }
+
+  numbers
+}
+
+test "a program that deletes the lock during another's queries never gets the same check" {
+  _ = open_a_by_link()
+  var client = open_at("2026")
+  (first, second) = simulate(
+    only: [],
+    () => tasks.all(
+      () => ask_twice(edit client),
+      () => {
+        io.remove("2026/lock")
+        var rival = open_at("2026")
+        ask_twice(edit rival)
+      },
+    ),
+  )
+
+  expect second.size == 2 and not first.any(number => second.has(number))
 }
