@@ -18,6 +18,8 @@ The ticket asks to cancel any check that has no verdict. Two kinds are refused i
 10. A client that opens has exactly the entries of one whole save, no older than the last that succeeded. An honest server is then accepted with the exact total, and a false total is rejected, as if the machine had never stopped.
 11. A cancelled check gives back one checksum, once, so my client never has more than it began with. That checksum serves any later query as well as any other.
 12. No check number is given out twice, whatever is cancelled.
+13. Changing a link, moving a folder or deleting a lock between calls never makes a checksum or a check number serve twice, and never harms another client.
+14. If such a change comes in the middle of a query, I get no check unless the folder that I opened has recorded it.
 
 ## Other rules
 - A range may be empty, and its total is 0.
@@ -39,7 +41,10 @@ The ticket asks to cancel any check that has no verdict. Two kinds are refused i
 - Opening is refused if no client is there, it's damaged, it's in use or the disk failed, and says which. It never repairs anything, or falls back on an older save or a new client.
 - A folder's client is open in one place at a time, and is free again once it's dropped or its program dies.
 - Adding and cancelling don't touch the disk, so a restart before the next save or query loses the entries or the checksum. A save does touch it, and so does a query, before I get its check. One that's refused for its range, or for want of a checksum, writes nothing.
-- If the disk fails, the running client is unchanged, and the folder has the old state or the new one, whole. So a restart just then may cost that query's checksum and number, which is the one exception to rule 5.
+- A folder is the same one under a new name, and a copy is another, even one made of hard links. A lock is the same only if it's the very same file.
+- A changed path and a lost lock are refused with one reason, `:folder_changed`. A path that I may not follow, or a folder that I may not list, is a failure of the disk.
+- A set-up or an opening that meets such a change in its middle is refused as a failure of the disk, whose error is `:changed`.
+- If the disk fails, or the folder changes during a write, the running client is unchanged, and the folder has the old state or the new one, whole. So a restart just then may cost that query's checksum and number, which is the one exception to rule 5.
 - A set-up that's refused because the disk failed may still have left its client, which can then be opened.
 - Opening a folder that doesn't exist is refused as having no client, and setting one up there as a failure of the disk.
 - An open check doesn't survive a restart, and its checksum stays spent.

@@ -4,22 +4,12 @@ pub module
 
 import grants { Writable }
 import io
-import system { Disk }
+import ./client/folder { Folder, client_file }
 import ./client/snapshot { Snapshot }
 import ./sumcheck { BatchRefused, Bounds, CancelRefused, Check, Client, Kind, Query, QueryRefused }
 
-const client_file = "client"
-
-// It stays empty. The lock can't be on the client's file, since each save replaces that.
-const lock_file = "lock"
-
 // The client is private, or a caller could ask it a query that's never saved.
-pub unique type DiskClient {
-  client: Client,
-  folder: Writable,
-  // The system releases the lock when this is closed, even by the program's death.
-  lock: io.File,
-}
+pub unique type DiskClient { client: Client, folder: Folder }
 
 pub type SetUpRefused = already_set_up | in_use | disk_failed(io.Error)
 
@@ -46,12 +36,14 @@ pub OpenRefused is Shown {
   }
 }
 
+// After `folder_changed`, saves work again once the path leads back. A client that has lost its
+// lock has to be dropped and opened again.
 pub type SaveRefused = folder_changed | disk_failed(io.Error)
 
 pub SaveRefused is Shown {
   fn text(self) -> Text {
     match self {
-      :folder_changed => "the client's path no longer leads to its folder"
+      :folder_changed => "the path no longer leads to the client's folder, or its lock is lost"
       :disk_failed(error) => "the disk failed: {error}"
     }
   }
@@ -61,8 +53,8 @@ pub SaveRefused is Shown {
 // client may be there all the same, and can then be opened.
 pub fn DiskClient.set_up(take folder: Writable, bounds: Bounds, checksums: Size) -> DiskClient
     fails SetUpRefused uses files, Random {
-  claim never uses files except [files.read, try_lock, Writable.save_new]
-  claim before Writable.save_new { try_lock returned some(_) }
+  claim never uses files except [files.read, Folder.try_lock, Writable.save_new]
+  claim before Writable.save_new { Folder.try_lock returned some(_) }
   claim if succeeds {
     result.bounds() == bounds
       and result.fresh_checksums() == checksums
@@ -78,16 +70,16 @@ pub fn DiskClient.set_up(take folder: Writable, bounds: Bounds, checksums: Size)
 
   {
     if folder.readable.exists(client_file) { fail SetUpRefused.already_set_up }
-    lock = try_lock(edit folder) else fail SetUpRefused.in_use
+    locked = Folder.try_lock(folder) else fail SetUpRefused.in_use
     client = Client.new(bounds, checksums)
 
     // Another program may have set one up before we had the lock.
     file = snapshot.encode(client.snapshot())
-    folder.save_new(client_file, file) catch io.Error { reason: :exists, .. } {
+    locked.create_client(file) catch io.Error { reason: :exists, .. } {
       fail SetUpRefused.already_set_up
     }
 
-    DiskClient { client, folder, lock }
+    DiskClient { client, folder: locked }
   } catch io.Error(error) {
     fail SetUpRefused.disk_failed(error)
   }
@@ -96,8 +88,8 @@ pub fn DiskClient.set_up(take folder: Writable, bounds: Bounds, checksums: Size)
 // Returns the folder's client as it was last saved. Nobody else can open it until it's dropped.
 pub fn DiskClient.open(take folder: Writable) -> DiskClient fails OpenRefused uses files {
   claim never panics
-  claim never uses files except [files.read, try_lock, read_snapshot]
-  claim before read_snapshot { try_lock returned some(_) }
+  claim never uses files except [files.read, Folder.try_lock, read_snapshot]
+  claim before read_snapshot { Folder.try_lock returned some(_) }
   claim if succeeds {
     last read_snapshot returned some(saved) and result.client.is_saved_as(saved)
   }
@@ -107,9 +99,9 @@ pub fn DiskClient.open(take folder: Writable) -> DiskClient fails OpenRefused us
   {
     // This comes first so that no lock file is left in a folder that isn't a client's.
     if not folder.readable.exists(client_file) { fail OpenRefused.no_client }
-    lock = try_lock(edit folder) else fail OpenRefused.in_use
-    saved = read_snapshot(edit folder) else fail OpenRefused.damaged
-    DiskClient { client: Client.restore(saved), folder, lock }
+    var locked = Folder.try_lock(folder) else fail OpenRefused.in_use
+    saved = read_snapshot(edit locked) else fail OpenRefused.damaged
+    DiskClient { client: Client.restore(saved), folder: locked }
   } catch io.Error(error) {
     fail OpenRefused.disk_failed(error)
   }
@@ -139,7 +131,7 @@ pub fn DiskClient.save(self) fails SaveRefused uses files {
   claim if succeeds { @was_saved() }
   claim before write_snapshot(_, saved) { @client.is_saved_as(saved) }
 
-  write_snapshot(@folder, @client.snapshot())
+  write_snapshot(@folder, @client.snapshot(), is_alone: false)
 }
 
 // Works like `Client.ask`, and saves the client before it returns the check. If the disk fails, the
@@ -152,7 +144,7 @@ pub fn DiskClient.ask(edit self, kind: Kind, start: Int, end: Int) -> Check
   claim (fails QueryRefused) == not is_allowed
   claim write_snapshot.calls.size == Int(is_allowed)
   claim if fails { identical(self, old self) }
-  claim if fails :disk_failed(_) { write_snapshot failed _ }
+  claim if fails SaveRefused(_) { write_snapshot failed _ }
 
   // By the time that anyone has the check, the folder has neither its point nor its number to give.
   claim if succeeds { @was_saved() }
@@ -181,7 +173,7 @@ pub fn DiskClient.ask(edit self, kind: Kind, start: Int, end: Int) -> Check
     }
   }
 
-  @client.save_then_ask(kind, start, end, saved => write_snapshot(@folder, saved))
+  @client.save_then_ask(kind, start, end, saved => write_snapshot(@folder, saved, is_alone: true))
 }
 
 // Works like `Client.cancel`. The checksum is lost in a restart unless a save or a query follows.
@@ -208,18 +200,8 @@ pub fn DiskClient.cancel(edit self, edit check: Check) fails CancelRefused uses 
   @client.cancel(edit check)
 }
 
-// Returns none at once if the folder is locked already, even by this program.
-fn try_lock(edit folder: Writable) -> io.File? {
-  file = folder.open(lock_file, :open_or_create, none)
-  match Disk.lock(file.handle, 0, 1, :exclusive) {
-    :done => file
-    :failed(:busy) => none
-    :failed(reason) => fail file.error(reason)
-  }
-}
-
 // Returns none if the file is damaged.
-fn read_snapshot(edit folder: Writable) -> Snapshot? {
+fn read_snapshot(edit folder: Folder) -> Snapshot? {
   claim if succeeds and result is not none {
     last io.File.read_all returned file and snapshot.is_intact(file)
   }
@@ -230,22 +212,21 @@ fn read_snapshot(edit folder: Writable) -> Snapshot? {
     }
   }
 
-  file = folder.open(client_file, :read, none)
+  file = folder.open_client()
 
   // A file that has been lengthened may not fit in memory.
   if not snapshot.begins_file_of(try file.read_exact(0, 8), file.size()) { return none }
   snapshot.decode(file.read_all())
 }
 
-// Replaces the file in one step, and returns once both its bytes and its name are synced.
-fn write_snapshot(folder: Writable, saved: Snapshot) fails SaveRefused {
+fn write_snapshot(folder: Folder, saved: Snapshot, is_alone: Bool) fails SaveRefused {
   claim if succeeds {
-    last Writable.save(_, name, file) returned _
-      and name == client_file
-      and snapshot.holds(file, saved)
+    last Folder.replace_client(_, file) returned _ and snapshot.holds(file, saved)
   }
 
-  folder.save(client_file, snapshot.encode(saved)) catch error { fail :disk_failed(error) }
+  folder.replace_client(snapshot.encode(saved), is_alone) catch error {
+    fail if error.reason is :changed { :folder_changed } else { :disk_failed(error) }
+  }
 }
 
 spec fn is_file_of(file: [u8], client: Client) -> Bool {

@@ -158,7 +158,12 @@ test "a program that deletes the lock during another's queries never gets the sa
       () => ask_twice(edit client),
       () => {
         io.remove("2026/lock")
-        var rival = open_at("2026")
+
+        // The first program's write may land in the middle of the opening, but only one can.
+        var rival = open_at("2026") catch :disk_failed(io.Error { reason: :changed, .. }) {
+          open_at("2026")
+        }
+
         ask_twice(edit rival)
       },
     ),

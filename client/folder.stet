@@ -1,0 +1,122 @@
+// The folder that a client was set up or opened in, and the only code that writes there.
+//
+// A `Writable` follows its path anew in each call, and that may have come to lead somewhere else.
+// A package can't work through an open folder instead, so this looks before, during and after each
+// write. A call fails with `:changed` if it finds another folder or lock there, or none.
+import grants { Readable, Writable }
+import io
+import system { Disk }
+
+pub const client_file = "client"
+
+// It stays empty. The lock can't be on the client's file, since each save replaces that.
+const lock_file = "lock"
+
+pub unique type Folder {
+  writable: Writable,
+  // While it's open, no other folder can be given its inode.
+  opened: io.File,
+  // The system releases the lock when this is closed, even by the program's death.
+  lock: io.File,
+}
+
+// Returns none at once if the folder is locked already, even by this program.
+pub fn Folder.try_lock(take writable: Writable) -> Folder? {
+  opened = writable.open(".", :read, none)
+  lock = writable.open(lock_file, :open_or_create, none)
+  match Disk.lock(lock.handle, 0, 1, :exclusive) {
+    :done => Folder { writable, opened, lock }
+    :failed(:busy) => none
+    :failed(reason) => fail lock.error(reason)
+  }
+}
+
+pub fn Folder.open_client(edit self) -> io.File {
+  file = @writable.open(client_file, :read, none)
+  if not is_same_file(stat_of(client_file, @look()), file.stat()) { fail changed() }
+  file
+}
+
+// Fails with `:exists` if the folder has a client already.
+pub fn Folder.create_client(self, file: [u8]) {
+  if stat_of(client_file, @look()) is not none {
+    fail io.Error { path: client_file, reason: :exists }
+  }
+
+  @writable.save_new(client_file, file)
+  if stat_of(client_file, @look()) is none { fail changed() }
+}
+
+// Replaces the file in one step, and returns once both its bytes and its name are synced.
+// `is_alone` says that no other task can be saving meanwhile.
+pub fn Folder.replace_client(self, file: [u8], is_alone: Bool) {
+  claim never uses files except [files.read, Writable.save_with]
+  claim before Writable.save_with(_, name) { name == client_file and last Folder.look returned _ }
+  claim if succeeds {
+    Writable.save_with returned _ and after Writable.save_with returned _ { Folder.look returned _ }
+  }
+
+  previous = stat_of(client_file, @look())
+
+  // By now the save has made its hidden copy, and it keeps to the folder that has that.
+  @writable.save_with(client_file, add => {
+    if not @look().any(entry => is_hidden_copy(entry)) { fail changed() }
+    add(file)
+  })
+
+  // That copy may have been another save's, but a new inode leaves no doubt. Among several saves,
+  // the old one can come round again.
+  current = stat_of(client_file, @look())
+  is_replaced = current is some(stat) and not is_same_file(previous, stat)
+  if is_alone and not is_replaced { fail changed() }
+}
+
+// Returns the entries of the folder that was opened, if the path leads there and it has its lock.
+fn Folder.look(self) -> List<io.Entry> {
+  claim if succeeds {
+    last Readable.stat(_, name) returned some(found) and name == "." and is_held(found, @opened)
+  }
+
+  claim if succeeds {
+    any entry in result { entry.name == lock_file and is_held(entry.stat, @lock) }
+  }
+
+  {
+    if not is_same_file(@writable.readable.stat("."), @opened.stat()) { fail changed() }
+
+    // The path may have changed again, but a listing is all of one folder, and its lock says which.
+    entries = @writable.readable.list(".")
+    if not is_same_file(stat_of(lock_file, entries), @lock.stat()) { fail changed() }
+    entries
+  } catch io.Error { reason: :missing | :not_folder | :invalid, .. } {
+    // A link that loops is `:invalid`.
+    fail changed()
+  }
+}
+
+// A save first writes a file such as .client.c47ea73e7986f3de-2.saving~, and then renames it.
+fn is_hidden_copy(entry: io.Entry) -> Bool {
+  rest = entry.name.strip_prefix(".{client_file}.") else return false
+  (hash, turn) = (rest.strip_suffix(".saving~") else return false).cut('-')
+  entry.stat.kind is :file
+    and hash.size == 16
+    and hash.bytes.all(byte => byte.to_digit(16) is not none)
+    and (turn else "0").to_u64() is not none
+}
+
+fn stat_of(name: Str, entries: [io.Entry]) -> io.Stat? {
+  entries.first_where(entry => entry.name == name)?.stat
+}
+
+fn is_same_file(found: io.Stat?, wanted: io.Stat) -> Bool {
+  found is some(stat) and stat.is_same_file(wanted)
+}
+
+fn changed() -> io.Error { io.Error { path: ".", reason: :changed } }
+
+// Says whether the open file has been found to be this one.
+spec fn is_held(found: io.Stat, file: io.File) -> Bool {
+  any io.File.stat(asked) returned stat {
+    identical(asked, file) and stat.device == found.device and stat.inode == found.inode
+  }
+}
