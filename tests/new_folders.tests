@@ -1,0 +1,39 @@
+// A client whose folder had just been made, and wasn't yet on the disk itself.
+import grants
+import io
+import sumcheck { Bounds }
+import system { FakeDisk }
+import sumcheck/disk { DiskClient }
+import ./office { counts, expect_sum_is_check, ledger }
+import ./years { open_at }
+
+with Fs, Disk, FileInfo, FileControl = FakeDisk.new()
+
+fn set_up_at(path: Path) -> DiskClient {
+  DiskClient.set_up(grants.writable(path), Bounds.new(8, 10_000), 4)
+}
+
+test "case 6: a set-up in a folder that wasn't synced survives a power cut" {
+  io.make_private_folders("2026", durable: false)
+  _ = set_up_at("2026")
+  Disk.restart(0)
+  expect counts(open_at("2026")) == (0, 4)
+}
+
+test "case 6: so does a save there" {
+  io.make_private_folders("2026", durable: false)
+  var client = set_up_at("2026")
+  client.add(ledger)
+  client.save()
+  Disk.restart(0)
+
+  client = open_at("2026")
+  expect counts(client) == (4, 4)
+  expect_sum_is_check(1, edit client)
+}
+
+test "case 6: a set-up in a folder that doesn't exist is refused, and makes nothing" {
+  expect set_up_at("2026") fails :disk_failed(_)
+  expect set_up_at("2026/office") fails :disk_failed(_)
+  expect io.list_names(".").is_empty()
+}
