@@ -20,6 +20,7 @@ The ticket asks to cancel any check that has no verdict. Two kinds are refused i
 12. No check number is given out twice, whatever is cancelled.
 13. Changing a link, moving a folder or deleting a lock between calls never makes a checksum or a check number serve twice, and never harms another client.
 14. If such a change comes in the middle of a query, I get no check unless the folder that I opened has recorded it.
+15. A set-up or a save that has succeeded survives a power cut.
 
 ## Other rules
 - A range may be empty, and its total is 0.
@@ -48,7 +49,7 @@ The ticket asks to cancel any check that has no verdict. Two kinds are refused i
 - A set-up that's refused because the disk failed may still have left its client, which can then be opened.
 - Opening a folder that doesn't exist is refused as having no client, and setting one up there as a failure of the disk.
 - An open check doesn't survive a restart, and its checksum stays spent.
-- The folder holds no entries and doesn't grow, apart from a few bytes as the check numbers get longer, and only its owner can read the files. The package touches nothing outside it.
+- The folder holds no entries and doesn't grow, apart from a few bytes as the check numbers get longer, and only its owner can read the files. The package touches nothing outside it, except that setting up syncs the folder that holds it.
 
 ### Limits that the owner has settled
 - A client's folder must never be copied, restored from a backup or shown to the server. Nothing can tell a copy from the real one, and it would reuse checksums whose points are known, against rule 4. A client with no folder can't be saved or copied.

@@ -49,12 +49,21 @@ pub SaveRefused is Shown {
   }
 }
 
-// Makes a new client in an existing folder, and returns once it's on disk. If the disk fails, the
-// client may be there all the same, and can then be opened.
+// Makes a new client in an existing folder, and returns once both are on disk. If the disk fails,
+// the client may be there all the same, and can then be opened.
 pub fn DiskClient.set_up(take folder: Writable, bounds: Bounds, checksums: Size) -> DiskClient
     fails SetUpRefused uses files, Random {
-  claim never uses files except [files.read, Folder.try_lock, Writable.save_new]
-  claim before Writable.save_new { Folder.try_lock returned some(_) }
+  claim never uses files except [
+    files.read,
+    Folder.try_lock,
+    Writable.make_folders,
+    Writable.save_new,
+  ]
+  claim before Writable.make_folders(_, name) { name == "." and Folder.try_lock returned some(_) }
+  claim before Writable.save_new {
+    Folder.try_lock returned some(_) and Writable.make_folders(durable: true) returned _
+  }
+
   claim if succeeds {
     result.bounds() == bounds
       and result.fresh_checksums() == checksums

@@ -43,6 +43,9 @@ pub fn Folder.create_client(self, file: [u8]) {
     fail io.Error { path: client_file, reason: :exists }
   }
 
+  // The folder is there, so this only syncs its name, which `sync_parent` can't. It comes first,
+  // since a set-up that fails may leave a client that's then opened and saved.
+  @writable.make_folders(".")
   @writable.save_new(client_file, file)
   if stat_of(client_file, @look()) is none { fail changed() }
 }

@@ -37,3 +37,27 @@ test "case 6: a set-up in a folder that doesn't exist is refused, and makes noth
   expect set_up_at("2026/office") fails :disk_failed(_)
   expect io.list_names(".").is_empty()
 }
+
+test "a save survives a power cut even after a set-up that failed at any step" {
+  io.make_private_folders("2026", durable: false)
+  calls = each(0..=60)
+  Disk.failing_calls = [calls]
+  { _ = set_up_at("2026") } catch :disk_failed(_) {}
+  if calls == 60 { expect not Disk.failing_calls.is_empty() }
+  Disk.failing_calls = []
+
+  var client = open_at("2026") catch :no_client { set_up_at("2026") }
+  client.add(ledger)
+  client.save()
+  Disk.restart(0)
+  expect counts(open_at("2026")) == (4, 4)
+}
+
+test "so does a set-up in a folder that was renamed, or that's named in another way" {
+  io.make_folders("years/draft")
+  io.rename("years/draft", "years/2026", durable: false)
+  paths: List<Path> = ["years/2026", "years/2026/", "years/2026/.", "/here/years/2026"]
+  _ = set_up_at(paths[each(0..paths.size)])
+  Disk.restart(0)
+  expect counts(open_at("years/2026")) == (0, 4)
+}
