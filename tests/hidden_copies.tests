@@ -49,3 +49,64 @@ test "case 7: an opening that's refused as damaged removes nothing" {
     expect Fs.files == before
   }
 }
+
+test "however many saves are killed, and whenever, the next run leaves no copy" {
+  with Fs, Disk, FileInfo, FileControl = disk_after_kill(each(1, 2, 4, 11), each(0..60)) {
+    save_from_tasks(each(1, 4), open_at("2026"))
+    expect_tidy()
+  }
+}
+
+test "the saves of the next run all succeed, in whatever order they come" {
+  with Fs, Disk, FileInfo, FileControl = disk_after_kill(4, 12) {
+    client = open_at("2026")
+    simulate(only: [], () => save_from_tasks(4, client))
+    expect_tidy()
+  }
+}
+
+test "whichever call fails in an opening, it's refused and removes nothing, or no copy lasts" {
+  with Fs, Disk, FileInfo, FileControl = disk_after_kill(4, 12) {
+    before = copy Fs.files
+    calls = each(0..=80)
+    Disk.failing_calls = [calls]
+    client = open_at("2026") catch :disk_failed(_) {
+      expect Fs.files == before
+      return
+    }
+
+    if calls == 80 { expect not Disk.failing_calls.is_empty() }
+    Disk.failing_calls = []
+    client.save()
+    expect_tidy()
+    save_from_tasks(4, client)
+  }
+}
+
+test "an opening that's refused as in use leaves the other program's saves alone" {
+  leave_a_in("2026")
+  client = open_at("2026")
+  simulate(only: [], () => {
+    _ = tasks.all(() => save_from_tasks(2, client), () => { expect open_at("2026") fails :in_use })
+  })
+}
+
+test "what only looks like a hidden copy of the client is left alone" {
+  leave_a_in("2026")
+  names: List<Text> = [
+    ".client.saving~",
+    ".client.bak.saving~",
+    ".client.sixteen_letters_.saving~",
+    ".client.c47ea73e7986f3de",
+    ".client.c47ea73e7986f3de-old.saving~",
+    ".client.c47ea73e7986f3de.saving~.bak",
+    ".client.bak.0123456789abcdef.saving~",
+    ".notes.txt.0123456789abcdef.saving~",
+    ".client.c47ea73e7986f3de-7.saving~/mine",
+    "inner/.client.c47ea73e7986f3de-2.saving~",
+  ]
+
+  for name in names { Fs.write_file("2026/{name}", "mine") }
+  open_at("2026").save()
+  expect names.all(name => Fs.files.has("2026/{name}"))
+}
