@@ -48,6 +48,7 @@ The ticket asks to cancel any check that has no verdict. Two kinds are refused i
 - If the disk fails, or the folder changes during a write, the running client is unchanged, and the folder has the old state or the new one, whole. So a restart just then may cost that query's checksum and number, which is the one exception to rule 5.
 - A set-up that's refused because the disk failed may still have left its client, which can then be opened.
 - Opening a folder that doesn't exist is refused as having no client, and setting one up there as a failure of the disk.
+- Opening removes the hidden copies that saves left when they were cut off. One that the disk won't remove doesn't stop the opening, but each save and query then tries again, and fails with the disk while it stays. If tasks do that at the same time, one may be refused, and can be tried again.
 - An open check doesn't survive a restart, and its checksum stays spent.
 - The folder holds no entries and doesn't grow, apart from a few bytes as the check numbers get longer, and only its owner can read the files. The package touches nothing outside it, except that setting up syncs the folder that holds it.
 

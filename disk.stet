@@ -97,19 +97,21 @@ pub fn DiskClient.set_up(take folder: Writable, bounds: Bounds, checksums: Size)
 // Returns the folder's client as it was last saved. Nobody else can open it until it's dropped.
 pub fn DiskClient.open(take folder: Writable) -> DiskClient fails OpenRefused uses files {
   claim never panics
-  claim never uses files except [files.read, Folder.try_lock, read_snapshot]
+  claim never uses files except [files.read, Folder.try_lock, read_snapshot, Writable.remove]
   claim before read_snapshot { Folder.try_lock returned some(_) }
   claim if succeeds {
     last read_snapshot returned some(saved) and result.client.is_saved_as(saved)
   }
 
   claim if succeeds { result.client.owns_no_earlier_check() }
+  claim if fails { Writable.remove never called }
 
   {
     // This comes first so that no lock file is left in a folder that isn't a client's.
     if not folder.readable.exists(client_file) { fail OpenRefused.no_client }
     var locked = Folder.try_lock(folder) else fail OpenRefused.in_use
     saved = read_snapshot(edit locked) else fail OpenRefused.damaged
+    locked.remove_hidden_copies()
     DiskClient { client: Client.restore(saved), folder: locked }
   } catch io.Error(error) {
     fail OpenRefused.disk_failed(error)

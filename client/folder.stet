@@ -18,6 +18,8 @@ pub unique type Folder {
   opened: io.File,
   // The system releases the lock when this is closed, even by the program's death.
   lock: io.File,
+  // The hidden copies that the opening found and couldn't remove. Each write tries them again.
+  leftovers: List<io.Entry> = [],
 }
 
 // Returns none at once if the folder is locked already, even by this program.
@@ -37,6 +39,18 @@ pub fn Folder.open_client(edit self) -> io.File {
   file
 }
 
+// Removes what earlier saves left when they were cut off. This is for an opening, when no save is
+// under way, since a copy that's in use looks just the same.
+pub fn Folder.remove_hidden_copies(edit self) {
+  claim if fails { Writable.remove never called }
+
+  for entry in @look() {
+    if is_hidden_copy(entry) {
+      @writable.remove(entry.name) catch _ { @leftovers.push(entry) }
+    }
+  }
+}
+
 // Fails with `:exists` if the folder has a client already.
 pub fn Folder.create_client(self, file: [u8]) {
   if stat_of(client_file, @look()) is not none {
@@ -53,23 +67,33 @@ pub fn Folder.create_client(self, file: [u8]) {
 // Replaces the file in one step, and returns once both its bytes and its name are synced.
 // `is_alone` says that no other task can be saving meanwhile.
 pub fn Folder.replace_client(self, file: [u8], is_alone: Bool) {
-  claim never uses files except [files.read, Writable.save_with]
+  claim never uses files except [files.read, Writable.remove, Writable.save_with]
   claim before Writable.save_with(_, name) { name == client_file and last Folder.look returned _ }
   claim if succeeds {
     Writable.save_with returned _ and after Writable.save_with returned _ { Folder.look returned _ }
   }
 
-  previous = stat_of(client_file, @look())
+  entries = @look()
+  for entry in @leftovers {
+    if entries.has(entry) { @writable.remove(entry.name) }
+  }
 
   // By now the save has made its hidden copy, and it keeps to the folder that has that.
   @writable.save_with(client_file, add => {
     if not @look().any(entry => is_hidden_copy(entry)) { fail changed() }
     add(file)
-  })
+  }) catch error {
+    // The disk isn't to blame if the path has gone, or a new lock's holder has removed the copy.
+    _ = @look() catch found {
+      fail if found.reason is :changed { found } else { error }
+    }
+
+    fail error
+  }
 
   // That copy may have been another save's, but a new inode leaves no doubt. Among several saves,
   // the old one can come round again.
-  current = stat_of(client_file, @look())
+  (previous, current) = (stat_of(client_file, entries), stat_of(client_file, @look()))
   is_replaced = current is some(stat) and not is_same_file(previous, stat)
   if is_alone and not is_replaced { fail changed() }
 }

@@ -93,8 +93,20 @@ test "a link that changes during a query never harms the other folder" {
   expect io.list_names("2027") == ["client", "lock"] and counts(open_at("2027")) == (2, 9)
 }
 
+test "a link that comes to lead nowhere during a query isn't blamed on the disk" {
+  client = open_a_by_link()
+  expect_query_is_safe(client, Meddler { changes: [link_change(each(0..most_steps), "nothing")] })
+}
+
 test "a link that changes and changes back during a query gets no check that isn't recorded" {
   client = open_a_by_link()
+  expect_query_is_safe(client, each_detour("2027", "2026"))
+  expect io.list_names("2027") == ["client", "lock"] and counts(open_at("2027")) == (2, 9)
+}
+
+test "nor does it if the folder has a copy that a stopped task left, and that misleads the write" {
+  client = open_a_by_link()
+  Fs.write_file("2026/.client.c47ea73e7986f3de-2.saving~", "")
   expect_query_is_safe(client, each_detour("2027", "2026"))
 }
 
@@ -170,4 +182,7 @@ test "a program that deletes the lock during another's queries never gets the sa
   )
 
   expect second.size == 2 and not first.any(number => second.has(number))
+
+  // The first program's write hasn't undone the second's.
+  expect open_at("2026").checks_asked() == second[1]
 }
