@@ -1,9 +1,7 @@
 # Notes
 ## Open questions
-The ticket asks to cancel any check that has no verdict. Two kinds are refused instead, since giving their checksums back would break a rule below.
-
-1. **Is it all right that a check can't be cancelled once it has given out a challenge?** A challenge is a coordinate of the secret point, and a server that knows even one can get a false total accepted in the next check that uses it (rules 3 and 4). It can't be helped: a server that goes down after its first reply has passed still costs a checksum, unless it comes back and finishes.
-2. **Is it all right that a check can't be cancelled once entries have been added after it?** Its checksum has missed them, so it would get an honest server rejected (rule 1). The client could go on folding entries into the checksums that it has given out, but it can't see when a check is dropped or ends. So adding would cost as much for a spent checksum as for a fresh one, even for those who never cancel, and the ticket says that nothing gets slower. Today an office cancels first, adds, and asks again, which costs no checksum. If slower adding is the better price, this refusal can go.
+1. **Is it all right that a lock which is moved away, and then put back, counts as never lost?** It's the very same file, so a client can't tell, and saves again. If a second program opened the folder in between, their checks repeat. To notice, a client would have to remember what each `save` wrote, and `save` only reads it, so that tasks can call it together. README.md says never to put a lock back.
+2. **Is it all right that a folder which is given as `.`, or by a path that ends in `..`, is the caller's to sync?** Its name isn't in that path, and a package can't reach above its folder. It's left to the caller as a link's target is, so rule 15 holds there only if that's done.
 
 ## Rules that must always hold
 1. An honest server's answer is always accepted.
@@ -54,6 +52,10 @@ The ticket asks to cancel any check that has no verdict. Two kinds are refused i
 
 ### Limits that the owner has settled
 - A client's folder must never be copied, restored from a backup or shown to the server. Nothing can tell a copy from the real one, and it would reuse checksums whose points are known, against rule 4. A client with no folder can't be saved or copied.
+- A check can't be cancelled once it has given out a challenge, since that's part of its secret point (rules 3 and 4).
+- Nor can it once entries have been added after it, since its checksum has missed them (rule 1).
+- Delivering messages undamaged is the caller's job. One flipped bit can get an honest server rejected.
+- Syncing links, and the folders above a client's, is the caller's job.
 - An entry never changes once it has streamed past. A correction is a new entry.
 - The server's table stays borrowed during a check, so new entries wait elsewhere until its provers are dropped.
 - The compiler doesn't check that the client's timing hides its points. That would mean marking them `secret`, and importers shouldn't have to grant anything more than `Random`.

@@ -91,19 +91,35 @@ fn main() {
 
 | Call | What it does |
 |-|-|
-| `DiskClient.set_up(folder, bounds, checksums)` | Makes a client in an existing folder, and returns once it's on disk. It fails with `:already_set_up`, even if that client is damaged, with `:in_use` if another set-up is under way, or with `:disk_failed`. |
+| `DiskClient.set_up(folder, bounds, checksums)` | Makes a client in an existing folder, and returns once both are on disk. It fails with `:already_set_up`, even if that client is damaged, with `:in_use` if another set-up is under way, or with `:disk_failed`. |
 | `DiskClient.open(folder)` | Returns the client as it was last saved, or fails with `:no_client`, `:damaged`, `:in_use` or `:disk_failed`. It never repairs anything or falls back on an older save. |
 | `client.add(batch)` | Works as above, as fast, and doesn't touch the disk. |
-| `client.save()` | Saves the entries so far, or fails with `:disk_failed`. Dropping a client doesn't save it. |
-| `client.ask(kind, start, end)` | Works as above, and saves before it returns the check, or fails with `:disk_failed`. A query that's refused for its range, or for want of a checksum, writes nothing. |
+| `client.save()` | Saves the entries so far, or fails with `:folder_changed` or `:disk_failed`. Dropping a client doesn't save it. |
+| `client.ask(kind, start, end)` | Works as above, and saves before it returns the check, or fails as a save does. A bad range, or want of a checksum, is refused for that first, and writes nothing. |
 | `client.cancel(edit check)` | Works as above, and doesn't touch the disk. The next save or query records it, and a restart before then loses that checksum. |
 | `client.size()` | Returns the number of entries. After a restart, stream the rest again from there. There are also `bounds()`, `fresh_checksums()` and `checks_asked()`. |
 
 - **If the disk fails,** the running client is unchanged, and the call can be tried again. The folder has the old state or the new one, whole, so a restart just then may cost that query's checksum and number. In the same way, a set-up that failed may have left its client, which can be opened. `:disk_failed` holds the `io.Error`.
 - **An open check doesn't survive a restart.** Its checksum stays spent, since a client that's opened again can't cancel it, and its late messages are out of turn for the checks that follow.
-- **One at a time.** A folder is in use until its client is dropped or its program dies. It has the file `client`, and an empty one named `lock`, which is there for good. Don't remove that, or move the folder, while the client is open. A write that's cut off may leave a hidden file, which the next one removes.
+- **One at a time.** A folder is in use until its client is dropped or its program dies. It has the file `client`, and an empty one named `lock`, which is there for good.
+- **A write that's cut off may leave a hidden copy** of the client, with a name like `.client.c47ea73e7986f3de-2.saving~`. The next opening removes them all, and leaves your own files alone. One that the disk won't remove just then goes with the next save or query. An opening that's refused removes nothing.
+- **Setting up syncs the folder's name,** so a plain `mkdir` will do. Links, and the folders above, are yours to sync. So is the folder itself if the path doesn't end in its own name, as with `.`, `..` or a link, or if you may not read the folder above it.
 - **Only their owner can read the files,** unless you give `grants.writable` a `new_files` that says otherwise, so don't.
 - **Use a local disk** with a journal and file permissions, which FAT and exFAT lack, and a native build. On Node, a lock doesn't keep other programs out.
+
+### If the folder changes
+A client only saves in the folder that it was set up or opened in. A save or a query fails with `:folder_changed` if the path no longer leads there, or if `lock` has been removed or replaced. Nothing is written anywhere, and the running client is unchanged. Adding, cancelling and open checks carry on.
+
+- **Once the path leads back,** saves and queries work again, even if the folder has a new name.
+- **A client that has lost its lock** must be dropped and opened again, since another program may have used the folder. Never put the old lock's file back: it would pass for one that had never gone, and a checksum could serve twice.
+
+If the change comes in the middle of a query, you get no check unless the opened folder has recorded it. These can't be ruled out during a call, so make such changes between calls.
+
+- A save or a query that's refused may still have been recorded, as when the disk fails. It may also have made an empty hidden file in the other folder for a moment.
+- A set-up or an opening fails with `:disk_failed`, whose error's reason is `:changed` or what the system said. It may leave a lock in the other folder. A set-up may leave an unused client there too, or make again a folder that has just been deleted.
+- Hidden copies are removed by name, so the other folder may lose one, and a save that's under way there then fails.
+- If the path leads away and back again just as a write begins, while the opened folder has another write's hidden copy, that write can replace the other folder's client. A query is then refused, but a save seems to succeed.
+- If the lock is deleted during a write, and another program opens the folder and uses it in the instant before that write's rename, the write can undo what that program recorded. Its checks could then be given out again.
 
 ## On a network
 Messages may be repeated, late, out of order or mixed up among one client's checks. A client numbers its checks from 1, in the order that they're asked, and a refused query takes no number. The `Query`, each `Reply` and each `Challenge` have that `check_number`. A reply also has its `round`, and a challenge has the round of the reply that it answers.
@@ -116,6 +132,8 @@ The package has no timers, so it's for you to notice when an answer doesn't come
 - **If the client gets no reply,** it sends the query again, and then all of that check's challenges so far, in order. Keep them, since a check gives each out only once. A server that still has its prover ignores those that it has had, and a new one catches up. Do that after a wait, and not for each `:out_of_turn`, or the repeats will multiply. Don't `ask` again, which spends another checksum. If you give up, there's no verdict, and the checksum stays spent unless you cancel the check, as below.
 - **The server** answers every query and challenge with `prover.reply`, even one that's repeated or out of turn, since its last reply may have been lost. A repeated query needs no new prover.
 - **If the server gets no challenge,** it can send `prover.reply` again, which does no harm, but it's the client that has to resend a lost challenge. No challenge follows the last reply or a rejected one, so the server drops its prover after a wait. If the client wasn't done, it can start another as above.
+
+**Delivering messages undamaged is your job.** They have no error check of their own, and one flipped bit can get an honest server rejected, which costs the checksum. Use a transport that notices damage, such as TLS.
 
 **Keeping different clients' messages apart is your job.** Every client has a check 1, including a new one that replaces another. A `DiskClient` that's opened again goes on with its numbering. If their messages are mixed up, an honest server can be rejected.
 
@@ -147,7 +165,7 @@ These times are for a billion entries, on four cores of a Xeon. To repeat them, 
 | The server proves their sum of squares | 6.9 s, and 8 more bytes for each entry in the range |
 | The server proves either for a hundredth of them | 0.5 s |
 
-A `DiskClient`'s file has about 570 bytes for each fresh checksum at a billion entries, and each save or query writes all of it. It never outgrows the first save, apart from a few bytes as the check numbers get longer.
+A `DiskClient`'s file has about 570 bytes for each fresh checksum at a billion entries, and each save or query writes all of it. It never outgrows the first save, apart from a few bytes as the check numbers get longer. Each save or query also lists the folder three times, which adds about 35 ms for 10,000 files of your own there.
 
 Add entries in batches of a few thousand or more. One at a time, each costs hundreds of times as much.
 
@@ -180,7 +198,7 @@ For a `DiskClient`, the proofs take three things for granted.
 
 1. The folder holds the last save that succeeded, or a later one that failed, whole. That's only tested.
 2. The lock is really taken, and keeps others out. That's only tested too.
-3. Each save goes to the folder that was opened. **That fails if the folder's path comes to lead somewhere else while the client is open,** as when a link is changed. A checksum can then be used twice, and another folder's client overwritten (REVIEWS.md).
+3. Each save puts the bytes that it's given in the folder that was opened, and an opening reads from there. That's only tested as well, and has the limits under "If the folder changes".
 
 Given those, these are proved.
 
@@ -189,6 +207,8 @@ Given those, these are proved.
 - Cancelling touches no file, and is refused exactly when a `Client` would refuse it. Which reason it gives is only tested. A client that's opened again can't cancel a check from before then.
 - **A client comes back from its file's bytes** with the same bounds, entries, points and numbering. What a query writes has all of the entries so far. That `DiskClient.open` accepts every undamaged folder is only tested.
 - A set-up, a save or a query only succeeds if the client, as the call leaves it, has been saved. A query that's refused for its range or for want of a checksum writes nothing, and one that fails leaves the running client unchanged.
+- A save or a query only writes the client once it has found that the path leads to the opened folder, and that the lock there is its own. It only succeeds if it finds both again afterwards. That it's refused only when one of them has changed, and with that reason, is only tested.
+- A set-up has the folder's name synced before it writes the client, and an opening that's refused removes no file. Which files an opening does remove is only tested.
 - A client is only set up or read once the lock is taken, and only opened from a file that has the right size and CRC. A file that's cut short, lengthened or has one byte changed never opens.
 - No file can make `DiskClient.open` panic, and no check can make its `cancel` panic, short of running out of memory. That its `set_up`, `add`, `save` and `ask` don't panic is only tested.
 
@@ -202,6 +222,8 @@ The compiler refuses a program that copies a client or a check, reads a secret p
 - **`trace` shows no secret** of a client or a check, at any stage (test/trace.sh).
 - **Bytes that hold an impossible query or element are refused.** Each is checked as it's read.
 - **The disk and the lock.** On a fake disk, the power is cut and a call fails at each step of a write, programs crash or start at once, and each refusal has its reason. On a real one, programs share a folder and are killed, and the files are private and don't grow (test/restart.sh). No test cuts real power.
+- **Changed links, folders and locks.** On a fake disk, random runs of them between calls are compared with a plain model, a link changes and changes back at the steps of each call, and a second program deletes the lock during a first one's queries. test/folders.sh changes them on a real disk.
+- **New folders and hidden copies.** On a fake disk, the power is cut after a set-up in a folder that wasn't synced, and several saves are killed at each step. test/folders.sh kills real ones.
 - **The optimized build,** with real threads and vector instructions, on 30 million entries. Other tests compare the server with a textbook one, and cancelling with a plain model, and try several kinds of liar.
 
 ## What's neither

@@ -1,4 +1,6 @@
 # Reviews
+Each is about the commit that it names. Both bugs below have since been fixed, and README.md says what holds today.
+
 ## 2027-01-08, at 16c9eee
 ### Bug: an open client follows a link to another folder, destroys the client there, and reuses a checksum
 **Input.** An office keeps a folder for each year, and reaches the current one through a link.

@@ -145,7 +145,7 @@ pub fn DiskClient.save(self) fails SaveRefused uses files {
   write_snapshot(@folder, @client.snapshot(), is_alone: false)
 }
 
-// Works like `Client.ask`, and saves the client before it returns the check. If the disk fails, the
+// Works like `Client.ask`, and saves the client before it returns the check. If that fails, the
 // query costs nothing unless a restart comes before the next save.
 pub fn DiskClient.ask(edit self, kind: Kind, start: Int, end: Int) -> Check
     fails QueryRefused | SaveRefused uses files {
