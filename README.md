@@ -229,4 +229,4 @@ The compiler refuses a program that copies a client or a check, reads a secret p
 ## What's neither
 - **A liar's chance is below 2^-119 for each query.** That's the protocol's usual argument: two different cubics modulo a prime agree at three values at most, and there are at most 56 rounds, with one try at each. It needs the points to stay secret.
 - Damage to several bytes of a file is missed about once in 2^64 times. The CRC is no defense against someone who can write to the folder.
-- Nothing checks that the client's timing hides its points (NOTES.md says why).
+- Nothing checks that the client's timing hides its points. That would mean marking them `secret`, and importers shouldn't have to grant anything more than `Random`.
