@@ -70,7 +70,7 @@ mkdir 2026 2027
 ./main 2027 set-up
 other=$(cksum < 2027/client)
 
-# Cases 1 and 2. Only the folder that was opened will do, under any name.
+# Only the folder that was opened will do, under any name.
 ln -s 2026 link
 start link
 tell count "0 asked"
@@ -85,14 +85,14 @@ tell ask "check 1"
 mv 2026-old 2026
 ln -sfn 2026 link
 
-# Case 5. A real disk is quick to give a deleted file's inode to the next one.
+# A lost lock is noticed, though a real disk is quick to give a deleted file's inode to the next.
 rm 2026/lock
 tell ask "$refused"
 expect "$(echo ask | ./main 2026)" "check 2"
 tell ask "$refused"
 stop
 
-# Case 3. The same goes for a deleted folder's.
+# So is a folder that's deleted and made again.
 mkdir 2028
 ./main 2028 set-up
 start 2028
@@ -105,7 +105,7 @@ stop
 expect "$(echo count | ./main 2028)" "0 asked"
 expect "$(cksum < 2027/client)" "$other"
 
-# Case 7. A kill doesn't always leave two copies, so this may take a few.
+# A kill doesn't always leave two copies, so this may take a few.
 echo notes > 2026/notes.txt
 echo mine > 2026/.client.bak
 for _ in $(seq 100); do

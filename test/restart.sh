@@ -77,7 +77,7 @@ expect "$(./main check)" "the folder holds no client"
 mkdir office
 expect "$(./main check)" "the folder holds no client"
 
-# Case 8. The folder has one size after all hundred saves.
+# The folder has one size after all hundred saves.
 ./main stream > sizes
 expect "$(wc -l < sizes) $(sort -u sizes | wc -l)" "100 1"
 test "$(head -1 sizes)" -lt 300000
@@ -85,7 +85,7 @@ expect "$(./main check)" "check 1: 500000500000"
 expect "$(ls -A office | tr '\n' ' ')" "client lock "
 expect "$(ls -l office/* | cut -c1-10 | sort -u)" "-rw-------"
 
-# Cases 2 and 4. Another program is kept out until the first is killed.
+# Another program is kept out until the first is killed.
 ./main hold &
 holder=$!
 until [ -e holding ]; do

@@ -8,7 +8,7 @@ fn client_of(entries: [Int], checksums: Size = 4) -> Client {
   client
 }
 
-test "case 1: a cancelled check gives its checksum back, and its number stays used" {
+test "a cancelled check gives its checksum back, and its number stays used" {
   var client = client_of(ledger)
   var first = client.ask(:sum, 0, 4)
   expect first.query.check_number == 1 and client.fresh_checksums() == 3
@@ -20,7 +20,7 @@ test "case 1: a cancelled check gives its checksum back, and its number stays us
   expect verdict_on(second, ledger) == :accepted(10_075)
 }
 
-test "case 2: the only checksum can come back again and again" {
+test "the only checksum can come back again and again" {
   var client = client_of(ledger, 1)
   var check = client.ask(:sum, 0, 4)
   expect client.ask(:sum, 0, 4) fails :no_fresh_checksum
@@ -36,7 +36,7 @@ test "case 2: the only checksum can come back again and again" {
   expect client.ask(:sum, 0, 4) fails :no_fresh_checksum
 }
 
-test "case 3: a cancelled check's late reply is out of turn, and a liar is still caught" {
+test "a cancelled check's late reply is out of turn, and a liar is still caught" {
   var client = client_of(ledger)
   var first = client.ask(:sum, 1, 4)
   held_up = Prover.new(ledger, first.query).reply
@@ -49,7 +49,7 @@ test "case 3: a cancelled check's late reply is out of turn, and a liar is still
     == :rejected(Rejection { round: 3, reason: :checksum_mismatch })
 }
 
-test "case 4: the other checks carry on" {
+test "the other checks carry on" {
   var client = client_of(ledger)
   var first = client.ask(:sum, 0, 2)
   (second, third) = (client.ask(:sum, 1, 4), client.ask(:sum, 2, 4))
@@ -66,7 +66,7 @@ test "case 4: the other checks carry on" {
   expect client.fresh_checksums() == 0
 }
 
-test "case 5: a check that has a verdict can't be cancelled, and keeps it" {
+test "a check that has a verdict can't be cancelled, and keeps it" {
   var client = client_of(ledger)
   var accepted = client.ask(:sum, 1, 4), prover = Prover.new(ledger, accepted.query)
   expect finish(edit accepted, edit prover) == :accepted(10_075)
@@ -83,7 +83,7 @@ test "case 5: a check that has a verdict can't be cancelled, and keeps it" {
   expect client.fresh_checksums() == 2
 }
 
-test "case 6: another client's check is refused, even if their entries are the same" {
+test "another client's check is refused, even if their entries are the same" {
   (entries, total) = each(([1, 2, 3, 4], 9), ([1250, -300, 9900, 475], 10_075))
   var first = client_of(ledger), second = client_of(entries)
   var first_check = first.ask(:sum, 1, 4)

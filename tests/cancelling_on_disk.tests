@@ -13,7 +13,7 @@ fn new_office(checksums: Size = 4) -> DiskClient {
   client
 }
 
-test "case 1: a cancelled check gives its checksum back, and its number stays used" {
+test "a cancelled check gives its checksum back, and its number stays used" {
   var client = new_office()
   var check = client.ask(:sum, 0, 4)
   expect check.query.check_number == 1 and client.fresh_checksums() == 3
@@ -23,7 +23,7 @@ test "case 1: a cancelled check gives its checksum back, and its number stays us
   expect client.fresh_checksums() == 3
 }
 
-test "case 2: the only checksum can come back again and again" {
+test "the only checksum can come back again and again" {
   var client = new_office(1)
   var check = client.ask(:sum, 0, 4)
   expect client.ask(:sum, 0, 4) fails :no_fresh_checksum
@@ -39,7 +39,7 @@ test "case 2: the only checksum can come back again and again" {
   expect client.ask(:sum, 0, 4) fails :no_fresh_checksum
 }
 
-test "case 3: a cancelled check's late reply is out of turn, and a liar is still caught" {
+test "a cancelled check's late reply is out of turn, and a liar is still caught" {
   var client = new_office()
   var first = client.ask(:sum, 1, 4)
   held_up = Prover.new(ledger, first.query).reply
@@ -52,7 +52,7 @@ test "case 3: a cancelled check's late reply is out of turn, and a liar is still
     == :rejected(Rejection { round: 3, reason: :checksum_mismatch })
 }
 
-test "case 4: the other checks carry on" {
+test "the other checks carry on" {
   var client = new_office()
   var first = client.ask(:sum, 0, 2)
   (second, third) = (client.ask(:sum, 1, 4), client.ask(:sum, 2, 4))
@@ -69,7 +69,7 @@ test "case 4: the other checks carry on" {
   expect client.fresh_checksums() == 0
 }
 
-test "case 5: a check that has a verdict can't be cancelled, and keeps it" {
+test "a check that has a verdict can't be cancelled, and keeps it" {
   var client = new_office()
   var accepted = client.ask(:sum, 1, 4), prover = Prover.new(ledger, accepted.query)
   expect finish(edit accepted, edit prover) == :accepted(10_075)
@@ -86,7 +86,7 @@ test "case 5: a check that has a verdict can't be cancelled, and keeps it" {
   expect client.fresh_checksums() == 2
 }
 
-test "case 7: cancelling writes nothing, and the next save records it" {
+test "cancelling writes nothing, and the next save records it" {
   var client = new_office()
   var check = client.ask(:sum, 0, 4)
   (files, changes) = (copy Fs.files, Disk.changes_tried)
@@ -100,7 +100,7 @@ test "case 7: cancelling writes nothing, and the next save records it" {
   expect_sum_is_check(2, edit client)
 }
 
-test "case 8: a restart loses a cancel that isn't saved, and makes it another client" {
+test "a restart loses a cancel that isn't saved, and makes it another client" {
   var client = new_office()
   var check = client.ask(:sum, 0, 4)
   client.cancel(edit check)

@@ -19,7 +19,7 @@ fn expect_refused(edit client: DiskClient) {
   expect (counts(client), client.checks_asked()) == before
 }
 
-test "case 1: a link to another client's folder is refused, until it leads back" {
+test "a link to another client's folder is refused, until it leads back" {
   var client = open_a_by_link()
   point_link_at("2027")
   expect_refused(edit client)
@@ -33,7 +33,7 @@ test "case 1: a link to another client's folder is refused, until it leads back"
   expect counts(open_at("2026")) == (4, 3) and counts(open_at("2027")) == (2, 9)
 }
 
-test "case 2: an empty folder, a copy and nothing are refused, and a new name isn't" {
+test "an empty folder, a copy and nothing are refused, and a new name isn't" {
   var client = open_a_by_link()
   for folder in ["empty", "copy", "twin"] { io.make_folders("./{folder}") }
   for name in ["client", "lock"] {
@@ -55,7 +55,7 @@ test "case 2: an empty folder, a copy and nothing are refused, and a new name is
   expect_sum_is_check(1, edit client)
 }
 
-test "case 3: a folder that's moved into the client's place is left alone" {
+test "a folder that's moved into the client's place is left alone" {
   leave_a_in("2026")
   leave_b_in("2027")
   var client = open_at("2026")
@@ -66,7 +66,7 @@ test "case 3: a folder that's moved into the client's place is left alone" {
   expect counts(open_at("2026")) == (2, 9)
 }
 
-test "case 3: so is a client that's set up there after the folder is deleted" {
+test "a client that's set up in a deleted folder's place is left alone" {
   leave_a_in("2026")
   var client = open_at("2026")
   io.remove_tree("2026")
@@ -75,7 +75,7 @@ test "case 3: so is a client that's set up there after the folder is deleted" {
   expect counts(open_at("2026")) == (2, 9)
 }
 
-test "case 3: so is one that a link further up the path comes to lead to" {
+test "a client that a link further up the path comes to lead to is left alone" {
   leave_a_in("2026/office")
   leave_b_in("2027/office")
   point_link_at("2026")
@@ -88,7 +88,7 @@ test "case 3: so is one that a link further up the path comes to lead to" {
   expect_refused(edit client)
 }
 
-test "case 4: adding, cancelling and open checks carry on meanwhile" {
+test "adding, cancelling and open checks carry on meanwhile" {
   var client = open_a_by_link()
   var first = client.ask(:sum, 1, 4), second = client.ask(:sum_of_squares, 0, 2)
   point_link_at("2027")
@@ -113,7 +113,7 @@ test "want of a checksum is still refused for that first" {
   expect client.ask(:sum, 1, 4) fails :no_fresh_checksum
 }
 
-test "case 5: a client that has lost its lock is refused until it's opened again" {
+test "a client that has lost its lock is refused until it's opened again" {
   leave_a_in("2026")
   var first = open_at("2026")
   io.remove("2026/lock")

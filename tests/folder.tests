@@ -60,7 +60,7 @@ fn expect_refused_as_damaged(take damaged: List<u8>) {
   expect Fs.files == before and Fs.files["client"] == damaged
 }
 
-test "case 5: a save that's changed, cut short or lengthened is refused, and left as it is" {
+test "a save that's changed, cut short or lengthened is refused, and left as it is" {
   leave_saved(ledger)
   saved = copy Fs.files["client"]
   for at in 0..saved.size {

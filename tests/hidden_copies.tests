@@ -31,7 +31,7 @@ fn expect_tidy() {
   expect io.read_text("2026/notes.txt") == "notes" and io.read_text("2026/.client.bak") == "mine"
 }
 
-test "case 7: no hidden copy remains once the client has been opened, and has saved or asked" {
+test "no hidden copy remains once the client has been opened, and has saved or asked" {
   with Fs, Disk, FileInfo, FileControl = disk_after_kill(4, 12) {
     expect io.list_names("2026").size >= tidy.size + 2
     var client = open_at("2026")
@@ -40,7 +40,7 @@ test "case 7: no hidden copy remains once the client has been opened, and has sa
   }
 }
 
-test "case 7: an opening that's refused as damaged removes nothing" {
+test "an opening that's refused as damaged removes nothing" {
   with Fs, Disk, FileInfo, FileControl = disk_after_kill(4, 12) {
     expect io.list_names("2026").size >= tidy.size + 2
     Fs.write_file("2026/client", "damaged")

@@ -13,14 +13,14 @@ fn set_up_at(path: Path) -> DiskClient {
   DiskClient.set_up(grants.writable(path), Bounds.new(8, 10_000), 4)
 }
 
-test "case 6: a set-up in a folder that wasn't synced survives a power cut" {
+test "a set-up in a folder that wasn't synced survives a power cut" {
   io.make_private_folders("2026", durable: false)
   _ = set_up_at("2026")
   Disk.restart(0)
   expect counts(open_at("2026")) == (0, 4)
 }
 
-test "case 6: so does a save there" {
+test "a save in a folder that wasn't synced survives a power cut" {
   io.make_private_folders("2026", durable: false)
   var client = set_up_at("2026")
   client.add(ledger)
@@ -32,7 +32,7 @@ test "case 6: so does a save there" {
   expect_sum_is_check(1, edit client)
 }
 
-test "case 6: a set-up in a folder that doesn't exist is refused, and makes nothing" {
+test "a set-up in a folder that doesn't exist is refused, and makes nothing" {
   expect set_up_at("2026") fails :disk_failed(_)
   expect set_up_at("2026/office") fails :disk_failed(_)
   expect io.list_names(".").is_empty()
@@ -53,7 +53,7 @@ test "a save survives a power cut even after a set-up that failed at any step" {
   expect counts(open_at("2026")) == (4, 4)
 }
 
-test "so does a set-up in a folder that was renamed, or that's named in another way" {
+test "a set-up survives a power cut if its folder was renamed, or is named in another way" {
   io.make_folders("years/draft")
   io.rename("years/draft", "years/2026", durable: false)
   paths: List<Path> = ["years/2026", "years/2026/", "years/2026/.", "/here/years/2026"]

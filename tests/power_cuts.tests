@@ -8,11 +8,11 @@ import ./office { counts, expect_sum_is_check, leave_saved, ledger, open, set_up
 
 with Fs, Disk, FileInfo, FileControl = FakeDisk.new(), Server = WatchfulServer {}
 
-// More than the four writes of case 7 make. The test sees that this is enough.
+// More than a set-up, a save and two queries make. The tests see that this is enough.
 const most_changes = 40
 
 // Counts the set-up, the save and the queries that return.
-fn run_case_7(edit returned: Int) {
+fn make_four_writes(edit returned: Int) {
   var client = set_up()
   returned += 1
   client.add(ledger[..2])
@@ -25,12 +25,12 @@ fn run_case_7(edit returned: Int) {
   }
 }
 
-test "case 7: a power cut at any step leaves one whole save, and none that returned is lost" {
+test "a power cut at any step leaves one whole save, and none that returned is lost" {
   changes = each(0..=most_changes)
   Disk.garbles_torn_writes = true
   Disk.power_loss_after = changes
   var returned = 0
-  run_case_7(edit returned) catch SetUpRefused.disk_failed(_) | SaveRefused.disk_failed(_) {}
+  make_four_writes(edit returned) catch SetUpRefused.disk_failed(_) | SaveRefused.disk_failed(_) {}
   if changes == most_changes { expect returned == 4 }
   Disk.restart(each(0..8))
 
@@ -91,7 +91,7 @@ WatchfulServer is Server {
   }
 }
 
-// Streams what's missing, and then sees the query of the cases through.
+// Streams what's missing, and then checks the sum from 1 up to 4.
 fn ask_server(edit client: DiskClient) {
   client.add(ledger[client.size()..])
   var check = client.ask(:sum, 1, 4), prover = Prover.new(ledger, check.query)

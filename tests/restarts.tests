@@ -7,7 +7,7 @@ import ./office { counts, expect_sum_is_check, leave_saved, ledger, open, set_up
 
 with Fs, Disk, FileInfo, FileControl = FakeDisk.new()
 
-test "case 1: entries, checksums and numbers carry on from one run to the next" {
+test "entries, checksums and numbers carry on from one run to the next" {
   leave_saved(ledger[..2])
   var client = open()
   expect counts(client) == (2, 4)
@@ -31,7 +31,7 @@ test "case 1: entries, checksums and numbers carry on from one run to the next" 
   expect Disk.changes_tried == changes
 }
 
-test "case 2: entries that weren't saved are streamed again" {
+test "entries that weren't saved are streamed again" {
   var killed = set_up()
   killed.add(ledger[..2])
   killed.save()
@@ -47,7 +47,7 @@ test "case 2: entries that weren't saved are streamed again" {
   expect_sum_is_check(1, edit client)
 }
 
-test "case 3: an open check's checksum stays spent, and its messages are out of turn" {
+test "an open check's checksum stays spent, and its messages are out of turn" {
   var killed = set_up()
   killed.add(ledger)
   var old_check = killed.ask(:sum, 1, 4)
@@ -76,7 +76,7 @@ test "case 3: an open check's checksum stays spent, and its messages are out of 
 }
 
 // test/restart.sh opens it from another program.
-test "case 4: a folder is in use until its client is dropped" {
+test "a folder is in use until its client is dropped" {
   var client = set_up()
   client.add(ledger)
   client.save()
@@ -89,7 +89,7 @@ test "case 4: a folder is in use until its client is dropped" {
   expect counts(open()) == (4, 3)
 }
 
-test "case 6: a full disk refuses a save and a query, and costs nothing" {
+test "a full disk refuses a save and a query, and costs nothing" {
   var client = set_up()
   client.add(ledger)
   Disk.free_bytes = 0
