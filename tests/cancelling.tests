@@ -1,6 +1,7 @@
 // Cancelling a check on a client that has no folder.
 import sumcheck { Bounds, CancelRefused, Client, Prover, Rejection, Reply }
-import ./office { finish, ledger, verdict_on }
+import ./office { ledger }
+import ./wire { finish, verdict_on }
 
 fn client_of(entries: [Int], checksums: Size = 4) -> Client {
   var client = Client.new(Bounds.new(8, 10_000), checksums)

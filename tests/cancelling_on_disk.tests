@@ -3,7 +3,8 @@ import grants { fake_folder }
 import sumcheck { Bounds, Prover, Rejection, Reply }
 import system { FakeDisk }
 import sumcheck/disk { DiskClient }
-import ./office { counts, expect_sum_is_check, finish, ledger, open, verdict_on }
+import ./office { counts, expect_sum_is_check, ledger, open }
+import ./wire { finish, verdict_on }
 
 with Fs, Disk, FileInfo, FileControl = FakeDisk.new()
 

@@ -4,7 +4,8 @@ import io
 import sumcheck { Element, Prover }
 import system { FakeDisk }
 import sumcheck/disk { DiskClient }
-import ./office { counts, expect_sum_is_check, ledger, verdict_on }
+import ./office { counts, expect_sum_is_check, ledger }
+import ./wire { verdict_on }
 import ./years { leave_a_in, leave_b_in, open_a_by_link, open_at, point_link_at }
 
 with Fs, Disk, FileInfo, FileControl = FakeDisk.new()

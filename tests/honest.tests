@@ -1,24 +1,14 @@
 // The package's client and server together, as a user would run them.
-import sumcheck { Bounds, Challenge, Check, Client, InvalidBounds, Kind, Outcome, Prover }
+import sumcheck { Bounds, Challenge, Check, Client, InvalidBounds, Kind, Prover }
 import ../algebra/plain
 import ./plain_server { plain_total }
-import ./wire { sent }
-
-// Every message goes through its bytes.
-fn verdict_on(edit check: Check, entries: [Int]) -> Outcome {
-  var prover = Prover.new(entries, sent(check.query))
-  loop {
-    outcome = check.receive(sent(prover.reply))
-    :challenge(challenge) = outcome else return outcome
-    prover.halve(sent(challenge))
-  }
-}
+import ./wire { finish, sent, verdict_on }
 
 fn expect_exact_total(bounds: Bounds, entries: [Int], kind: Kind, start: Int, end: Int) {
   var client = Client.new(bounds, 1)
   client.add(entries)
-  var check = client.ask(kind, start, end)
-  expect verdict_on(edit check, entries) == :accepted(plain_total(kind, entries[start..end]))
+  check = client.ask(kind, start, end)
+  expect verdict_on(check, entries) == :accepted(plain_total(kind, entries[start..end]))
 }
 
 test "totals are exact at the very edge of the bounds" {
@@ -79,16 +69,16 @@ test "a client agrees with a plain list" (steps: Steps) {
         }
       }
       :finish(pick) => if not open.is_empty() {
-        var picked = open.remove(Int(pick) % open.size)
-        expect verdict_on(edit picked.check, entries) == :accepted(picked.total)
+        picked = open.remove(Int(pick) % open.size)
+        expect verdict_on(take picked.check, entries) == :accepted(picked.total)
       }
     }
 
     expect client.size == entries.size and client.fresh_checksums() == 4 - asked
   }
 
-  for edit left in open {
-    expect verdict_on(edit left.check, entries) == :accepted(left.total)
+  for left in take open {
+    expect verdict_on(take left.check, entries) == :accepted(left.total)
   }
 }
 
@@ -117,7 +107,8 @@ test "a server that's lost partway is out of turn if it's sent only the query ag
   client.add([1, 2, 3])
   var check = client.ask(each(Kind.all), 0, 3)
   expect check.receive(Prover.new([1, 2, 3], check.query).reply) is :challenge(_)
-  expect verdict_on(edit check, [1, 2, 3]) == :out_of_turn and check.round == 2
+  var restarted = Prover.new([1, 2, 3], sent(check.query))
+  expect finish(edit check, edit restarted) == :out_of_turn and check.round == 2
 }
 
 test "no challenge is ever revealed twice" {

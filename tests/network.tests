@@ -4,7 +4,7 @@ import sumcheck { Bounds, Challenge, Check, Client, Kind, OutOfTurn, Outcome, Pr
 import ./plain_server { plain_total }
 import ./wire { sent }
 
-const ledger: List<Int> = [1250, -300, 9900, 475, -10_000, 7]
+const six_entries: List<Int> = [1250, -300, 9900, 475, -10_000, 7]
 
 // One check with its server, and the challenges that it has given out.
 type Exchange { check: Check, prover: Prover, challenges: List<Challenge> = [] }
@@ -16,14 +16,14 @@ type Network {
 }
 
 fn Network.open(edit self, take check: Check) {
-  prover = Prover.new(ledger, sent(check.query))
+  prover = Prover.new(six_entries, sent(check.query))
   @replies.push(prover.reply)
   @exchanges.push(Exchange { check, prover })
 }
 
 // The server starts over, as it would if it had been lost.
 fn Network.deliver_query(edit self, to: Int) {
-  @exchanges[to].prover = Prover.new(ledger, sent(@exchanges[to].check.query))
+  @exchanges[to].prover = Prover.new(six_entries, sent(@exchanges[to].check.query))
 }
 
 fn Network.deliver_challenge(edit self, challenge: Challenge, to: Int) {
@@ -58,8 +58,8 @@ test "no order of delivery keeps an honest server from being accepted" (
   max_entries: u8,
   kind: Kind,
 ) {
-  var client = Client.new(Bounds.new(ledger.size + Int(max_entries), 10_000), 3)
-  client.add(ledger)
+  var client = Client.new(Bounds.new(six_entries.size + Int(max_entries), 10_000), 3)
+  client.add(six_entries)
 
   // Two of the checks ask the same thing.
   var network = Network {}
@@ -79,7 +79,7 @@ test "no order of delivery keeps an honest server from being accepted" (
 
   for to, (start, end) in ranges {
     for _ in 1..client.bounds.rounds() { _ = network.resend(to) }
-    expect network.resend(to) == :accepted(plain_total(kind, ledger[start..end]))
+    expect network.resend(to) == :accepted(plain_total(kind, six_entries[start..end]))
   }
 }
 

@@ -1,7 +1,8 @@
 // The office of the tests that keep a client on a fake disk.
 import grants { fake_folder }
-import sumcheck { Bounds, Check, Outcome, Prover }
+import sumcheck { Bounds }
 import sumcheck/disk { DiskClient }
+import ./wire { verdict_on }
 
 pub const ledger: List<Int> = [1250, -300, 9900, 475]
 
@@ -16,20 +17,6 @@ pub fn leave_saved(entries: [Int]) {
   var client = set_up()
   client.add(entries)
   client.save()
-}
-
-// Runs a check to its verdict, with a server that has these entries.
-pub fn verdict_on(take check: Check, entries: [Int]) -> Outcome {
-  var prover = Prover.new(entries, check.query)
-  finish(edit check, edit prover)
-}
-
-pub fn finish(edit check: Check, edit prover: Prover) -> Outcome {
-  loop {
-    outcome = check.receive(prover.reply)
-    :challenge(challenge) = outcome else return outcome
-    prover.halve(challenge)
-  }
 }
 
 // Asks for the sum from 1 up to 4, and expects an honest server to be accepted.

@@ -4,7 +4,8 @@ import sumcheck { Element, Prover }
 import system { FakeDisk }
 import tasks
 import sumcheck/disk { DiskClient, SaveRefused, SetUpRefused }
-import ./office { counts, expect_sum_is_check, leave_saved, ledger, open, set_up, finish }
+import ./office { counts, expect_sum_is_check, leave_saved, ledger, open, set_up }
+import ./wire { finish }
 
 with Fs, Disk, FileInfo, FileControl = FakeDisk.new(), Server = WatchfulServer {}
 

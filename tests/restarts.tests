@@ -3,7 +3,8 @@ import codec
 import sumcheck { Prover, Rejection }
 import system { FakeDisk }
 import tasks
-import ./office { counts, expect_sum_is_check, leave_saved, ledger, open, set_up, verdict_on }
+import ./office { counts, expect_sum_is_check, leave_saved, ledger, open, set_up }
+import ./wire { verdict_on }
 
 with Fs, Disk, FileInfo, FileControl = FakeDisk.new()
 

@@ -1,10 +1,9 @@
 // Messages that come twice, late or to the wrong check. Every one goes through its bytes.
 import sumcheck {
-  Bounds, Challenge, Check, Client, NoRoundsLeft, OutOfTurn, Outcome, Prover, Rejection, Reply,
+  Bounds, Challenge, Check, Client, NoRoundsLeft, OutOfTurn, Prover, Rejection, Reply,
 }
-import ./wire { sent }
-
-const ledger: List<Int> = [1250, -300, 9900, 475]
+import ./office { ledger }
+import ./wire { finish, sent }
 
 // Its checks have three rounds.
 fn new_office() -> Client {
@@ -16,15 +15,6 @@ fn new_office() -> Client {
 fn challenge_to(edit check: Check, reply: Reply) -> Challenge {
   :challenge(challenge) = check.receive(sent(reply)) else panic("the reply earns a challenge")
   challenge
-}
-
-// Delivers the remaining messages once each, and in order.
-fn finish(edit check: Check, edit prover: Prover) -> Outcome {
-  loop {
-    outcome = check.receive(sent(prover.reply))
-    :challenge(challenge) = outcome else return outcome
-    prover.halve(sent(challenge))
-  }
 }
 
 test "an honest server is accepted though its first reply comes twice" {

@@ -3,17 +3,17 @@ import sumcheck { Bounds, Check, Client, Kind, Outcome, Reason, Rejection, Reply
 import ../algebra/field
 import ./plain_server { PlainServer, plain_total }
 
-const ledger: List<Int> = [120, -45, 0, 999, -1000, 7, 1000, 13, 13, -1, 640]
+const eleven_entries: List<Int> = [120, -45, 0, 999, -1000, 7, 1000, 13, 13, -1, 640]
 const rounds = 4
 
-fn check_of_ledger(kind: Kind, start: Int, end: Int) -> Check {
+fn new_check(kind: Kind, start: Int, end: Int) -> Check {
   var client = Client.new(Bounds.new(1 << rounds, 1000), 1)
-  client.add(ledger)
+  client.add(eleven_entries)
   client.ask(kind, start, end)
 }
 
-// Runs a check against a server that has these entries, and lets `tamper` change each reply.
-fn verdict_on(edit check: Check, entries: [Int], tamper: fn(Int, edit Reply)) -> Outcome {
+// Runs a check against the textbook's server, and lets `tamper` change each round's reply.
+fn tampered_verdict(edit check: Check, entries: [Int], tamper: fn(Int, edit Reply)) -> Outcome {
   var server = PlainServer.new(entries, check.query)
   loop {
     var reply = server.reply()
@@ -24,28 +24,32 @@ fn verdict_on(edit check: Check, entries: [Int], tamper: fn(Int, edit Reply)) ->
   }
 }
 
+fn plain_verdict(edit check: Check, entries: [Int]) -> Outcome {
+  tampered_verdict(edit check, entries, (_, edit _) => {})
+}
+
 fn rejected(round: Int, reason: Reason) -> Outcome { :rejected(Rejection { round, reason }) }
 
 test "an honest total of any range is accepted" {
   kind = each(Kind.all)
-  start = each(0..=ledger.size)
-  for end in start..=ledger.size {
-    var check = check_of_ledger(kind, start, end)
-    expect verdict_on(edit check, ledger, (_, edit _) => {})
-      == :accepted(plain_total(kind, ledger[start..end]))
+  start = each(0..=eleven_entries.size)
+  for end in start..=eleven_entries.size {
+    var check = new_check(kind, start, end)
+    expect plain_verdict(edit check, eleven_entries)
+      == :accepted(plain_total(kind, eleven_entries[start..end]))
   }
 }
 
 test "a false total with honest polynomials fails in round 1" {
-  var check = check_of_ledger(each(Kind.all), 2, 9)
-  expect verdict_on(edit check, ledger, (_, edit reply) => { reply.total += 1 })
+  var check = new_check(each(Kind.all), 2, 9)
+  expect tampered_verdict(edit check, eleven_entries, (_, edit reply) => { reply.total += 1 })
     == rejected(1, :wrong_sum)
 }
 
 test "a damaged reply fails in its own round" {
-  var check = check_of_ledger(each(Kind.all), 2, 9)
+  var check = new_check(each(Kind.all), 2, 9)
   (bad_round, k) = (each(1..=rounds), each(0..4))
-  verdict = verdict_on(edit check, ledger, (round, edit reply) => {
+  verdict = tampered_verdict(edit check, eleven_entries, (round, edit reply) => {
     edit coefficient = reply.polynomial.coefficients[k]
     if round == bad_round { coefficient = coefficient.plus(field.one) }
   })
@@ -54,10 +58,10 @@ test "a damaged reply fails in its own round" {
 }
 
 test "a lie that adds up in every round is caught by the checksum" {
-  var check = check_of_ledger(each(Kind.all), 2, 9)
+  var check = new_check(each(Kind.all), 2, 9)
 
   // A constant counts twice in a reply's sum, so the error can be halved each round.
-  verdict = verdict_on(edit check, ledger, (round, edit reply) => {
+  verdict = tampered_verdict(edit check, eleven_entries, (round, edit reply) => {
     reply.total += 1 << rounds
     edit constant = reply.polynomial.coefficients[0]
     constant = constant.plus(field.of(1 << (rounds - round)))
@@ -67,9 +71,9 @@ test "a lie that adds up in every round is caught by the checksum" {
 }
 
 test "a server with one wrong entry is caught, even outside the range" {
-  var check = check_of_ledger(each(Kind.all), 2, 9), altered = copy ledger
-  altered[each(0..ledger.size)] -= 1
-  expect verdict_on(edit check, altered, (_, edit _) => {}) == rejected(rounds, :checksum_mismatch)
+  var check = new_check(each(Kind.all), 2, 9), altered = copy eleven_entries
+  altered[each(0..eleven_entries.size)] -= 1
+  expect plain_verdict(edit check, altered) == rejected(rounds, :checksum_mismatch)
 }
 
 test "an empty range's total of 0 is accepted whatever the server holds, and no other is" {
@@ -77,40 +81,41 @@ test "an empty range's total of 0 is accepted whatever the server holds, and no 
   client.add([1, 2])
   kind = each(Kind.all)
   var check = client.ask(kind, 1, 1)
-  expect verdict_on(edit check, [4, 4], (_, edit _) => {}) == :accepted(0)
+  expect plain_verdict(edit check, [4, 4]) == :accepted(0)
 
   check = client.ask(kind, 1, 1)
-  expect verdict_on(edit check, [4, 4], (_, edit reply) => { reply.total = 1 })
+  expect tampered_verdict(edit check, [4, 4], (_, edit reply) => { reply.total = 1 })
     == rejected(1, :total_out_of_bounds)
 }
 
 test "a server with every sign flipped has the right sum of squares, but is caught on a sum" {
-  flipped = ledger.map(entry => -entry)
-  var check = check_of_ledger(:sum_of_squares, 2, 9)
-  expect verdict_on(edit check, flipped, (_, edit _) => {})
-    == :accepted(plain_total(:sum_of_squares, ledger[2..9]))
+  flipped = eleven_entries.map(entry => -entry)
+  var check = new_check(:sum_of_squares, 2, 9)
+  expect plain_verdict(edit check, flipped)
+    == :accepted(plain_total(:sum_of_squares, eleven_entries[2..9]))
 
-  check = check_of_ledger(:sum, 2, 9)
-  expect verdict_on(edit check, flipped, (_, edit _) => {}) == rejected(rounds, :checksum_mismatch)
+  check = new_check(:sum, 2, 9)
+  expect plain_verdict(edit check, flipped) == rejected(rounds, :checksum_mismatch)
 }
 
 test "a total that's right only modulo the prime is rejected" {
-  var check = check_of_ledger(each(Kind.all), 2, 9)
-  expect verdict_on(edit check, ledger, (_, edit reply) => { reply.total -= field.prime })
-    == rejected(1, :total_out_of_bounds)
+  var check = new_check(each(Kind.all), 2, 9)
+  expect tampered_verdict(edit check, eleven_entries, (_, edit reply) => {
+    reply.total -= field.prime
+  }) == rejected(1, :total_out_of_bounds)
 }
 
 test "a total at the end of an i128 is rejected" {
-  var check = check_of_ledger(each(Kind.all), 2, 9)
+  var check = new_check(each(Kind.all), 2, 9)
   total = each(i128.min_value(), i128.max_value())
-  expect verdict_on(edit check, ledger, (_, edit reply) => { reply.total = total })
+  expect tampered_verdict(edit check, eleven_entries, (_, edit reply) => { reply.total = total })
     == rejected(1, :total_out_of_bounds)
 }
 
 test "the total can't change after round 1" {
-  var check = check_of_ledger(each(Kind.all), 2, 9)
+  var check = new_check(each(Kind.all), 2, 9)
   bad_round = each(2..=rounds)
-  verdict = verdict_on(edit check, ledger, (round, edit reply) => {
+  verdict = tampered_verdict(edit check, eleven_entries, (round, edit reply) => {
     if round >= bad_round { reply.total += 1 }
   })
 
@@ -118,8 +123,8 @@ test "the total can't change after round 1" {
 }
 
 test "a reply that's repeated is out of turn" {
-  var check = check_of_ledger(each(Kind.all), 2, 9)
-  reply = PlainServer.new(ledger, check.query).reply()
+  var check = new_check(each(Kind.all), 2, 9)
+  reply = PlainServer.new(eleven_entries, check.query).reply()
   expect check.receive(reply) is :challenge(_)
   expect check.receive(reply) == :out_of_turn
 
@@ -129,7 +134,7 @@ test "a reply that's repeated is out of turn" {
 
 // An honest reply that's out of turn would pass if it were judged, and a damaged one would fail.
 test "a server can't try a reply out by sending it out of turn" (labels: List<(i8, i8)>) {
-  var check = check_of_ledger(:sum, 2, 9), server = PlainServer.new(ledger, check.query)
+  var check = new_check(:sum, 2, 9), server = PlainServer.new(eleven_entries, check.query)
   for round in 1..=rounds {
     honest = server.reply()
     for (check_number, other_round) in labels {
@@ -143,13 +148,13 @@ test "a server can't try a reply out by sending it out of turn" (labels: List<(i
     if check.receive(honest) is :challenge(challenge) { server.halve(challenge) }
   }
 
-  expect check.receive(server.reply()) == :accepted(plain_total(:sum, ledger[2..9]))
+  expect check.receive(server.reply()) == :accepted(plain_total(:sum, eleven_entries[2..9]))
 }
 
 test "a rejected server gets no second try" {
-  var check = check_of_ledger(:sum, 2, 9)
-  verdict = verdict_on(edit check, ledger, (_, edit reply) => { reply.total += 1 })
-  expect verdict_on(edit check, ledger, (_, edit _) => {}) == verdict
+  var check = new_check(:sum, 2, 9)
+  verdict = tampered_verdict(edit check, eleven_entries, (_, edit reply) => { reply.total += 1 })
+  expect plain_verdict(edit check, eleven_entries) == verdict
 }
 
 test "a rejection names its round" {
