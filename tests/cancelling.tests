@@ -1,13 +1,7 @@
 // Cancelling a check on a client that has no folder.
-import sumcheck { Bounds, CancelRefused, Client, Prover, Rejection, Reply }
-import ./office { ledger }
+import sumcheck { CancelRefused, Prover, Rejection, Reply }
+import ./office { client_of, ledger }
 import ./wire { finish, verdict_on }
-
-fn client_of(entries: [Int], checksums: Size = 4) -> Client {
-  var client = Client.new(Bounds.new(8, 10_000), checksums)
-  client.add(entries)
-  client
-}
 
 test "a cancelled check gives its checksum back, and its number stays used" {
   var client = client_of(ledger)

@@ -1,5 +1,5 @@
 // Cancelling among adds, replies, saves and restarts in any order, against a plain model.
-import grants { fake_folder }
+import grants
 import sumcheck { Bounds, CancelRefused, Challenge, Check, Prover }
 import system { FakeDisk }
 import sumcheck/disk { DiskClient }
@@ -87,7 +87,7 @@ fn Office.cancel(edit self, edit client: DiskClient, at: Size) {
 }
 
 test "a client agrees with the model, and never reveals a coordinate twice" (steps: List<Step>) {
-  var client = DiskClient.set_up(fake_folder(), Bounds.new(max_entries, 128), checksums)
+  var client = DiskClient.set_up(grants.writable("."), Bounds.new(max_entries, 128), checksums)
   var office = Office {}
   for step in steps {
     match step {

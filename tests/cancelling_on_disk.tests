@@ -1,21 +1,13 @@
 // Cancelling a check on a client that's kept on disk.
-import grants { fake_folder }
-import sumcheck { Bounds, Prover, Rejection, Reply }
+import sumcheck { Prover, Rejection, Reply }
 import system { FakeDisk }
-import sumcheck/disk { DiskClient }
-import ./office { counts, expect_sum_is_check, ledger, open }
+import ./office { counts, disk_client_of, expect_sum_is_check, ledger, open }
 import ./wire { finish, verdict_on }
 
 with Fs, Disk, FileInfo, FileControl = FakeDisk.new()
 
-fn new_office(checksums: Size = 4) -> DiskClient {
-  var client = DiskClient.set_up(fake_folder(), Bounds.new(8, 10_000), checksums)
-  client.add(ledger)
-  client
-}
-
 test "a cancelled check gives its checksum back, and its number stays used" {
-  var client = new_office()
+  var client = disk_client_of(ledger)
   var check = client.ask(:sum, 0, 4)
   expect check.query.check_number == 1 and client.fresh_checksums() == 3
   client.cancel(edit check)
@@ -25,7 +17,7 @@ test "a cancelled check gives its checksum back, and its number stays used" {
 }
 
 test "the only checksum can come back again and again" {
-  var client = new_office(1)
+  var client = disk_client_of(ledger, checksums: 1)
   var check = client.ask(:sum, 0, 4)
   expect client.ask(:sum, 0, 4) fails :no_fresh_checksum
   client.cancel(edit check)
@@ -41,7 +33,7 @@ test "the only checksum can come back again and again" {
 }
 
 test "a cancelled check's late reply is out of turn, and a liar is still caught" {
-  var client = new_office()
+  var client = disk_client_of(ledger)
   var first = client.ask(:sum, 1, 4)
   held_up = Prover.new(ledger, first.query).reply
   client.cancel(edit first)
@@ -54,7 +46,7 @@ test "a cancelled check's late reply is out of turn, and a liar is still caught"
 }
 
 test "the other checks carry on" {
-  var client = new_office()
+  var client = disk_client_of(ledger)
   var first = client.ask(:sum, 0, 2)
   (second, third) = (client.ask(:sum, 1, 4), client.ask(:sum, 2, 4))
   expect client.fresh_checksums() == 1
@@ -71,7 +63,7 @@ test "the other checks carry on" {
 }
 
 test "a check that has a verdict can't be cancelled, and keeps it" {
-  var client = new_office()
+  var client = disk_client_of(ledger)
   var accepted = client.ask(:sum, 1, 4), prover = Prover.new(ledger, accepted.query)
   expect finish(edit accepted, edit prover) == :accepted(10_075)
 
@@ -88,7 +80,7 @@ test "a check that has a verdict can't be cancelled, and keeps it" {
 }
 
 test "cancelling writes nothing, and the next save records it" {
-  var client = new_office()
+  var client = disk_client_of(ledger)
   var check = client.ask(:sum, 0, 4)
   (files, changes) = (copy Fs.files, Disk.changes_tried)
   client.cancel(edit check)
@@ -102,7 +94,7 @@ test "cancelling writes nothing, and the next save records it" {
 }
 
 test "a restart loses a cancel that isn't saved, and makes it another client" {
-  var client = new_office()
+  var client = disk_client_of(ledger)
   var check = client.ask(:sum, 0, 4)
   client.cancel(edit check)
 
@@ -120,7 +112,7 @@ test "a restart loses a cancel that isn't saved, and makes it another client" {
 }
 
 test "the next query records the cancels before it" {
-  var client = new_office()
+  var client = disk_client_of(ledger)
   var first = client.ask(:sum, 0, 4), second = client.ask(:sum, 0, 2)
   client.cancel(edit first)
   client.cancel(edit second)
@@ -133,7 +125,7 @@ test "the next query records the cancels before it" {
 }
 
 test "a checksum that has come back outlasts a query that the disk refuses" {
-  var client = new_office(1)
+  var client = disk_client_of(ledger, checksums: 1)
   var check = client.ask(:sum, 0, 4)
   Disk.free_bytes = 0
   client.cancel(edit check)

@@ -4,9 +4,9 @@ import io
 import sumcheck { Element, Prover }
 import system { FakeDisk }
 import sumcheck/disk { DiskClient }
-import ./office { counts, expect_sum_is_check, ledger }
+import ./office { counts, expect_sum_is_check, leave_saved, ledger, open }
 import ./wire { verdict_on }
-import ./years { leave_a_in, leave_b_in, open_a_by_link, open_at, point_link_at }
+import ./years { leave_other_client_in, open_by_link, point_link_at }
 
 with Fs, Disk, FileInfo, FileControl = FakeDisk.new()
 
@@ -21,21 +21,21 @@ fn expect_refused(edit client: DiskClient) {
 }
 
 test "a link to another client's folder is refused, until it leads back" {
-  var client = open_a_by_link()
+  var client = open_by_link()
   point_link_at("2027")
   expect_refused(edit client)
-  other = open_at("2027")
+  other = open("2027")
   expect_refused(edit client)
   expect counts(client) == (4, 4)
 
   point_link_at("2026")
   expect_sum_is_check(1, edit client)
   _ = (take client, take other)
-  expect counts(open_at("2026")) == (4, 3) and counts(open_at("2027")) == (2, 9)
+  expect counts(open("2026")) == (4, 3) and counts(open("2027")) == (2, 9)
 }
 
 test "an empty folder, a copy and nothing are refused, and a new name isn't" {
-  var client = open_a_by_link()
+  var client = open_by_link()
   for folder in ["empty", "copy", "twin"] { io.make_folders("./{folder}") }
   for name in ["client", "lock"] {
     io.copy_file("2026/{name}", "copy/{name}")
@@ -57,40 +57,40 @@ test "an empty folder, a copy and nothing are refused, and a new name isn't" {
 }
 
 test "a folder that's moved into the client's place is left alone" {
-  leave_a_in("2026")
-  leave_b_in("2027")
-  var client = open_at("2026")
+  leave_saved(ledger, "2026")
+  leave_other_client_in("2027")
+  var client = open("2026")
   io.rename("2026", "away")
   expect_refused(edit client)
   io.rename("2027", "2026")
   expect_refused(edit client)
-  expect counts(open_at("2026")) == (2, 9)
+  expect counts(open("2026")) == (2, 9)
 }
 
 test "a client that's set up in a deleted folder's place is left alone" {
-  leave_a_in("2026")
-  var client = open_at("2026")
+  leave_saved(ledger, "2026")
+  var client = open("2026")
   io.remove_tree("2026")
-  leave_b_in("2026")
+  leave_other_client_in("2026")
   expect_refused(edit client)
-  expect counts(open_at("2026")) == (2, 9)
+  expect counts(open("2026")) == (2, 9)
 }
 
 test "a client that a link further up the path comes to lead to is left alone" {
-  leave_a_in("2026/office")
-  leave_b_in("2027/office")
+  leave_saved(ledger, "2026/office")
+  leave_other_client_in("2027/office")
   point_link_at("2026")
-  var client = open_at("link/office")
+  var client = open("link/office")
   point_link_at("2027")
   expect_refused(edit client)
-  expect counts(open_at("link/office")) == (2, 9)
+  expect counts(open("link/office")) == (2, 9)
 
   point_link_at("2027/office/lock")
   expect_refused(edit client)
 }
 
 test "adding, cancelling and open checks carry on meanwhile" {
-  var client = open_a_by_link()
+  var client = open_by_link()
   var first = client.ask(:sum, 1, 4), second = client.ask(:sum_of_squares, 0, 2)
   point_link_at("2027")
   client.cancel(edit second)
@@ -103,31 +103,31 @@ test "adding, cancelling and open checks carry on meanwhile" {
   expect third.query.check_number == 3
   expect verdict_on(third, ledger + [25]) == :accepted(11_350)
   _ = take client
-  client = open_at("2026")
+  client = open("2026")
   expect counts(client) == (5, 2) and client.checks_asked() == 3
 }
 
 test "want of a checksum is still refused for that first" {
-  var client = open_a_by_link()
+  var client = open_by_link()
   for number in 1..=4 { expect_sum_is_check(number, edit client) }
   point_link_at("2027")
   expect client.ask(:sum, 1, 4) fails :no_fresh_checksum
 }
 
 test "a client that has lost its lock is refused until it's opened again" {
-  leave_a_in("2026")
-  var first = open_at("2026")
+  leave_saved(ledger, "2026")
+  var first = open("2026")
   io.remove("2026/lock")
   expect_refused(edit first)
 
-  var second = open_at("2026")
+  var second = open("2026")
   revealed = challenges_of_sum(1, edit second)
   expect_refused(edit first)
   _ = take second
   expect_refused(edit first)
 
   _ = take first
-  first = open_at("2026")
+  first = open("2026")
   expect counts(first) == (4, 3)
   expect not challenges_of_sum(2, edit first).any(coordinate => revealed.has(coordinate))
 }

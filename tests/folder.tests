@@ -1,7 +1,7 @@
 // Setting up, saving and opening a client that's kept on disk.
 import sumcheck { Bounds }
 import system { FakeDisk }
-import ./office { counts, leave_saved, ledger, open, set_up }
+import ./office { counts, disk_client_of, leave_saved, ledger, open, set_up }
 
 with Fs, Disk, FileInfo, FileControl = FakeDisk.new()
 
@@ -14,8 +14,7 @@ test "a new client is on disk when setting up returns" {
 }
 
 test "a save survives a power cut, and later entries don't touch the disk" {
-  var client = set_up()
-  client.add(ledger[..2])
+  var client = disk_client_of(ledger[..2])
   client.save()
   changes = Disk.changes_tried
   client.add(ledger[2..])

@@ -4,7 +4,8 @@ import io
 import sumcheck { Element, Prover }
 import system { FakeDisk }
 import sumcheck/disk { DiskClient }
-import ./years { leave_a_in, open_at, point_link_at }
+import ./office { leave_saved, ledger, open }
+import ./years { point_link_at }
 
 with Fs, Disk, FileInfo, FileControl = FakeDisk.new()
 
@@ -55,16 +56,16 @@ fn World.may_write(self, at: Int) -> Bool {
 fn World.open(edit self, way: Way) {
   path: Path = if way is :name(name) { path_of(name) } else { "link" }
   folder = @follow(way) else {
-    expect open_at(path) fails :no_client
+    expect open(path) fails :no_client
     return
   }
 
   if @programs.any(program => program.folder == folder and program.has_lock) {
-    expect open_at(path) fails :in_use
+    expect open(path) fails :in_use
     return
   }
 
-  client = open_at(path)
+  client = open(path)
   expect Folder { size: client.size(), asked: client.checks_asked() } == @folders[folder]
   @programs.push(Program { client, way, folder })
 }
@@ -137,7 +138,7 @@ fn World.run(edit self, step: Step) {
     }
     :set_up_anew(name) => {
       io.remove_tree(path_of(name))
-      leave_a_in(path_of(name))
+      leave_saved(ledger, path_of(name))
       @names[Int(name)] = @folders.size
       @folders.push(Folder {})
     }

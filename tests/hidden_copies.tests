@@ -3,8 +3,7 @@ import io
 import system { FakeDisk }
 import tasks
 import sumcheck/disk { DiskClient }
-import ./office { expect_sum_is_check }
-import ./years { leave_a_in, open_at }
+import ./office { expect_sum_is_check, leave_saved, ledger, open }
 
 with Fs, Disk, FileInfo, FileControl = FakeDisk.new()
 
@@ -14,13 +13,13 @@ fn save_from_tasks(count: Int, client: DiskClient) {
   _ = tasks.map_index(count, _ => client.save())
 }
 
-// Returns the disk that's left if that many tasks are saving A, and are killed after that many
+// Returns the disk that's left if that many tasks are saving, and are killed after that many
 // changes between them.
 fn disk_after_kill(savers: Int, changes: Int) -> FakeDisk {
-  leave_a_in("2026")
+  leave_saved(ledger, "2026")
   io.save("2026/notes.txt", "notes")
   io.save("2026/.client.bak", "mine")
-  client = open_at("2026")
+  client = open("2026")
   Disk.snapshot_at = changes
   save_from_tasks(savers, client)
   Disk.at_snapshot()
@@ -34,7 +33,7 @@ fn expect_tidy() {
 test "no hidden copy remains once the client has been opened, and has saved or asked" {
   with Fs, Disk, FileInfo, FileControl = disk_after_kill(4, 12) {
     expect io.list_names("2026").size >= tidy.size + 2
-    var client = open_at("2026")
+    var client = open("2026")
     if each(true, false) { client.save() } else { expect_sum_is_check(1, edit client) }
     expect_tidy()
   }
@@ -45,21 +44,21 @@ test "an opening that's refused as damaged removes nothing" {
     expect io.list_names("2026").size >= tidy.size + 2
     Fs.write_file("2026/client", "damaged")
     before = copy Fs.files
-    expect open_at("2026") fails :damaged
+    expect open("2026") fails :damaged
     expect Fs.files == before
   }
 }
 
 test "however many saves are killed, and whenever, the next run leaves no copy" {
   with Fs, Disk, FileInfo, FileControl = disk_after_kill(each(1, 2, 4, 11), each(0..60)) {
-    save_from_tasks(each(1, 4), open_at("2026"))
+    save_from_tasks(each(1, 4), open("2026"))
     expect_tidy()
   }
 }
 
 test "the saves of the next run all succeed, in whatever order they come" {
   with Fs, Disk, FileInfo, FileControl = disk_after_kill(4, 12) {
-    client = open_at("2026")
+    client = open("2026")
     simulate(only: [], () => save_from_tasks(4, client))
     expect_tidy()
   }
@@ -70,7 +69,7 @@ test "whichever call fails in an opening, it's refused and removes nothing, or n
     before = copy Fs.files
     calls = each(0..=80)
     Disk.failing_calls = [calls]
-    client = open_at("2026") catch :disk_failed(_) {
+    client = open("2026") catch :disk_failed(_) {
       expect Fs.files == before
       return
     }
@@ -84,15 +83,15 @@ test "whichever call fails in an opening, it's refused and removes nothing, or n
 }
 
 test "an opening that's refused as in use leaves the other program's saves alone" {
-  leave_a_in("2026")
-  client = open_at("2026")
+  leave_saved(ledger, "2026")
+  client = open("2026")
   simulate(only: [], () => {
-    _ = tasks.all(() => save_from_tasks(2, client), () => { expect open_at("2026") fails :in_use })
+    _ = tasks.all(() => save_from_tasks(2, client), () => { expect open("2026") fails :in_use })
   })
 }
 
 test "what only looks like a hidden copy of the client is left alone" {
-  leave_a_in("2026")
+  leave_saved(ledger, "2026")
   names: List<Text> = [
     ".client.saving~",
     ".client.bak.saving~",
@@ -107,6 +106,6 @@ test "what only looks like a hidden copy of the client is left alone" {
   ]
 
   for name in names { Fs.write_file("2026/{name}", "mine") }
-  open_at("2026").save()
+  open("2026").save()
   expect names.all(name => Fs.files.has("2026/{name}"))
 }

@@ -1,14 +1,11 @@
 // A path or a lock that changes in the middle of a call, before each of the call's steps in turn.
 import file_details
-import grants
 import io
-import sim
-import sumcheck { Bounds }
 import system { At, FakeDisk, FileAccess, OpenFile, OpenMode, Overwrite }
 import tasks
 import sumcheck/disk { DiskClient, OpenRefused }
-import ./office { counts }
-import ./years { open_a_by_link, open_at, point_link_at }
+import ./office { counts, open, set_up }
+import ./years { open_by_link, point_link_at }
 
 with Fs, Disk, FileInfo, FileControl = FakeDisk.new()
 
@@ -84,37 +81,37 @@ fn expect_query_is_safe(take client: DiskClient, take meddler: Meddler) {
   expect counts(client) == (4, 4 - asked) and client.checks_asked() == asked
   _ = take client
   Disk.restart(0)
-  if asked == 1 { expect counts(open_at("2026")) == (4, 3) }
+  if asked == 1 { expect counts(open("2026")) == (4, 3) }
 }
 
 test "a link that changes during a query never harms the other folder" {
-  client = open_a_by_link()
+  client = open_by_link()
   expect_query_is_safe(client, Meddler { changes: [link_change(each(0..most_steps), "2027")] })
-  expect io.list_names("2027") == ["client", "lock"] and counts(open_at("2027")) == (2, 9)
+  expect io.list_names("2027") == ["client", "lock"] and counts(open("2027")) == (2, 9)
 }
 
 test "a link that comes to lead nowhere during a query isn't blamed on the disk" {
-  client = open_a_by_link()
+  client = open_by_link()
   expect_query_is_safe(client, Meddler { changes: [link_change(each(0..most_steps), "nothing")] })
 }
 
 test "a link that changes and changes back during a query gets no check that isn't recorded" {
-  client = open_a_by_link()
+  client = open_by_link()
   expect_query_is_safe(client, each_detour("2027", "2026"))
-  expect io.list_names("2027") == ["client", "lock"] and counts(open_at("2027")) == (2, 9)
+  expect io.list_names("2027") == ["client", "lock"] and counts(open("2027")) == (2, 9)
 }
 
 test "nor does it if the folder has a copy that a stopped task left, and that misleads the write" {
-  client = open_a_by_link()
+  client = open_by_link()
   Fs.write_file("2026/.client.c47ea73e7986f3de-2.saving~", "")
   expect_query_is_safe(client, each_detour("2027", "2026"))
 }
 
 test "a link that changes during an opening never puts one client in the other's folder" {
-  _ = open_a_by_link()
+  _ = open_by_link()
   var meddler = each_detour("2027", "2026")
   {
-    client = with Disk = edit meddler { open_at("link") }
+    client = with Disk = edit meddler { open("link") }
     years: List<Path> = ["2026", "2027"]
     for year in years {
       point_link_at(year)
@@ -123,7 +120,7 @@ test "a link that changes during an opening never puts one client in the other's
   } catch OpenRefused.disk_failed(io.Error { reason: :changed, .. }) {}
 
   expect meddler.steps < most_steps
-  expect counts(open_at("2026")) == (4, 4) and counts(open_at("2027")) == (2, 9)
+  expect counts(open("2026")) == (4, 4) and counts(open("2027")) == (2, 9)
 }
 
 test "a link that changes during a set-up gets no client that its folder lacks" {
@@ -131,9 +128,10 @@ test "a link that changes during a set-up gets no client that its folder lacks" 
   for folder in folders { io.make_folders(folder) }
   point_link_at("first")
   var meddler = each_detour("second", "first")
-  client = with Disk = edit meddler {
-    DiskClient.set_up(grants.writable("link"), Bounds.new(8, 10_000), 4)
-  } catch :disk_failed(io.Error { reason: :changed, .. }) {
+  client = with Disk = edit meddler { set_up("link") } catch :disk_failed(io.Error {
+    reason: :changed,
+    ..,
+  }) {
     return
   }
 
@@ -162,8 +160,8 @@ fn ask_twice(edit client: DiskClient) -> List<Int> {
 }
 
 test "a program that deletes the lock during another's queries never gets the same check" {
-  _ = open_a_by_link()
-  var client = open_at("2026")
+  _ = open_by_link()
+  var client = open("2026")
   (first, second) = simulate(
     only: [],
     () => tasks.all(
@@ -172,8 +170,8 @@ test "a program that deletes the lock during another's queries never gets the sa
         io.remove("2026/lock")
 
         // The first program's write may land in the middle of the opening, but only one can.
-        var rival = open_at("2026") catch :disk_failed(io.Error { reason: :changed, .. }) {
-          open_at("2026")
+        var rival = open("2026") catch :disk_failed(io.Error { reason: :changed, .. }) {
+          open("2026")
         }
 
         ask_twice(edit rival)
@@ -184,5 +182,5 @@ test "a program that deletes the lock during another's queries never gets the sa
   expect second.size == 2 and not first.any(number => second.has(number))
 
   // The first program's write hasn't undone the second's.
-  expect open_at("2026").checks_asked() == second[1]
+  expect open("2026").checks_asked() == second[1]
 }

@@ -1,23 +1,38 @@
-// The office of the tests that keep a client on a fake disk.
-import grants { fake_folder }
-import sumcheck { Bounds }
+// The client that most tests use. It allows 8 entries of up to 10,000, so a check has three rounds.
+import grants
+import io
+import sumcheck { Bounds, Client }
 import sumcheck/disk { DiskClient }
 import ./wire { verdict_on }
 
 pub const ledger: List<Int> = [1250, -300, 9900, 475]
 
-pub fn set_up() -> DiskClient { DiskClient.set_up(fake_folder(), Bounds.new(8, 10_000), 4) }
-pub fn open() -> DiskClient { DiskClient.open(fake_folder()) }
+fn bounds() -> Bounds { Bounds.new(8, 10_000) }
+
+pub fn client_of(entries: [Int], checksums: Size = 4) -> Client {
+  var client = Client.new(bounds(), checksums)
+  client.add(entries)
+  client
+}
+
+pub fn set_up(folder: Path = ".", checksums: Size = 4) -> DiskClient {
+  DiskClient.set_up(grants.writable(folder), bounds(), checksums)
+}
+
+pub fn open(folder: Path = ".") -> DiskClient { DiskClient.open(grants.writable(folder)) }
+
+// Makes the folder and sets up a client there. The entries aren't saved yet.
+pub fn disk_client_of(entries: [Int], folder: Path = ".", checksums: Size = 4) -> DiskClient {
+  io.make_folders(folder)
+  var client = set_up(folder, checksums)
+  client.add(entries)
+  client
+}
+
+pub fn leave_saved(entries: [Int], folder: Path = ".") { disk_client_of(entries, folder).save() }
 
 // Returns how many entries it has, and how many fresh checksums.
 pub fn counts(client: DiskClient) -> (Int, Int) { (client.size(), client.fresh_checksums()) }
-
-// Sets up a client, saves these entries and drops it.
-pub fn leave_saved(entries: [Int]) {
-  var client = set_up()
-  client.add(entries)
-  client.save()
-}
 
 // Asks for the sum from 1 up to 4, and expects an honest server to be accepted.
 pub fn expect_sum_is_check(number: Int, edit client: DiskClient) {

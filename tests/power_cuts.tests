@@ -4,7 +4,7 @@ import sumcheck { Element, Prover }
 import system { FakeDisk }
 import tasks
 import sumcheck/disk { DiskClient, SaveRefused, SetUpRefused }
-import ./office { counts, expect_sum_is_check, leave_saved, ledger, open, set_up }
+import ./office { counts, disk_client_of, expect_sum_is_check, leave_saved, ledger, open, set_up }
 import ./wire { finish }
 
 with Fs, Disk, FileInfo, FileControl = FakeDisk.new(), Server = WatchfulServer {}
@@ -49,8 +49,7 @@ test "a power cut at any step leaves one whole save, and none that returned is l
 }
 
 test "a write that fails at any step leaves the client unchanged, and can be tried again" {
-  var client = set_up()
-  client.add(ledger)
+  var client = disk_client_of(ledger)
   calls = each(0..=most_changes)
   Disk.failing_calls = [calls]
   asked = client.ask(:sum, 1, 4).query.check_number catch :disk_failed(_) { 0 }

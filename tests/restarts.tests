@@ -3,7 +3,7 @@ import codec
 import sumcheck { Prover, Rejection }
 import system { FakeDisk }
 import tasks
-import ./office { counts, expect_sum_is_check, leave_saved, ledger, open, set_up }
+import ./office { counts, disk_client_of, expect_sum_is_check, leave_saved, ledger, open, set_up }
 import ./wire { verdict_on }
 
 with Fs, Disk, FileInfo, FileControl = FakeDisk.new()
@@ -33,8 +33,7 @@ test "entries, checksums and numbers carry on from one run to the next" {
 }
 
 test "entries that weren't saved are streamed again" {
-  var killed = set_up()
-  killed.add(ledger[..2])
+  var killed = disk_client_of(ledger[..2])
   killed.save()
   killed.add(ledger[2..])
   Disk.kill_process()
@@ -49,8 +48,7 @@ test "entries that weren't saved are streamed again" {
 }
 
 test "an open check's checksum stays spent, and its messages are out of turn" {
-  var killed = set_up()
-  killed.add(ledger)
+  var killed = disk_client_of(ledger)
   var old_check = killed.ask(:sum, 1, 4)
   old_reply = Prover.new(ledger, old_check.query).reply
   :challenge(old_challenge) = old_check.receive(old_reply) else panic("it's honest")
@@ -78,8 +76,7 @@ test "an open check's checksum stays spent, and its messages are out of turn" {
 
 // test/restart.sh opens it from another program.
 test "a folder is in use until its client is dropped" {
-  var client = set_up()
-  client.add(ledger)
+  var client = disk_client_of(ledger)
   client.save()
   expect open() fails :in_use
   _ = client.ask(:sum, 1, 4)
@@ -91,8 +88,7 @@ test "a folder is in use until its client is dropped" {
 }
 
 test "a full disk refuses a save and a query, and costs nothing" {
-  var client = set_up()
-  client.add(ledger)
+  var client = disk_client_of(ledger)
   Disk.free_bytes = 0
   expect client.save() fails :disk_failed(_)
   expect client.ask(:sum, 1, 4) fails :disk_failed(_)
@@ -105,8 +101,7 @@ test "a full disk refuses a save and a query, and costs nothing" {
 }
 
 test "a task that's out of time gets no check that isn't saved" {
-  var client = set_up()
-  client.add(ledger)
+  var client = disk_client_of(ledger)
   tasks.limit_waits(1s, () => {
     _ = Timer.sleep(2s)
     expect client.ask(:sum, 1, 4) fails :disk_failed(_)

@@ -1,16 +1,7 @@
 // Messages that come twice, late or to the wrong check. Every one goes through its bytes.
-import sumcheck {
-  Bounds, Challenge, Check, Client, NoRoundsLeft, OutOfTurn, Prover, Rejection, Reply,
-}
-import ./office { ledger }
+import sumcheck { Challenge, Check, NoRoundsLeft, OutOfTurn, Prover, Rejection, Reply }
+import ./office { client_of, ledger }
 import ./wire { finish, sent }
-
-// Its checks have three rounds.
-fn new_office() -> Client {
-  var client = Client.new(Bounds.new(8, 10_000), 8)
-  client.add(ledger)
-  client
-}
 
 fn challenge_to(edit check: Check, reply: Reply) -> Challenge {
   :challenge(challenge) = check.receive(sent(reply)) else panic("the reply earns a challenge")
@@ -18,7 +9,7 @@ fn challenge_to(edit check: Check, reply: Reply) -> Challenge {
 }
 
 test "an honest server is accepted though its first reply comes twice" {
-  var client = new_office()
+  var client = client_of(ledger)
   var check = client.ask(:sum, 1, 4), prover = Prover.new(ledger, sent(check.query))
   challenge = challenge_to(edit check, prover.reply)
   expect check.receive(sent(prover.reply)) == :out_of_turn
@@ -27,7 +18,7 @@ test "an honest server is accepted though its first reply comes twice" {
 }
 
 test "an honest server is accepted though its first challenge comes twice" {
-  var client = new_office()
+  var client = client_of(ledger)
   var check = client.ask(:sum, 1, 4), prover = Prover.new(ledger, sent(check.query))
   challenge = challenge_to(edit check, prover.reply)
   prover.halve(sent(challenge))
@@ -36,7 +27,7 @@ test "an honest server is accepted though its first challenge comes twice" {
 }
 
 test "an honest server is accepted though the previous check's last reply comes late" {
-  var client = new_office()
+  var client = client_of(ledger)
   var previous = client.ask(:sum, 1, 4), previous_prover = Prover.new(ledger, sent(previous.query))
   expect finish(edit previous, edit previous_prover) == :accepted(10_075)
 
@@ -62,18 +53,18 @@ fn repeat_two_rounds(edit check: Check, edit prover: Prover) -> List<Challenge> 
 }
 
 test "every message may come twice" {
-  var client = new_office()
+  var client = client_of(ledger)
   var check = client.ask(:sum, 1, 4), prover = Prover.new(ledger, sent(check.query))
   _ = repeat_two_rounds(edit check, edit prover)
   for _ in 0..2 {
     expect check.receive(sent(prover.reply)) == :accepted(10_075)
   }
 
-  expect client.fresh_checksums() == 7
+  expect client.fresh_checksums() == 3
 }
 
 test "an earlier round's reply is out of turn, even with another total" {
-  var client = new_office()
+  var client = client_of(ledger)
   var check = client.ask(:sum, 1, 4), prover = Prover.new(ledger, sent(check.query))
   first = prover.reply
   for _ in 0..2 { prover.halve(sent(challenge_to(edit check, prover.reply))) }
@@ -83,7 +74,7 @@ test "an earlier round's reply is out of turn, even with another total" {
 }
 
 test "a reply that's labeled with another round is out of turn" {
-  var client = new_office()
+  var client = client_of(ledger)
   var check = client.ask(:sum, 1, 4), prover = Prover.new(ledger, sent(check.query))
   for round in [2, 3, 0, 1_000_000, -1, Int.min_value(), Int.max_value()] {
     expect check.receive(sent(Reply { ..prover.reply, round })) == :out_of_turn
@@ -94,7 +85,7 @@ test "a reply that's labeled with another round is out of turn" {
 }
 
 test "two checks may each get all of the other's messages" {
-  var client = new_office()
+  var client = client_of(ledger)
   var sum = client.ask(:sum, 1, 4)
   expect client.ask(:sum, 0, 5) fails :invalid_range
   var squares = client.ask(:sum_of_squares, 0, 2)
@@ -121,11 +112,11 @@ test "two checks may each get all of the other's messages" {
 
   // A verdict is repeated even for another check's reply.
   expect sum.receive(sent(squares_prover.reply)) == :accepted(10_075)
-  expect client.fresh_checksums() == 6
+  expect client.fresh_checksums() == 2
 }
 
 test "the replies to a finished check are out of turn when the same is asked again" {
-  var client = new_office()
+  var client = client_of(ledger)
   var previous = client.ask(:sum, 1, 4), previous_prover = Prover.new(ledger, sent(previous.query))
   var replies: List<Reply> = [previous_prover.reply]
   for _ in 0..2 {
@@ -145,7 +136,7 @@ test "the replies to a finished check are out of turn when the same is asked aga
 }
 
 test "a server that has lost a cent is rejected for good, though every message comes twice" {
-  var client = new_office()
+  var client = client_of(ledger)
   altered = [1250, -300, 9899, 475]
   var check = client.ask(:sum, 1, 4), prover = Prover.new(altered, sent(check.query))
   var honest = Prover.new(ledger, sent(check.query))
@@ -159,7 +150,7 @@ test "a server that has lost a cent is rejected for good, though every message c
 }
 
 test "a new server catches up from challenges that are repeated and out of order" {
-  var client = new_office()
+  var client = client_of(ledger)
   var check = client.ask(:sum, 1, 4), lost = Prover.new(ledger, sent(check.query))
   first = challenge_to(edit check, lost.reply)
   lost.halve(sent(first))
@@ -175,7 +166,7 @@ test "a new server catches up from challenges that are repeated and out of order
 }
 
 test "in the last round, only a challenge that's in turn is refused for want of rounds" {
-  var client = new_office()
+  var client = client_of(ledger)
   var check = client.ask(:sum, 1, 4), prover = Prover.new(ledger, sent(check.query))
   last = Challenge { ..repeat_two_rounds(edit check, edit prover)[1], round: 3 }
   expect prover.halve(sent(last)) fails NoRoundsLeft {}

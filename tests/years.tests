@@ -1,21 +1,12 @@
-// An office with two clients on a fake disk: A in the folder 2026, and B in 2027.
+// An office that has the usual client in the folder 2026, another in 2027, and a link to one.
 import file_details
 import grants
 import io
 import sumcheck { Bounds }
 import sumcheck/disk { DiskClient }
-import ./office { ledger }
+import ./office { leave_saved, ledger, open }
 
-pub fn open_at(path: Path) -> DiskClient { DiskClient.open(grants.writable(path)) }
-
-pub fn leave_a_in(folder: Path) {
-  io.make_folders(folder)
-  var client = DiskClient.set_up(grants.writable(folder), Bounds.new(8, 10_000), 4)
-  client.add(ledger)
-  client.save()
-}
-
-pub fn leave_b_in(folder: Path) {
+pub fn leave_other_client_in(folder: Path) {
   io.make_folders(folder)
   var client = DiskClient.set_up(grants.writable(folder), Bounds.new(100, 50), 9)
   client.add([1, 2])
@@ -27,10 +18,10 @@ pub fn point_link_at(target: Path) {
   file_details.make_symlink(target, "link")
 }
 
-// Sets up both clients, and opens A through the link.
-pub fn open_a_by_link() -> DiskClient {
-  leave_a_in("2026")
-  leave_b_in("2027")
+// Sets up both clients, and opens 2026 through the link.
+pub fn open_by_link() -> DiskClient {
+  leave_saved(ledger, "2026")
+  leave_other_client_in("2027")
   point_link_at("2026")
-  open_at("link")
+  open("link")
 }
