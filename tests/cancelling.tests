@@ -1,10 +1,14 @@
-// Cancelling a check on a client that has no folder.
+// Cancelling a check on either kind of client.
 import sumcheck { CancelRefused, Prover, Rejection, Reply }
-import ./office { client_of, ledger }
+import system { FakeDisk }
+import ./both_kinds { each_client_of }
+import ./office { ledger }
 import ./wire { finish, verdict_on }
 
+with Fs, Disk, FileInfo, FileControl = FakeDisk.new()
+
 test "a cancelled check gives its checksum back, and its number stays used" {
-  var client = client_of(ledger)
+  var client = each_client_of(ledger)
   var first = client.ask(:sum, 0, 4)
   expect first.query.check_number == 1 and client.fresh_checksums() == 3
   client.cancel(edit first)
@@ -16,7 +20,7 @@ test "a cancelled check gives its checksum back, and its number stays used" {
 }
 
 test "the only checksum can come back again and again" {
-  var client = client_of(ledger, 1)
+  var client = each_client_of(ledger, checksums: 1)
   var check = client.ask(:sum, 0, 4)
   expect client.ask(:sum, 0, 4) fails :no_fresh_checksum
   client.cancel(edit check)
@@ -32,7 +36,7 @@ test "the only checksum can come back again and again" {
 }
 
 test "a cancelled check's late reply is out of turn, and a liar is still caught" {
-  var client = client_of(ledger)
+  var client = each_client_of(ledger)
   var first = client.ask(:sum, 1, 4)
   held_up = Prover.new(ledger, first.query).reply
   client.cancel(edit first)
@@ -45,7 +49,7 @@ test "a cancelled check's late reply is out of turn, and a liar is still caught"
 }
 
 test "the other checks carry on" {
-  var client = client_of(ledger)
+  var client = each_client_of(ledger)
   var first = client.ask(:sum, 0, 2)
   (second, third) = (client.ask(:sum, 1, 4), client.ask(:sum, 2, 4))
   expect client.fresh_checksums() == 1
@@ -62,7 +66,7 @@ test "the other checks carry on" {
 }
 
 test "a check that has a verdict can't be cancelled, and keeps it" {
-  var client = client_of(ledger)
+  var client = each_client_of(ledger)
   var accepted = client.ask(:sum, 1, 4), prover = Prover.new(ledger, accepted.query)
   expect finish(edit accepted, edit prover) == :accepted(10_075)
 
@@ -80,7 +84,7 @@ test "a check that has a verdict can't be cancelled, and keeps it" {
 
 test "another client's check is refused, even if their entries are the same" {
   (entries, total) = each(([1, 2, 3, 4], 9), ([1250, -300, 9900, 475], 10_075))
-  var first = client_of(ledger), second = client_of(entries)
+  var first = each_client_of(ledger), second = each_client_of(entries, "other")
   var first_check = first.ask(:sum, 1, 4)
   second_check = second.ask(:sum, 1, 4)
   expect second.cancel(edit first_check) fails :another_client
@@ -90,13 +94,13 @@ test "another client's check is refused, even if their entries are the same" {
 }
 
 test "a client that was made with no checksums can't get another's" {
-  var asker = client_of(ledger), empty = client_of(ledger, 0)
+  var asker = each_client_of(ledger), empty = each_client_of(ledger, "other", checksums: 0)
   var check = asker.ask(:sum, 1, 4)
   expect empty.cancel(edit check) fails :another_client
 }
 
 test "a cancelled check judges no reply, and can't be cancelled again" {
-  var client = client_of(ledger)
+  var client = each_client_of(ledger)
   var check = client.ask(:sum, 1, 4)
   honest = Prover.new(ledger, check.query).reply
   client.cancel(edit check)
@@ -107,7 +111,7 @@ test "a cancelled check judges no reply, and can't be cancelled again" {
 }
 
 test "a check that has given out a challenge can't be cancelled, and carries on" {
-  var client = client_of(ledger)
+  var client = each_client_of(ledger)
   var check = client.ask(:sum, 1, 4), prover = Prover.new(ledger, check.query)
   for _ in 1..=2 {
     :challenge(challenge) = check.receive(prover.reply) else panic("it's honest")
@@ -120,7 +124,7 @@ test "a check that has given out a challenge can't be cancelled, and carries on"
 }
 
 test "a check that has missed entries can't be cancelled, and carries on" {
-  var client = client_of(ledger[..2])
+  var client = each_client_of(ledger[..2])
   var check = client.ask(:sum, 0, 2)
   client.add(ledger[2..])
   expect client.cancel(edit check) fails :entries_added
@@ -130,7 +134,7 @@ test "a check that has missed entries can't be cancelled, and carries on" {
 }
 
 test "a checksum that has come back takes in later entries" {
-  var client = client_of(ledger[..2], 1)
+  var client = each_client_of(ledger[..2], checksums: 1)
   var check = client.ask(:sum, 0, 2)
   client.cancel(edit check)
   client.add(ledger[2..])
@@ -138,7 +142,7 @@ test "a checksum that has come back takes in later entries" {
 }
 
 test "a reply that's out of turn, or a batch that adds nothing, doesn't stop a cancel" {
-  var client = client_of(ledger)
+  var client = each_client_of(ledger)
   var check = client.ask(:sum, 1, 4)
   expect check.receive(Reply { ..Prover.new(ledger, check.query).reply, round: 2 }) == :out_of_turn
   client.add([])
