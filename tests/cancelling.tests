@@ -1,9 +1,9 @@
 // Cancelling a check on either kind of client.
 import sumcheck { CancelRefused, Prover, Rejection, Reply }
 import system { FakeDisk }
-import ./both_kinds { each_client_of }
-import ./office { ledger }
-import ./wire { finish, verdict_on }
+import ./helpers/both_kinds { each_client_of }
+import ./helpers/office { ledger }
+import ./helpers/wire { finish, verdict_on }
 
 with Fs, Disk, FileInfo, FileControl = FakeDisk.new()
 

@@ -1,8 +1,8 @@
 // The package's client and server together, as a user would run them.
 import sumcheck { Bounds, Challenge, Check, Client, InvalidBounds, Kind, Prover }
 import ../algebra/plain
-import ./plain_server { plain_total }
-import ./wire { finish, sent, verdict_on }
+import ./helpers/plain_server { plain_total }
+import ./helpers/wire { finish, sent, verdict_on }
 
 fn expect_exact_total(bounds: Bounds, entries: [Int], kind: Kind, start: Int, end: Int) {
   var client = Client.new(bounds, 1)

@@ -1,8 +1,8 @@
 // A client's checks and their honest servers, on a network that may deliver any message that was
 // ever sent, to any of them, at any time.
 import sumcheck { Bounds, Challenge, Check, Client, Kind, OutOfTurn, Outcome, Prover, Reply }
-import ./plain_server { plain_total }
-import ./wire { sent }
+import ./helpers/plain_server { plain_total }
+import ./helpers/wire { sent }
 
 const six_entries: List<Int> = [1250, -300, 9900, 475, -10_000, 7]
 

@@ -2,7 +2,7 @@
 import sumcheck { Bounds, Challenge, Element, Kind, NoRoundsLeft, Prover, Query }
 import ../algebra/field
 import ../algebra/plain
-import ./plain_server { PlainServer }
+import ./helpers/plain_server { PlainServer }
 
 fn expect_plain_replies(entries: [Int], query: Query, point: [Element]) {
   var prover = Prover.new(entries, query), server = PlainServer.new(entries, query)

@@ -1,7 +1,7 @@
 // Messages that come twice, late or to the wrong check. Every one goes through its bytes.
 import sumcheck { Challenge, Check, NoRoundsLeft, OutOfTurn, Prover, Rejection, Reply }
-import ./office { client_of, ledger }
-import ./wire { finish, sent }
+import ./helpers/office { client_of, ledger }
+import ./helpers/wire { finish, sent }
 
 fn challenge_to(edit check: Check, reply: Reply) -> Challenge {
   :challenge(challenge) = check.receive(sent(reply)) else panic("the reply earns a challenge")

@@ -1,7 +1,7 @@
 // What the client makes of honest servers and of liars.
 import sumcheck { Bounds, Check, Client, Kind, Outcome, Reason, Rejection, Reply }
 import ../algebra/field
-import ./plain_server { PlainServer, plain_total }
+import ./helpers/plain_server { PlainServer, plain_total }
 
 const eleven_entries: List<Int> = [120, -45, 0, 999, -1000, 7, 1000, 13, 13, -1, 640]
 const rounds = 4

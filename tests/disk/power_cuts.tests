@@ -4,8 +4,10 @@ import sumcheck { Element, Prover }
 import system { FakeDisk }
 import tasks
 import sumcheck/disk { DiskClient, SaveRefused, SetUpRefused }
-import ./office { counts, disk_client_of, expect_sum_is_check, leave_saved, ledger, open, set_up }
-import ./wire { finish }
+import ../helpers/office {
+  counts, disk_client_of, expect_sum_is_check, leave_saved, ledger, open, set_up,
+}
+import ../helpers/wire { finish }
 
 with Fs, Disk, FileInfo, FileControl = FakeDisk.new(), Server = WatchfulServer {}
 

@@ -3,7 +3,7 @@ import io
 import system { FakeDisk }
 import tasks
 import sumcheck/disk { DiskClient }
-import ./office { expect_sum_is_check, leave_saved, ledger, open }
+import ../helpers/office { expect_sum_is_check, leave_saved, ledger, open }
 
 with Fs, Disk, FileInfo, FileControl = FakeDisk.new()
 

@@ -3,7 +3,7 @@ import grants
 import sumcheck { Bounds, CancelRefused, Challenge, Check, Prover }
 import system { FakeDisk }
 import sumcheck/disk { DiskClient }
-import ./office { open }
+import ../helpers/office { open }
 
 with Fs, Disk, FileInfo, FileControl = FakeDisk.new()
 

@@ -4,8 +4,8 @@ import io
 import sumcheck { Element, Prover }
 import system { FakeDisk }
 import sumcheck/disk { DiskClient }
-import ./office { leave_saved, ledger, open }
-import ./years { point_link_at }
+import ../helpers/office { leave_saved, ledger, open }
+import ../helpers/years { point_link_at }
 
 with Fs, Disk, FileInfo, FileControl = FakeDisk.new()
 

@@ -4,8 +4,8 @@ import io
 import system { At, FakeDisk, FileAccess, OpenFile, OpenMode, Overwrite }
 import tasks
 import sumcheck/disk { DiskClient, OpenRefused }
-import ./office { counts, open, set_up }
-import ./years { open_by_link, point_link_at }
+import ../helpers/office { counts, open, set_up }
+import ../helpers/years { open_by_link, point_link_at }
 
 with Fs, Disk, FileInfo, FileControl = FakeDisk.new()
 

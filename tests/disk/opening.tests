@@ -1,7 +1,7 @@
 // Setting up, saving and opening a client that's kept on disk.
 import sumcheck { Bounds }
 import system { FakeDisk }
-import ./office { counts, disk_client_of, leave_saved, ledger, open, set_up }
+import ../helpers/office { counts, disk_client_of, leave_saved, ledger, open, set_up }
 
 with Fs, Disk, FileInfo, FileControl = FakeDisk.new()
 

@@ -1,7 +1,7 @@
 // The textbook's server. It writes out the whole table and the range's ones and zeros, and shares
 // only the field's arithmetic with the package.
 import sumcheck { Challenge, Cubic, Kind, Query, Reply }
-import ../algebra/field { Element }
+import ../../algebra/field { Element }
 
 pub type PlainServer {
   check_number: Int,

@@ -1,7 +1,7 @@
 // When a cancelled check's checksum reaches the disk.
 import system { FakeDisk }
-import ./office { counts, disk_client_of, expect_sum_is_check, ledger, open }
-import ./wire { verdict_on }
+import ../helpers/office { counts, disk_client_of, expect_sum_is_check, ledger, open }
+import ../helpers/wire { verdict_on }
 
 with Fs, Disk, FileInfo, FileControl = FakeDisk.new()
 

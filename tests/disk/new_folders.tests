@@ -1,7 +1,7 @@
 // A client whose folder had just been made, and wasn't yet on the disk itself.
 import io
 import system { FakeDisk }
-import ./office { counts, expect_sum_is_check, ledger, open, set_up }
+import ../helpers/office { counts, expect_sum_is_check, ledger, open, set_up }
 
 with Fs, Disk, FileInfo, FileControl = FakeDisk.new()
 

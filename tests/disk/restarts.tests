@@ -3,8 +3,10 @@ import codec
 import sumcheck { Prover, Rejection }
 import system { FakeDisk }
 import tasks
-import ./office { counts, disk_client_of, expect_sum_is_check, leave_saved, ledger, open, set_up }
-import ./wire { verdict_on }
+import ../helpers/office {
+  counts, disk_client_of, expect_sum_is_check, leave_saved, ledger, open, set_up,
+}
+import ../helpers/wire { verdict_on }
 
 with Fs, Disk, FileInfo, FileControl = FakeDisk.new()
 

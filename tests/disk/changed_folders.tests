@@ -4,9 +4,9 @@ import io
 import sumcheck { Element, Prover }
 import system { FakeDisk }
 import sumcheck/disk { DiskClient }
-import ./office { counts, expect_sum_is_check, leave_saved, ledger, open }
-import ./wire { verdict_on }
-import ./years { leave_other_client_in, open_by_link, point_link_at }
+import ../helpers/office { counts, expect_sum_is_check, leave_saved, ledger, open }
+import ../helpers/wire { verdict_on }
+import ../helpers/years { leave_other_client_in, open_by_link, point_link_at }
 
 with Fs, Disk, FileInfo, FileControl = FakeDisk.new()
 
