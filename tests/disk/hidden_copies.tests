@@ -109,3 +109,17 @@ test "what only looks like a hidden copy of the client is left alone" {
   open("2026").save()
   expect names.all(name => Fs.files.has("2026/{name}"))
 }
+
+test "writes that are cut off don't pile up in the folder" {
+  leave_saved(ledger)
+  for changes in 0..10 {
+    client = open()
+    Disk.power_loss_after = changes
+    client.save() catch :disk_failed(_) {}
+    Disk.restart(changes + 1)
+    expect Fs.files.size <= 3
+  }
+
+  open().save()
+  expect Fs.files.keys().sorted() == ["client", "lock"]
+}

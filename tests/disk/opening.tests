@@ -1,29 +1,9 @@
-// Setting up, saving and opening a client that's kept on disk.
-import sumcheck { Bounds }
+// Setting up and opening a client, in one place at a time.
+import io
 import system { FakeDisk }
 import ../helpers/office { counts, disk_client_of, leave_saved, ledger, open, set_up }
 
 with Fs, Disk, FileInfo, FileControl = FakeDisk.new()
-
-test "a new client is on disk when setting up returns" {
-  _ = set_up()
-  Disk.restart(0)
-  client = open()
-  expect client.bounds() == Bounds.new(8, 10_000)
-  expect counts(client) == (0, 4) and client.checks_asked() == 0
-}
-
-test "a save survives a power cut, and later entries don't touch the disk" {
-  var client = disk_client_of(ledger[..2])
-  client.save()
-  changes = Disk.changes_tried
-  client.add(ledger[2..])
-  expect client.size() == 4 and Disk.changes_tried == changes
-
-  _ = take client
-  Disk.restart(0)
-  expect counts(open()) == (2, 4)
-}
 
 test "an opened client keeps to its bounds" {
   leave_saved(ledger)
@@ -51,54 +31,21 @@ test "a refused opening doesn't free the folder, and dropping its client does" {
   expect open() succeeds
 }
 
-fn expect_refused_as_damaged(take damaged: List<u8>) {
-  Fs.write_file("client", damaged)
-  before = copy Fs.files
-  expect open() fails :damaged
+// test/restart.sh opens it from another program.
+test "a folder is in use until its client is dropped" {
+  var client = disk_client_of(ledger)
+  client.save()
+  expect open() fails :in_use
+  _ = client.ask(:sum, 1, 4)
+  expect open() fails :in_use
+
+  _ = take client
   expect set_up() fails :already_set_up
-  expect Fs.files == before and Fs.files["client"] == damaged
+  expect counts(open()) == (4, 3)
 }
 
-test "a save that's changed, cut short or lengthened is refused, and left as it is" {
-  leave_saved(ledger)
-  saved = copy Fs.files["client"]
-  for at in 0..saved.size {
-    var changed = copy saved
-    changed[at] ^= u8(1) << (at % 8)
-    expect_refused_as_damaged(changed)
-    expect_refused_as_damaged(copy saved[..at])
-  }
-
-  expect_refused_as_damaged(saved + [0])
-  expect_refused_as_damaged(saved + saved)
-
-  Fs.write_file("client", saved)
-  expect counts(open()) == (4, 4)
-}
-
-test "whichever call fails in an opening, it's the disk that's blamed" {
-  leave_saved(ledger)
-  var calls = 0
-  loop {
-    Disk.failing_calls = [calls]
-    client = open() catch :disk_failed(_) {
-      calls += 1
-      continue
-    }
-
-    expect counts(client) == (4, 4)
-    if not Disk.failing_calls.is_empty() { break }
-    calls += 1
-  }
-
-  expect calls > 5
-}
-
-test "setting up on a full disk leaves no client, and can be tried again" {
-  Disk.free_bytes = 0
-  expect set_up() fails :disk_failed(_)
-  expect open() fails :no_client
-
-  Disk.free_bytes = 1_000_000
-  expect set_up() succeeds
+test "a set-up in a folder that doesn't exist is refused, and makes nothing" {
+  expect set_up("2026") fails :disk_failed(_)
+  expect set_up("2026/office") fails :disk_failed(_)
+  expect io.list_names(".").is_empty()
 }

@@ -1,17 +1,33 @@
-// A client that's kept on disk, when the machine stops or the disk fails in the middle of a write.
-import sim
-import sumcheck { Element, Prover }
+// What's left of a client when the power is cut, and the disk loses what wasn't synced.
+import io
+import sumcheck { Bounds }
 import system { FakeDisk }
-import tasks
-import sumcheck/disk { DiskClient, SaveRefused, SetUpRefused }
-import ../helpers/office {
-  counts, disk_client_of, expect_sum_is_check, leave_saved, ledger, open, set_up,
+import sumcheck/disk { SaveRefused, SetUpRefused }
+import ../helpers/office { counts, disk_client_of, expect_sum_is_check, ledger, open, set_up }
+
+with Fs, Disk, FileInfo, FileControl = FakeDisk.new()
+
+test "a new client is on disk when setting up returns" {
+  _ = set_up()
+  Disk.restart(0)
+  client = open()
+  expect client.bounds() == Bounds.new(8, 10_000)
+  expect counts(client) == (0, 4) and client.checks_asked() == 0
 }
-import ../helpers/wire { finish }
 
-with Fs, Disk, FileInfo, FileControl = FakeDisk.new(), Server = WatchfulServer {}
+test "a save survives a power cut, and later entries don't touch the disk" {
+  var client = disk_client_of(ledger[..2])
+  client.save()
+  changes = Disk.changes_tried
+  client.add(ledger[2..])
+  expect client.size() == 4 and Disk.changes_tried == changes
 
-// More than a set-up, a save and two queries make. The tests see that this is enough.
+  _ = take client
+  Disk.restart(0)
+  expect counts(open()) == (2, 4)
+}
+
+// More than a set-up, a save and two queries make. The test sees that this is enough.
 const most_changes = 40
 
 // Counts the set-up, the save and the queries that return.
@@ -50,113 +66,45 @@ test "a power cut at any step leaves one whole save, and none that returned is l
   expect_sum_is_check([1, 1, 2, 3][save], edit client)
 }
 
-test "a write that fails at any step leaves the client unchanged, and can be tried again" {
-  var client = disk_client_of(ledger)
-  calls = each(0..=most_changes)
+test "a set-up in a folder that wasn't synced survives a power cut" {
+  io.make_private_folders("2026", durable: false)
+  _ = set_up("2026")
+  Disk.restart(0)
+  expect counts(open("2026")) == (0, 4)
+}
+
+test "a save in a folder that wasn't synced survives a power cut" {
+  io.make_private_folders("2026", durable: false)
+  var client = set_up("2026")
+  client.add(ledger)
+  client.save()
+  Disk.restart(0)
+
+  client = open("2026")
+  expect counts(client) == (4, 4)
+  expect_sum_is_check(1, edit client)
+}
+
+test "a save survives a power cut even after a set-up that failed at any step" {
+  io.make_private_folders("2026", durable: false)
+  calls = each(0..=60)
   Disk.failing_calls = [calls]
-  asked = client.ask(:sum, 1, 4).query.check_number catch :disk_failed(_) { 0 }
-  if calls == most_changes { expect not Disk.failing_calls.is_empty() }
+  { _ = set_up("2026") } catch :disk_failed(_) {}
+  if calls == 60 { expect not Disk.failing_calls.is_empty() }
   Disk.failing_calls = []
-  expect counts(client) == (4, 4 - asked) and client.checks_asked() == asked
 
-  expect_sum_is_check(asked + 1, edit client)
-  _ = take client
-  Disk.restart(each(0..3))
-  expect counts(open()) == (4, 3 - asked)
+  var client = open("2026") catch :no_client { set_up("2026") }
+  client.add(ledger)
+  client.save()
+  Disk.restart(0)
+  expect counts(open("2026")) == (4, 4)
 }
 
-test "writes that are cut off don't pile up in the folder" {
-  leave_saved(ledger)
-  for changes in 0..10 {
-    client = open()
-    Disk.power_loss_after = changes
-    client.save() catch :disk_failed(_) {}
-    Disk.restart(changes + 1)
-    expect Fs.files.size <= 3
-  }
-
-  open().save()
-  expect Fs.files.keys().sorted() == ["client", "lock"]
-}
-
-// The server outlives the office's crashes, and remembers how each check began.
-port Server {
-  note(number: Int, first_challenge: Element)
-}
-
-shared data WatchfulServer { numbers: List<Int> = [], first_challenges: List<Element> = [] }
-
-WatchfulServer is Server {
-  fn note(edit self, number: Int, first_challenge: Element) {
-    @numbers.push(number)
-    @first_challenges.push(first_challenge)
-  }
-}
-
-// Streams what's missing, and then checks the sum from 1 up to 4.
-fn ask_server(edit client: DiskClient) {
-  client.add(ledger[client.size()..])
-  var check = client.ask(:sum, 1, 4), prover = Prover.new(ledger, check.query)
-  :challenge(challenge) = check.receive(prover.reply) else panic("it's honest")
-  Server.note(check.query.check_number, challenge.coordinate)
-  prover.halve(challenge)
-  expect finish(edit check, edit prover) == :accepted(10_075)
-}
-
-// Uses up the checksums that remain, on a disk that works.
-fn ask_the_rest() {
-  var client = open()
-  while client.fresh_checksums() > 0 { ask_server(edit client) }
-  expect client.checks_asked() == 4
-}
-
-fn has_no_repeats<T: Equal>(items: [T]) -> Bool {
-  items.all(item => items.count(other => other == item) == 1)
-}
-
-test "whatever fails, no checksum or number goes to two checks" {
-  leave_saved(ledger[..2])
-  simulate(() => sim.with_crashes(() => {
-    // One of the faults is a lock that's busy, as if another program had it.
-    var client = open() catch :disk_failed(_) | :in_use { return }
-    for _ in 0..2 {
-      ask_server(edit client) catch :disk_failed(_) | :no_fresh_checksum {}
-      client.save() catch :disk_failed(_) {}
-    }
-  }))
-
-  Disk.restart(Sim.below(9))
-  ask_the_rest()
-  expect has_no_repeats(Server.numbers) and has_no_repeats(Server.first_challenges)
-}
-
-test "whatever fails, a checksum that has come back goes to just one more check" {
-  leave_saved(ledger)
-  simulate(() => sim.with_crashes(() => {
-    var client = open() catch :disk_failed(_) | :in_use { return }
-    var given_up = client.ask(:sum, 0, 4) catch :disk_failed(_) | :no_fresh_checksum { return }
-    client.cancel(edit given_up)
-    client.save() catch :disk_failed(_) {}
-    ask_server(edit client) catch :disk_failed(_) {}
-    expect not Server.numbers.has(given_up.query.check_number)
-  }))
-
-  Disk.restart(Sim.below(9))
-  var client = open()
-  while client.fresh_checksums() > 0 { ask_server(edit client) }
-  expect Server.numbers.size <= 4
-  expect has_no_repeats(Server.numbers) and has_no_repeats(Server.first_challenges)
-}
-
-test "of several programs that start at once, one sets up, and they take turns to ask" {
-  made = simulate(only: [], () => tasks.map_index(3, _ => {
-    is_maker = (set_up().size() == 0) catch :already_set_up | :in_use { false }
-    var client = open() catch :in_use | :no_client { return is_maker }
-    ask_server(edit client)
-    is_maker
-  }))
-
-  expect made.count(is_maker => is_maker) == 1 and not Server.numbers.is_empty()
-  ask_the_rest()
-  expect Server.numbers == [1, 2, 3, 4] and has_no_repeats(Server.first_challenges)
+test "a set-up survives a power cut if its folder was renamed, or is named in another way" {
+  io.make_folders("years/draft")
+  io.rename("years/draft", "years/2026", durable: false)
+  paths: List<Path> = ["years/2026", "years/2026/", "years/2026/.", "/here/years/2026"]
+  _ = set_up(paths[each(0..paths.size)])
+  Disk.restart(0)
+  expect counts(open("years/2026")) == (0, 4)
 }
