@@ -1,8 +1,8 @@
 // Cancelling a check on either kind of client.
-import sumcheck { CancelRefused, Prover, Rejection, Reply }
+import sumcheck { Bounds, CancelRefused, Client, Prover, Rejection, Reply }
 import system { FakeDisk }
 import ./helpers/both_kinds { each_client_of }
-import ./helpers/office { ledger }
+import ./helpers/office { ledger, refusal_of }
 import ./helpers/wire { finish, verdict_on }
 
 with Fs, Disk, FileInfo, FileControl = FakeDisk.new()
@@ -148,6 +148,44 @@ test "a reply that's out of turn, or a batch that adds nothing, doesn't stop a c
   client.add([])
   expect client.add([10_001]) fails :amount_out_of_bounds(0)
   expect client.cancel(edit check) succeeds
+}
+
+test "each refusal says why, and none gives a checksum back" {
+  var client = each_client_of(ledger)
+  var checks = List.filled_by(4, _ => client.ask(:sum, 1, 4))
+  var prover = Prover.new(ledger, checks[0].query)
+  expect finish(edit checks[0], edit prover) == :accepted(10_075)
+  client.cancel(edit checks[1])
+  expect checks[2].receive(Prover.new(ledger, checks[2].query).reply) is :challenge(_)
+
+  // All four checks miss this entry, and the first three have an earlier reason.
+  client.add([25])
+  reasons = [
+    "the check has a verdict",
+    "the check is cancelled already",
+    "the check has given out a challenge, which is part of its secret point",
+    "the check's checksum lacks the entries that were added after it",
+  ]
+
+  for at, reason in reasons {
+    expect refusal_of(() => client.cancel(edit checks[at])) == reason
+  }
+
+  expect client.fresh_checksums() == 1
+  fifth = client.ask(:sum, 0, 5)
+  expect fifth.query.check_number == 5
+  expect verdict_on(fifth, ledger + [25]) == :accepted(11_350)
+}
+
+test "a check of one round has its verdict without a challenge, and then can't be cancelled" {
+  var client = Client.new(Bounds.new(1, 10_000), 2)
+  client.add([-300])
+  var check = client.ask(:sum_of_squares, 0, 1)
+  expect check.receive(Prover.new([-300], check.query).reply) == :accepted(90_000)
+  expect client.cancel(edit check) fails :has_verdict
+
+  :rejected(rejection) = verdict_on(client.ask(:sum, 0, 1), [-299]) else panic("it's a lie")
+  expect "{rejection}" == "round 1 failed: the reply doesn't match the checksum"
 }
 
 expect "{CancelRefused.another_client}" == "the check is another client's"

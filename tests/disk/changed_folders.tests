@@ -4,7 +4,7 @@ import io
 import sumcheck { Element, Prover }
 import system { FakeDisk }
 import sumcheck/disk { DiskClient }
-import ../helpers/office { counts, expect_sum_is_check, leave_saved, ledger, open }
+import ../helpers/office { counts, expect_sum_is_check, leave_saved, ledger, open, refusal_of }
 import ../helpers/wire { verdict_on }
 import ../helpers/years { leave_other_client_in, open_by_link, point_link_at }
 
@@ -130,6 +130,17 @@ test "a client that has lost its lock is refused until it's opened again" {
   first = open("2026")
   expect counts(first) == (4, 3)
   expect not challenges_of_sum(2, edit first).any(coordinate => revealed.has(coordinate))
+}
+
+// This is a limit, and the reason that README.md says never to put a lock back.
+test "a lock that's moved away and put back counts as never lost" {
+  leave_saved(ledger, "2026")
+  var client = open("2026")
+  io.rename("2026/lock", "lock")
+  expect refusal_of(() => client.save())
+    == "the path no longer leads to the client's folder, or its lock is lost"
+  io.rename("lock", "2026/lock")
+  expect_sum_is_check(1, edit client)
 }
 
 // Asks for the sum, expects an honest server to be accepted, and returns what that was shown.

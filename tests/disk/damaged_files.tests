@@ -1,7 +1,10 @@
-// Which files open as a client, and which are refused as damaged.
+// A client's file that's damaged, deleted or from an earlier release.
 import codec
+import io
 import system { FakeDisk }
-import ../helpers/office { counts, expect_sum_is_check, leave_saved, ledger, open, set_up }
+import ../helpers/office {
+  counts, expect_sum_is_check, leave_saved, ledger, open, refusal_of, set_up,
+}
 
 with Fs, Disk, FileInfo, FileControl = FakeDisk.new()
 
@@ -27,6 +30,31 @@ test "a save that's changed, cut short or lengthened is refused, and left as it 
   expect_refused_as_damaged(saved + saved)
 
   Fs.write_file("client", saved)
+  expect counts(open()) == (4, 4)
+}
+
+test "an open client whose file is deleted keeps its folder, and its next query writes another" {
+  leave_saved(ledger)
+  var client = open()
+  io.remove("client")
+  expect refusal_of(() => { _ = open() }) == "the folder holds no client"
+  expect refusal_of(() => { _ = set_up() }) == "the folder is in use"
+  expect_sum_is_check(1, edit client)
+
+  _ = take client
+  client = open()
+  expect counts(client) == (4, 3) and client.checks_asked() == 1
+}
+
+test "an open client whose file is emptied keeps its folder, and its next save writes another" {
+  leave_saved(ledger)
+  client = open()
+  Fs.write_file("client", "")
+  expect open() fails :in_use
+  expect refusal_of(() => { _ = set_up() }) == "the folder already holds a client"
+  client.save()
+
+  _ = take client
   expect counts(open()) == (4, 4)
 }
 

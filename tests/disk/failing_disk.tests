@@ -47,12 +47,15 @@ test "a full disk refuses a save and a query, and costs nothing" {
   expect counts(open()) == (4, 3)
 }
 
+// More than a query makes. The test sees that this is enough.
+const most_calls = 40
+
 test "a write that fails at any step leaves the client unchanged, and can be tried again" {
   var client = disk_client_of(ledger)
-  calls = each(0..=40)
+  calls = each(0..=most_calls)
   Disk.failing_calls = [calls]
   asked = client.ask(:sum, 1, 4).query.check_number catch :disk_failed(_) { 0 }
-  if calls == 40 { expect not Disk.failing_calls.is_empty() }
+  if calls == most_calls { expect not Disk.failing_calls.is_empty() }
   Disk.failing_calls = []
   expect counts(client) == (4, 4 - asked) and client.checks_asked() == asked
 

@@ -1,7 +1,9 @@
 // Setting up and opening a client, in one place at a time.
 import io
 import system { FakeDisk }
-import ../helpers/office { counts, disk_client_of, leave_saved, ledger, open, set_up }
+import ../helpers/office {
+  counts, disk_client_of, expect_sum_is_check, leave_saved, ledger, open, refusal_of, set_up,
+}
 
 with Fs, Disk, FileInfo, FileControl = FakeDisk.new()
 
@@ -48,4 +50,13 @@ test "a set-up in a folder that doesn't exist is refused, and makes nothing" {
   expect set_up("2026") fails :disk_failed(_)
   expect set_up("2026/office") fails :disk_failed(_)
   expect io.list_names(".").is_empty()
+}
+
+test "a lock that's deleted while nobody has the client open is made again" {
+  leave_saved(ledger)
+  io.remove("lock")
+  var client = open()
+  expect counts(client) == (4, 4) and io.exists("lock")
+  expect refusal_of(() => { _ = open() }) == "the folder's client is in use"
+  expect_sum_is_check(1, edit client)
 }

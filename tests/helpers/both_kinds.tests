@@ -14,6 +14,13 @@ pub fn each_client_of(entries: [Int], folder: Path = ".", checksums: Size = 4) -
   }
 }
 
+pub fn EitherClient.size(self) -> Size {
+  match self {
+    :in_memory(client) => client.size
+    :on_disk(client) => client.size()
+  }
+}
+
 pub fn EitherClient.fresh_checksums(self) -> Size {
   match self {
     :in_memory(client) => client.fresh_checksums()

@@ -40,3 +40,9 @@ pub fn expect_sum_is_check(number: Int, edit client: DiskClient) {
   expect check.query.check_number == number
   expect verdict_on(check, ledger) == :accepted(10_075)
 }
+
+// Returns the words that the call is refused with, or none if it succeeds.
+pub fn refusal_of<E: Shown>(call: fn() fails E) -> Text? {
+  call() catch refusal { return "{refusal}" }
+  none
+}
