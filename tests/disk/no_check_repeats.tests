@@ -44,9 +44,15 @@ fn has_no_repeats<T: Equal>(items: [T]) -> Bool {
   items.all(item => items.count(other => other == item) == 1)
 }
 
+// All kinds together, and then the main ones alone, since one search can't try every fault.
+fn each_choice_of_faults() -> List<sim.FaultKind> {
+  choices: List<List<sim.FaultKind>> = [copy sim.FaultKind.all[..], [:crash], [:error], [:slow]]
+  choices[each(0..choices.size)]
+}
+
 test "whatever fails, no checksum or number goes to two checks" {
   leave_saved(ledger[..2])
-  simulate(() => sim.with_crashes(() => {
+  simulate(only: each_choice_of_faults(), () => sim.with_crashes(() => {
     // One of the faults is a lock that's busy, as if another program had it.
     var client = open() catch :disk_failed(_) | :in_use { return }
     for _ in 0..2 {
@@ -62,7 +68,7 @@ test "whatever fails, no checksum or number goes to two checks" {
 
 test "whatever fails, a checksum that has come back goes to just one more check" {
   leave_saved(ledger)
-  simulate(() => sim.with_crashes(() => {
+  simulate(only: each_choice_of_faults(), () => sim.with_crashes(() => {
     var client = open() catch :disk_failed(_) | :in_use { return }
     var given_up = client.ask(:sum, 0, 4) catch :disk_failed(_) | :no_fresh_checksum { return }
     client.cancel(edit given_up)
