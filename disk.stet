@@ -4,12 +4,12 @@ pub module
 
 import grants { Writable }
 import io
-import ./client/folder { Folder, client_file }
+import ./client/folder { LockedFolder, client_file }
 import ./client/snapshot { Snapshot }
 import ./sumcheck { BatchRefused, Bounds, CancelRefused, Check, Client, Kind, Query, QueryRefused }
 
 // The client is private, or a caller could ask it a query that's never saved.
-pub unique type DiskClient { client: Client, folder: Folder }
+pub unique type DiskClient { client: Client, locked: LockedFolder }
 
 pub type SetUpRefused = already_set_up | in_use | disk_failed(io.Error)
 
@@ -55,13 +55,16 @@ pub fn DiskClient.set_up(take folder: Writable, bounds: Bounds, checksums: Size)
     fails SetUpRefused uses files, Random {
   claim never uses files except [
     files.read,
-    Folder.try_lock,
+    LockedFolder.try_lock,
     Writable.make_folders,
     Writable.save_new,
   ]
-  claim before Writable.make_folders(_, name) { name == "." and Folder.try_lock returned some(_) }
+  claim before Writable.make_folders(_, name) {
+    name == "." and LockedFolder.try_lock returned some(_)
+  }
+
   claim before Writable.save_new {
-    Folder.try_lock returned some(_) and Writable.make_folders(durable: true) returned _
+    LockedFolder.try_lock returned some(_) and Writable.make_folders(durable: true) returned _
   }
 
   claim if succeeds {
@@ -79,7 +82,7 @@ pub fn DiskClient.set_up(take folder: Writable, bounds: Bounds, checksums: Size)
 
   {
     if folder.readable.exists(client_file) { fail SetUpRefused.already_set_up }
-    locked = Folder.try_lock(folder) else fail SetUpRefused.in_use
+    locked = LockedFolder.try_lock(folder) else fail SetUpRefused.in_use
     client = Client.new(bounds, checksums)
 
     // Another program may have set one up before we had the lock.
@@ -88,7 +91,7 @@ pub fn DiskClient.set_up(take folder: Writable, bounds: Bounds, checksums: Size)
       fail SetUpRefused.already_set_up
     }
 
-    DiskClient { client, folder: locked }
+    DiskClient { client, locked }
   } catch io.Error(error) {
     fail SetUpRefused.disk_failed(error)
   }
@@ -97,8 +100,8 @@ pub fn DiskClient.set_up(take folder: Writable, bounds: Bounds, checksums: Size)
 // Returns the folder's client as it was last saved. Nobody else can open it until it's dropped.
 pub fn DiskClient.open(take folder: Writable) -> DiskClient fails OpenRefused uses files {
   claim never panics
-  claim never uses files except [files.read, Folder.try_lock, read_snapshot, Writable.remove]
-  claim before read_snapshot { Folder.try_lock returned some(_) }
+  claim never uses files except [files.read, LockedFolder.try_lock, read_snapshot, Writable.remove]
+  claim before read_snapshot { LockedFolder.try_lock returned some(_) }
   claim if succeeds {
     last read_snapshot returned some(saved) and result.client.is_saved_as(saved)
   }
@@ -109,10 +112,10 @@ pub fn DiskClient.open(take folder: Writable) -> DiskClient fails OpenRefused us
   {
     // This comes first so that no lock file is left in a folder that isn't a client's.
     if not folder.readable.exists(client_file) { fail OpenRefused.no_client }
-    var locked = Folder.try_lock(folder) else fail OpenRefused.in_use
+    var locked = LockedFolder.try_lock(folder) else fail OpenRefused.in_use
     saved = read_snapshot(edit locked) else fail OpenRefused.damaged
     locked.remove_hidden_copies()
-    DiskClient { client: Client.restore(saved), folder: locked }
+    DiskClient { client: Client.restore(saved), locked }
   } catch io.Error(error) {
     fail OpenRefused.disk_failed(error)
   }
@@ -142,7 +145,7 @@ pub fn DiskClient.save(self) fails SaveRefused uses files {
   claim if succeeds { @was_saved() }
   claim before write_snapshot(_, saved) { @client.is_saved_as(saved) }
 
-  write_snapshot(@folder, @client.snapshot(), is_alone: false)
+  write_snapshot(@locked, @client.snapshot(), is_alone: false)
 }
 
 // Works like `Client.ask`, and saves the client before it returns the check. If that fails, the
@@ -184,7 +187,7 @@ pub fn DiskClient.ask(edit self, kind: Kind, start: Int, end: Int) -> Check
     }
   }
 
-  @client.save_then_ask(kind, start, end, saved => write_snapshot(@folder, saved, is_alone: true))
+  @client.save_then_ask(kind, start, end, saved => write_snapshot(@locked, saved, is_alone: true))
 }
 
 // Works like `Client.cancel`. The checksum is lost in a restart unless a save or a query follows.
@@ -212,7 +215,7 @@ pub fn DiskClient.cancel(edit self, edit check: Check) fails CancelRefused uses 
 }
 
 // Returns none if the file is damaged.
-fn read_snapshot(edit folder: Folder) -> Snapshot? {
+fn read_snapshot(edit locked: LockedFolder) -> Snapshot? {
   claim if succeeds and result is not none {
     last io.File.read_all returned file and snapshot.is_intact(file)
   }
@@ -223,19 +226,19 @@ fn read_snapshot(edit folder: Folder) -> Snapshot? {
     }
   }
 
-  file = folder.open_client()
+  file = locked.open_client()
 
   // A file that has been lengthened may not fit in memory.
   if not snapshot.begins_file_of(try file.read_exact(0, 8), file.size()) { return none }
   snapshot.decode(file.read_all())
 }
 
-fn write_snapshot(folder: Folder, saved: Snapshot, is_alone: Bool) fails SaveRefused {
+fn write_snapshot(locked: LockedFolder, saved: Snapshot, is_alone: Bool) fails SaveRefused {
   claim if succeeds {
-    last Folder.replace_client(_, file) returned _ and snapshot.holds(file, saved)
+    last LockedFolder.replace_client(_, file) returned _ and snapshot.holds(file, saved)
   }
 
-  folder.replace_client(snapshot.encode(saved), is_alone) catch error {
+  locked.replace_client(snapshot.encode(saved), is_alone) catch error {
     fail if error.reason is :changed { :folder_changed } else { :disk_failed(error) }
   }
 }

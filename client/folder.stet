@@ -1,8 +1,8 @@
 // The folder that a client was set up or opened in, and the only code that writes there.
 //
 // A `Writable` follows its path anew in each call, and that may have come to lead somewhere else.
-// A package can't work through an open folder instead, so this looks before, during and after each
-// write. A call fails with `:changed` if it finds another folder or lock there, or none.
+// A package can't work through an open folder instead, so this calls `verify_and_list` before,
+// during and after each write.
 import grants { Readable, Writable }
 import io
 import system { Disk }
@@ -12,7 +12,7 @@ pub const client_file = "client"
 // It stays empty. The lock can't be on the client's file, since each save replaces that.
 const lock_file = "lock"
 
-pub unique type Folder {
+pub unique type LockedFolder {
   writable: Writable,
   // While it's open, no other folder can be given its inode.
   opened: io.File,
@@ -23,28 +23,28 @@ pub unique type Folder {
 }
 
 // Returns none at once if the folder is locked already, even by this program.
-pub fn Folder.try_lock(take writable: Writable) -> Folder? {
+pub fn LockedFolder.try_lock(take writable: Writable) -> LockedFolder? {
   opened = writable.open(".", :read, none)
   lock = writable.open(lock_file, :open_or_create, none)
   match Disk.lock(lock.handle, 0, 1, :exclusive) {
-    :done => Folder { writable, opened, lock }
+    :done => LockedFolder { writable, opened, lock }
     :failed(:busy) => none
     :failed(reason) => fail lock.error(reason)
   }
 }
 
-pub fn Folder.open_client(edit self) -> io.File {
+pub fn LockedFolder.open_client(edit self) -> io.File {
   file = @writable.open(client_file, :read, none)
-  if not is_same_file(stat_of(client_file, @look()), file.stat()) { fail changed() }
+  if not is_same_file(stat_of(client_file, @verify_and_list()), file.stat()) { fail changed() }
   file
 }
 
 // Removes what earlier saves left when they were cut off. This is for an opening, when no save is
 // under way, since a copy that's in use looks just the same.
-pub fn Folder.remove_hidden_copies(edit self) {
+pub fn LockedFolder.remove_hidden_copies(edit self) {
   claim if fails { Writable.remove never called }
 
-  for entry in @look() {
+  for entry in @verify_and_list() {
     if is_hidden_copy(entry) {
       @writable.remove(entry.name) catch _ { @leftovers.push(entry) }
     }
@@ -52,8 +52,8 @@ pub fn Folder.remove_hidden_copies(edit self) {
 }
 
 // Fails with `:exists` if the folder has a client already.
-pub fn Folder.create_client(self, file: [u8]) {
-  if stat_of(client_file, @look()) is not none {
+pub fn LockedFolder.create_client(self, file: [u8]) {
+  if stat_of(client_file, @verify_and_list()) is not none {
     fail io.Error { path: client_file, reason: :exists }
   }
 
@@ -61,30 +61,34 @@ pub fn Folder.create_client(self, file: [u8]) {
   // since a set-up that fails may leave a client that's then opened and saved.
   @writable.make_folders(".")
   @writable.save_new(client_file, file)
-  if stat_of(client_file, @look()) is none { fail changed() }
+  if stat_of(client_file, @verify_and_list()) is none { fail changed() }
 }
 
 // Replaces the file in one step, and returns once both its bytes and its name are synced.
 // `is_alone` says that no other task can be saving meanwhile.
-pub fn Folder.replace_client(self, file: [u8], is_alone: Bool) {
+pub fn LockedFolder.replace_client(self, file: [u8], is_alone: Bool) {
   claim never uses files except [files.read, Writable.remove, Writable.save_with]
-  claim before Writable.save_with(_, name) { name == client_file and last Folder.look returned _ }
-  claim if succeeds {
-    Writable.save_with returned _ and after Writable.save_with returned _ { Folder.look returned _ }
+  claim before Writable.save_with(_, name) {
+    name == client_file and last LockedFolder.verify_and_list returned _
   }
 
-  entries = @look()
+  claim if succeeds {
+    Writable.save_with returned _
+      and after Writable.save_with returned _ { LockedFolder.verify_and_list returned _ }
+  }
+
+  entries = @verify_and_list()
   for entry in @leftovers {
     if entries.has(entry) { @writable.remove(entry.name) }
   }
 
   // By now the save has made its hidden copy, and it keeps to the folder that has that.
   @writable.save_with(client_file, add => {
-    if not @look().any(entry => is_hidden_copy(entry)) { fail changed() }
+    if not @verify_and_list().any(entry => is_hidden_copy(entry)) { fail changed() }
     add(file)
   }) catch error {
     // The disk isn't to blame if the path has gone, or a new lock's holder has removed the copy.
-    _ = @look() catch found {
+    _ = @verify_and_list() catch found {
       fail if found.reason is :changed { found } else { error }
     }
 
@@ -93,13 +97,14 @@ pub fn Folder.replace_client(self, file: [u8], is_alone: Bool) {
 
   // That copy may have been another save's, but a new inode leaves no doubt. Among several saves,
   // the old one can come round again.
-  (previous, current) = (stat_of(client_file, entries), stat_of(client_file, @look()))
+  (previous, current) = (stat_of(client_file, entries), stat_of(client_file, @verify_and_list()))
   is_replaced = current is some(stat) and not is_same_file(previous, stat)
   if is_alone and not is_replaced { fail changed() }
 }
 
-// Returns the entries of the folder that was opened, if the path leads there and it has its lock.
-fn Folder.look(self) -> List<io.Entry> {
+// This is what keeps a write out of the wrong folder. It fails with `:changed` unless the path
+// leads to the folder that was opened, and the lock there is ours. Returns that folder's entries.
+fn LockedFolder.verify_and_list(self) -> List<io.Entry> {
   claim if succeeds {
     last Readable.stat(_, name) returned some(found) and name == "." and is_held(found, @opened)
   }
@@ -121,7 +126,9 @@ fn Folder.look(self) -> List<io.Entry> {
   }
 }
 
-// A save first writes a file such as .client.c47ea73e7986f3de-2.saving~, and then renames it.
+// A save first writes a file such as .client.c47ea73e7986f3de-2.saving~, and then renames it. That
+// pattern is the standard library's. If a new toolchain changes it, no write will find its own
+// copy, and every save and query will be refused with `:folder_changed` until this is updated.
 fn is_hidden_copy(entry: io.Entry) -> Bool {
   rest = entry.name.strip_prefix(".{client_file}.") else return false
   (hash, turn) = (rest.strip_suffix(".saving~") else return false).cut('-')
