@@ -4,7 +4,7 @@ pub module
 
 import grants { Writable }
 import io
-import ./client/folder { LockedFolder, client_file }
+import ./client/folder { LockedFolder, Replacement, client_file }
 import ./client/snapshot { Snapshot }
 import ./sumcheck { BatchRefused, Bounds, CancelRefused, Check, Client, Kind, Query, QueryRefused }
 
@@ -145,7 +145,8 @@ pub fn DiskClient.save(self) fails SaveRefused uses files {
   claim if succeeds { @was_saved() }
   claim before write_snapshot(_, saved) { @client.is_saved_as(saved) }
 
-  write_snapshot(@locked, @client.snapshot(), is_alone: false)
+  // Tasks may save together, since this only reads the client. So a good write can be unconfirmed.
+  _ = write_snapshot(@locked, @client.snapshot())
 }
 
 // Works like `Client.ask`, and saves the client before it returns the check. If that fails, the
@@ -158,7 +159,7 @@ pub fn DiskClient.ask(edit self, kind: Kind, start: Int, end: Int) -> Check
   claim (fails QueryRefused) == not is_allowed
   claim write_snapshot.calls.size == Int(is_allowed)
   claim if fails { identical(self, old self) }
-  claim if fails SaveRefused(_) { write_snapshot failed _ }
+  claim (fails SaveRefused) == (write_snapshot failed _ or write_snapshot returned :unconfirmed)
 
   // By the time that anyone has the check, the folder has neither its point nor its number to give.
   claim if succeeds { @was_saved() }
@@ -187,7 +188,10 @@ pub fn DiskClient.ask(edit self, kind: Kind, start: Int, end: Int) -> Check
     }
   }
 
-  @client.save_then_ask(kind, start, end, saved => write_snapshot(@locked, saved, is_alone: true))
+  @client.save_then_ask(kind, start, end, saved => {
+    // No other write can overlap a call that edits the client, so an unconfirmed one went astray.
+    if write_snapshot(@locked, saved) is :unconfirmed { fail SaveRefused.folder_changed }
+  })
 }
 
 // Works like `Client.cancel`. The checksum is lost in a restart unless a save or a query follows.
@@ -233,12 +237,12 @@ fn read_snapshot(edit locked: LockedFolder) -> Snapshot? {
   snapshot.decode(file.read_all())
 }
 
-fn write_snapshot(locked: LockedFolder, saved: Snapshot, is_alone: Bool) fails SaveRefused {
+fn write_snapshot(locked: LockedFolder, saved: Snapshot) -> Replacement fails SaveRefused {
   claim if succeeds {
     last LockedFolder.replace_client(_, file) returned _ and snapshot.holds(file, saved)
   }
 
-  locked.replace_client(snapshot.encode(saved), is_alone) catch error {
+  locked.replace_client(snapshot.encode(saved)) catch error {
     fail if error.reason is :changed { :folder_changed } else { :disk_failed(error) }
   }
 }

@@ -64,9 +64,13 @@ pub fn LockedFolder.create_client(self, file: [u8]) {
   if stat_of(client_file, @verify_and_list()) is none { fail changed() }
 }
 
+// A replacement is `confirmed` if the client's file in the opened folder has a new inode
+// afterwards. If not, the write went to another folder, or else writes overlapped and the old inode
+// was reused.
+pub type Replacement = confirmed | unconfirmed
+
 // Replaces the file in one step, and returns once both its bytes and its name are synced.
-// `is_alone` says that no other task can be saving meanwhile.
-pub fn LockedFolder.replace_client(self, file: [u8], is_alone: Bool) {
+pub fn LockedFolder.replace_client(self, file: [u8]) -> Replacement {
   claim never uses files except [files.read, Writable.remove, Writable.save_with]
   claim before Writable.save_with(_, name) {
     name == client_file and last LockedFolder.verify_and_list returned _
@@ -78,28 +82,40 @@ pub fn LockedFolder.replace_client(self, file: [u8], is_alone: Bool) {
   }
 
   entries = @verify_and_list()
+  @remove_leftovers(entries)
+  @writable.save_with(client_file, add => @fill_hidden_copy(file, add)) catch error {
+    fail @cause_of(error)
+  }
+
+  replacement_between(entries, @verify_and_list())
+}
+
+fn LockedFolder.remove_leftovers(self, entries: [io.Entry]) {
   for entry in @leftovers {
     if entries.has(entry) { @writable.remove(entry.name) }
   }
+}
 
-  // By now the save has made its hidden copy, and it keeps to the folder that has that.
-  @writable.save_with(client_file, add => {
-    if not @verify_and_list().any(entry => is_hidden_copy(entry)) { fail changed() }
-    add(file)
-  }) catch error {
-    // The disk isn't to blame if the path has gone, or a new lock's holder has removed the copy.
-    _ = @verify_and_list() catch found {
-      fail if found.reason is :changed { found } else { error }
-    }
+// By now the save has made its hidden copy, and it keeps to the folder that has that. So it's given
+// its bytes only if the opened folder has a copy, though that may be another save's.
+fn LockedFolder.fill_hidden_copy(self, file: [u8], add: fn([u8]) fails io.Error) {
+  if not @verify_and_list().any(entry => is_hidden_copy(entry)) { fail changed() }
+  add(file)
+}
 
-    fail error
+// Returns what to blame for a write that failed. It isn't the disk if the path has gone, or a new
+// lock's holder has removed the hidden copy.
+fn LockedFolder.cause_of(self, error: io.Error) -> io.Error {
+  _ = @verify_and_list() catch found {
+    return if found.reason is :changed { found } else { error }
   }
 
-  // That copy may have been another save's, but a new inode leaves no doubt. Among several saves,
-  // the old one can come round again.
-  (previous, current) = (stat_of(client_file, entries), stat_of(client_file, @verify_and_list()))
-  is_replaced = current is some(stat) and not is_same_file(previous, stat)
-  if is_alone and not is_replaced { fail changed() }
+  error
+}
+
+fn replacement_between(earlier: [io.Entry], later: [io.Entry]) -> Replacement {
+  current = stat_of(client_file, later) else return :unconfirmed
+  if is_same_file(stat_of(client_file, earlier), current) { :unconfirmed } else { :confirmed }
 }
 
 // This is what keeps a write out of the wrong folder. It fails with `:changed` unless the path
