@@ -4,7 +4,7 @@ pub module
 
 import ./algebra/cubic
 import ./algebra/field
-import ./client/check { begin, cancel_refusal, give_back, is_owned_by }
+import ./client/check { begin, give_back, has_checksum, has_owner, has_verdict, is_owned_by }
 import ./client/checksum { Checksum, random_point }
 import ./client/owner { Owner }
 import ./client/snapshot { Snapshot }
@@ -155,11 +155,16 @@ pub fn Client.ask(edit self, kind: Kind, start: Int, end: Int) -> Check fails Qu
     if succeeds and (old self).has_seen(entries) { @has_seen(entries) and result.is_about(entries) }
   }
 
-  if @refusal(start, end) is some(reason) { fail reason }
+  if @query_refusal(start, end) is some(reason) { fail reason }
   checksum = @fresh.pop() else panic("a checksum remains")
   @checks_asked += 1
   query = Query { check_number: @checks_asked, bounds: @bounds, size: @size, kind, start, end }
   begin(query, @owner, checksum)
+}
+
+fn Client.query_refusal(self, start: Int, end: Int) -> QueryRefused? {
+  if not (0 <= start <= end <= @size) { return :invalid_range }
+  if @fresh.is_empty() { :no_fresh_checksum } else { none }
 }
 
 // Gives up a check that this client asked, and makes its checksum fresh again. Its number stays
@@ -192,17 +197,22 @@ pub fn Client.cancel(edit self, edit check: Check) fails CancelRefused {
     if (old self).has_seen(entries) and (old check).is_about(entries) { @has_seen(entries) }
   }
 
-  if cancel_refusal(check, @owner, @bounds) is some(reason) { fail reason }
-
-  // A checksum that has missed an entry would get an honest server rejected.
-  if check.query.size != @size { fail :entries_added }
-  if @checks_asked + @fresh.size == 1 << 56 { fail :no_numbers_left }
+  if @cancel_refusal(check) is some(reason) { fail reason }
   @fresh.push(give_back(edit check))
 }
 
-fn Client.refusal(self, start: Int, end: Int) -> QueryRefused? {
-  if not (0 <= start <= end <= @size) { return :invalid_range }
-  if @fresh.is_empty() { :no_fresh_checksum } else { none }
+// Returns the first reason that applies. README.md promises this order.
+fn Client.cancel_refusal(self, check: Check) -> CancelRefused? {
+  if not has_owner(check, @owner) or check.query.bounds != @bounds { return :another_client }
+  if has_verdict(check) { return :has_verdict }
+  if not has_checksum(check) { return :already_cancelled }
+
+  // A server that knows even one coordinate can get a false total accepted at that point.
+  if check.round > 1 { return :point_revealed }
+
+  // A checksum that has missed an entry would get an honest server rejected.
+  if check.query.size != @size { return :entries_added }
+  if @checks_asked + @fresh.size == 1 << 56 { :no_numbers_left } else { none }
 }
 
 // Works like `ask`, but first saves the client as that will leave it. So a check never exists until
@@ -214,7 +224,7 @@ internal fn Client.save_then_ask<E>(
   end: Int,
   save: fn(Snapshot) fails E,
 ) -> Check fails QueryRefused | E {
-  if @refusal(start, end) is some(reason) { fail reason }
+  if @query_refusal(start, end) is some(reason) { fail reason }
   save(@snapshot().after_query())
   @ask(kind, start, end)
 }

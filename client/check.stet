@@ -88,15 +88,10 @@ pub fn begin(query: Query, owner: Owner, take checksum: Checksum) -> Check {
   Check { query, round: 1, owner, checksum, claimed: none, verdict: none }
 }
 
-// Says why the check can't give its checksum back to a client that has this owner and these bounds.
-pub fn cancel_refusal(check: Check, owner: Owner, bounds: Bounds) -> CancelRefused? {
-  if not check.owner.is_same_as(owner) or check.query.bounds != bounds { return :another_client }
-  if check.verdict is not none { return :has_verdict }
-  if check.checksum is none { return :already_cancelled }
-
-  // A server that knows even one coordinate can get a false total accepted at that point.
-  if check.round > 1 { :point_revealed } else { none }
-}
+// These three are for `Client.cancel_refusal`. As methods, they'd be offered to callers too.
+pub fn has_owner(check: Check, owner: Owner) -> Bool { check.owner.is_same_as(owner) }
+pub fn has_verdict(check: Check) -> Bool { check.verdict is not none }
+pub fn has_checksum(check: Check) -> Bool { check.checksum is not none }
 
 // Ends the check. This isn't a method, or the package's callers could take the checksum too.
 pub fn give_back(edit check: Check) -> Checksum {
