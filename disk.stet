@@ -6,6 +6,7 @@ import grants { Writable }
 import io
 import ./client/folder { LockedFolder, Replacement, client_file }
 import ./client/snapshot { Snapshot }
+import ./protocol/messages { max_check_number }
 import ./sumcheck { BatchRefused, Bounds, CancelRefused, Check, Client, Kind, Query, QueryRefused }
 
 // The client is private, or a caller could ask it a query that's never saved.
@@ -201,7 +202,7 @@ pub fn DiskClient.cancel(edit self, edit check: Check) fails CancelRefused uses 
     == ((old @client).owns(old check)
       and (old check).is_new()
       and old check.query.size == (old self).size()
-      and (old self).checks_asked() + (old self).fresh_checksums() < 1 << 56)
+      and (old self).checks_asked() + (old self).fresh_checksums() < max_check_number)
 
   claim if fails { identical(self, old self) and identical(check, old check) }
   claim if succeeds {

@@ -9,7 +9,7 @@ import ./client/checksum { Checksum, random_point }
 import ./client/owner { Owner }
 import ./client/snapshot { Snapshot }
 import ./protocol/bounds
-import ./protocol/messages
+import ./protocol/messages { max_check_number }
 import ./server/prover
 
 // A number modulo 2^127 - 1, which is what challenges and replies are made of.
@@ -49,7 +49,7 @@ pub unique type Client {
   owner: Owner,
 }
   claim @size <= @bounds.max_entries
-  claim @checks_asked + @fresh.size <= 1 << 56 and @owner.checks_before <= @checks_asked
+  claim @checks_asked + @fresh.size <= max_check_number and @owner.checks_before <= @checks_asked
   claim every checksum in @fresh { checksum.point().size == @bounds.rounds() }
 
   // A point that has gone to a check can only come back by cancelling that.
@@ -175,7 +175,8 @@ pub fn Client.cancel(edit self, edit check: Check) fails CancelRefused {
   spec is_current = is_unused and old check.query.size == old @size
 
   claim never panics
-  claim succeeds == (is_current and old @checks_asked + (old self).fresh_checksums() < 1 << 56)
+  claim succeeds
+    == (is_current and old @checks_asked + (old self).fresh_checksums() < max_check_number)
   claim if fails { identical(self, old self) and identical(check, old check) }
   claim (fails :another_client) == not is_own
   claim (fails :has_verdict)
@@ -212,7 +213,7 @@ fn Client.cancel_refusal(self, check: Check) -> CancelRefused? {
 
   // A checksum that has missed an entry would get an honest server rejected.
   if check.query.size != @size { return :entries_added }
-  if @checks_asked + @fresh.size == 1 << 56 { :no_numbers_left } else { none }
+  if @checks_asked + @fresh.size == max_check_number { :no_numbers_left } else { none }
 }
 
 // Works like `ask`, but first saves the client as that will leave it. So a check never exists until

@@ -6,11 +6,12 @@ import crc
 import u128 { U128 }
 import ../algebra/field { Element }
 import ../protocol/bounds { Bounds }
+import ../protocol/messages { max_check_number }
 
 // It holds the secret points, and can be copied, so no caller of the package may ever get one.
 pub data Snapshot { bounds: Bounds, size: Word, checks_asked: Size, fresh: List<SavedChecksum> }
   where size.load_le64(0) <= bounds.max_entries
-    and checks_asked + fresh.size <= 1 << 56
+    and checks_asked + fresh.size <= max_check_number
     and fresh.all(checksum => checksum.point.size == bounds.rounds())
 
 pub Snapshot is Bytes

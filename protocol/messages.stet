@@ -5,6 +5,10 @@ import ../algebra/cubic { Cubic }
 import ../algebra/field { Element }
 import ./bounds { Bounds }
 
+// A client counts its checks in a Size, and this is the largest one. It keeps a number for each of
+// its fresh checksums, so that no query is refused for want of one. Only a cancel can be.
+pub const max_check_number = 1 << 56
+
 pub type Kind = sum | sum_of_squares
 
 // Asks for a total of the entries from `start` up to but not including `end`. `size` is how many
