@@ -234,7 +234,8 @@ fn read_snapshot(edit locked: LockedFolder) -> Snapshot? {
   file = locked.open_client()
 
   // A file that has been lengthened may not fit in memory.
-  if not snapshot.begins_file_of(try file.read_exact(0, 8), file.size()) { return none }
+  header = try file.read_exact(0, snapshot.header_size)
+  if not snapshot.begins_file_of(header, file.size()) { return none }
   snapshot.decode(file.read_all())
 }
 

@@ -234,12 +234,7 @@ internal fn Client.save_then_ask<E>(
 internal fn Client.snapshot(self) -> Snapshot {
   claim @is_saved_as(result)
 
-  Snapshot {
-    bounds: @bounds,
-    size: u64(@size).le_bytes(),
-    checks_asked: @checks_asked,
-    fresh: @fresh.map(checksum => checksum.saved()),
-  }
+  Snapshot.new(@bounds, @size, @checks_asked, @fresh.map(checksum => checksum.saved()))
 }
 
 internal fn Client.restore(saved: Snapshot) -> Client {
@@ -250,7 +245,7 @@ internal fn Client.restore(saved: Snapshot) -> Client {
   owner = Owner.new(saved.checks_asked, fresh)
   Client {
     bounds: saved.bounds,
-    size: Size(saved.size.load_le64(0)),
+    size: saved.entry_count(),
     checks_asked: saved.checks_asked,
     fresh,
     owner,
@@ -281,7 +276,7 @@ internal spec fn Client.owns_no_earlier_check(self) -> Bool {
 
 internal spec fn Client.is_saved_as(self, saved: Snapshot) -> Bool {
   @bounds == saved.bounds
-    and @size == saved.size.load_le64(0)
+    and @size == saved.entry_count()
     and @checks_asked == saved.checks_asked
     and @fresh.size == saved.fresh.size
     and every i in 0..@fresh.size { @fresh[i].is_saved_as(saved.fresh[i]) }

@@ -1,12 +1,16 @@
 // All that a client has to remember, and the bytes of the file that holds it.
 //
-// The file has its own size in 8 bytes, then the snapshot, and then a CRC-64 of all that.
+// The file has a header that gives its size, then the snapshot, and then a CRC-64 of all that.
 import bytes { Bytes }
 import crc
 import u128 { U128 }
 import ../algebra/field { Element }
 import ../protocol/bounds { Bounds }
 import ../protocol/messages { max_check_number }
+
+pub const header_size = 8
+const crc_size = 8
+const frame_size = header_size + crc_size
 
 // It holds the secret points, and can be copied, so no caller of the package may ever get one.
 pub data Snapshot { bounds: Bounds, size: Word, checks_asked: Size, fresh: List<SavedChecksum> }
@@ -31,6 +35,17 @@ pub fn SavedChecksum.value(self) -> Element {
   field.reduce(U128 { high: @high.load_le64(0), low: @low.load_le64(0) })
 }
 
+pub fn Snapshot.new(
+  bounds: Bounds,
+  entry_count: Size,
+  checks_asked: Size,
+  take fresh: List<SavedChecksum>,
+) -> Snapshot {
+  Snapshot { bounds, size: u64(entry_count).le_bytes(), checks_asked, fresh }
+}
+
+pub fn Snapshot.entry_count(self) -> Size { Size(@size.load_le64(0)) }
+
 // Returns what's left once a query has taken the last checksum and the next number.
 pub fn Snapshot.after_query(self) -> Snapshot {
   require not @fresh.is_empty()
@@ -43,7 +58,7 @@ pub fn encode(snapshot: Snapshot) -> List<u8> {
 
   body = bytes.encode(snapshot)
   var file = List<u8>()
-  file.put_le64(u64(body.size + 16))
+  file.put_le64(u64(body.size + frame_size))
   file.extend(body)
   file.put_le64(crc.crc64(0, file))
   file
@@ -57,23 +72,23 @@ pub fn decode(file: [u8]) -> Snapshot? {
     if holds(file, snapshot) { result == snapshot }
   }
 
-  if file.size < 16 or not begins_file_of(file, file.size) { return none }
-  end = file.size - 8
+  if file.size < frame_size or not begins_file_of(file, file.size) { return none }
+  end = file.size - crc_size
   if file.load_le64(end) != crc.crc64(0, file[..end]) { return none }
-  bytes.try_decode<Snapshot>(file[8..end])
+  bytes.try_decode<Snapshot>(file[header_size..end])
 }
 
-// Says whether a file that begins with these bytes should have this size.
+// Says whether a file that begins with this header should have this size.
 pub fn begins_file_of(start: [u8], size: Size) -> Bool { start.le64(0) == u64(size) }
 
 pub spec fn holds(file: [u8], snapshot: Snapshot) -> Bool {
-  is_intact(file) and bytes.spells(file[8..file.size - 8], snapshot)
+  is_intact(file) and bytes.spells(file[header_size..file.size - crc_size], snapshot)
 }
 
 pub spec fn is_intact(file: [u8]) -> Bool {
-  file.size >= 16
+  file.size >= frame_size
     and file.load_le64(0) == file.size
-    and file.load_le64(file.size - 8) == crc.crc64_of(0, file[..file.size - 8])
+    and file.load_le64(file.size - crc_size) == crc.crc64_of(0, file[..file.size - crc_size])
 }
 
 pub proof fn another_size_is_noticed(file: [u8], size: Int, added: [u8]) {
@@ -85,6 +100,6 @@ pub proof fn changed_byte_is_noticed(file: [u8], at: Int, byte: u8) {
   require is_intact(file), 0 <= at < file.size, byte != file[at]
   claim not is_intact(file.with_item_at(at, byte))
 
-  end = file.size - 8
+  end = file.size - crc_size
   if at < end { crc.crc64_shows_change(0, file[..end], at, byte) }
 }
