@@ -363,8 +363,7 @@ pub fn no_restart_repeats_a_check(
     invariant old client.checks_asked <= latest <= client.checks_asked
     invariant are_shared_out(first, client.points(), checks, point)
     invariant every saved in may_hold {
-      latest <= saved.checks_asked
-        and are_shared_out(first, saved.fresh.map(checksum => checksum.point), checks, point)
+      latest <= saved.checks_asked and are_shared_out(first, saved.points(), checks, point)
     }
 
     match event {

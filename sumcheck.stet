@@ -232,7 +232,7 @@ internal fn Client.save_then_ask<E>(
 
 // This and `restore` are `internal`, since together they'd copy a client.
 internal fn Client.snapshot(self) -> Snapshot {
-  claim @is_saved_as(result)
+  claim @is_saved_as(result) and result.points() == @points()
 
   Snapshot.new(@bounds, @size, @checks_asked, @fresh.map(checksum => checksum.saved()))
 }
@@ -240,6 +240,7 @@ internal fn Client.snapshot(self) -> Snapshot {
 internal fn Client.restore(saved: Snapshot) -> Client {
   claim never panics
   claim result.is_saved_as(saved) and result.owns_no_earlier_check()
+  claim result.points() == saved.points()
 
   fresh = saved.fresh.map(checksum => Checksum.restore(checksum))
   owner = Owner.new(saved.checks_asked, fresh)

@@ -46,9 +46,12 @@ pub fn Snapshot.new(
 
 pub fn Snapshot.entry_count(self) -> Size { Size(@size.load_le64(0)) }
 
+pub spec fn Snapshot.points(self) -> [List<Element>] { @fresh.map(checksum => checksum.point) }
+
 // Returns what's left once a query has taken the last checksum and the next number.
 pub fn Snapshot.after_query(self) -> Snapshot {
   require not @fresh.is_empty()
+  claim result.points() == @points()[..@fresh.size - 1]
 
   Snapshot { ..self, checks_asked: @checks_asked + 1, fresh: @fresh[..@fresh.size - 1] }
 }
