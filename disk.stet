@@ -244,6 +244,8 @@ fn write_snapshot(locked: LockedFolder, saved: Snapshot) -> Replacement fails Sa
     last LockedFolder.replace_client(_, file) returned _ and snapshot.holds(file, saved)
   }
 
+  claim before LockedFolder.fill_hidden_copy(_, file) { snapshot.holds(file, saved) }
+
   locked.replace_client(snapshot.encode(saved)) catch error {
     fail if error.reason is :changed { :folder_changed } else { :disk_failed(error) }
   }

@@ -5,3 +5,4 @@ import ./laws/checksums
 import ./laws/honest_servers
 import ./laws/liars
 import ./laws/restarts
+import ./laws/writes

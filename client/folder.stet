@@ -81,8 +81,16 @@ pub fn LockedFolder.replace_client(self, file: [u8]) -> Replacement {
       and after Writable.save_with returned _ { LockedFolder.verify_and_list returned _ }
   }
 
+  // There's one save, whose copy is filled once, from the whole file. laws/writes.stet follows the
+  // bytes from there into `add`.
+  claim Writable.save_with.calls.size <= 1 and LockedFolder.fill_hidden_copy.calls.size <= 1
+  claim before LockedFolder.fill_hidden_copy(_, bytes) { bytes == file }
+  claim if succeeds { LockedFolder.fill_hidden_copy returned _ }
+
   entries = @verify_and_list()
   @remove_leftovers(entries)
+
+  // No claim sees what else this closure does with `add`, so it must only pass it on.
   @writable.save_with(client_file, add => @fill_hidden_copy(file, add)) catch error {
     fail @cause_of(error)
   }
@@ -98,7 +106,7 @@ fn LockedFolder.remove_leftovers(self, entries: [io.Entry]) {
 
 // By now the save has made its hidden copy, and it keeps to the folder that has that. So it's given
 // its bytes only if the opened folder has a copy, though that may be another save's.
-fn LockedFolder.fill_hidden_copy(self, file: [u8], add: fn([u8]) fails io.Error) {
+pub fn LockedFolder.fill_hidden_copy(self, file: [u8], add: fn([u8]) fails io.Error) {
   if not @verify_and_list().any(entry => is_hidden_copy(entry)) { fail changed() }
   add(file)
 }
