@@ -81,6 +81,11 @@ pub fn LockedFolder.replace_client(self, file: [u8]) -> Replacement {
       and after Writable.save_with returned _ { LockedFolder.verify_and_list returned _ }
   }
 
+  // Nothing goes to the disk but the file's bytes, each at its own position.
+  claim before Disk.write_at(_, at, data) {
+    at + data.size <= file.size and data == file[at..at + data.size]
+  }
+
   // There's one save, whose copy is filled once, from the whole file. laws/writes.stet follows the
   // bytes from there into `add`.
   claim Writable.save_with.calls.size <= 1 and LockedFolder.fill_hidden_copy.calls.size <= 1
@@ -90,7 +95,7 @@ pub fn LockedFolder.replace_client(self, file: [u8]) -> Replacement {
   entries = @verify_and_list()
   @remove_leftovers(entries)
 
-  // No claim sees what else this closure does with `add`, so it must only pass it on.
+  // This has to pass `add` on as it is, since only tests would notice a wrapper that lost bytes.
   @writable.save_with(client_file, add => @fill_hidden_copy(file, add)) catch error {
     fail @cause_of(error)
   }
