@@ -277,7 +277,7 @@ internal spec fn Client.owns_no_earlier_check(self) -> Bool {
 
 internal spec fn Client.is_saved_as(self, saved: Snapshot) -> Bool {
   @bounds == saved.bounds
-    and @size == saved.entry_count()
+    and saved.has_entry_count(@size)
     and @checks_asked == saved.checks_asked
     and @fresh.size == saved.fresh.size
     and every i in 0..@fresh.size { @fresh[i].is_saved_as(saved.fresh[i]) }

@@ -46,6 +46,9 @@ pub fn Snapshot.new(
 
 pub fn Snapshot.entry_count(self) -> Size { Size(@size.load_le64(0)) }
 
+// Claims use this and not `entry_count`, so that they don't share a slip with the code.
+pub spec fn Snapshot.has_entry_count(self, count: Int) -> Bool { @size.load_le64(0) == count }
+
 pub spec fn Snapshot.points(self) -> [List<Element>] { @fresh.map(checksum => checksum.point) }
 
 // Returns what's left once a query has taken the last checksum and the next number.
